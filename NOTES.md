@@ -1,0 +1,15 @@
+# Notes
+
+## Open questions
+- **Are there ordinary folders too?** The spec only speaks of query folders, so a volume has one flat set of file names. A name may hold slashes, and a query on its start does the job of a directory.
+- **Do files enter a folder when it's saved?** We say yes. Saving, changing or removing a folder gives a notice for each file that it gains or loses, so the notices alone are enough to follow it.
+- **Does a rename give a notice if the file stays in the folder?** We say no, since nothing entered or left. A notice has the file's id, which a rename keeps.
+- **How small is "a small fraction"?** We hold a query that matches about one file in a thousand to 1% of the volume's blocks, and to a tenth of what a full scan reads.
+
+## Rules that must always hold
+1. A folder lists exactly the files that a full scan would find.
+2. I get one notice each time a file enters or leaves a folder, and none for any other edit.
+3. Adding or dropping an index never changes an answer.
+4. A selective query starts from its most selective index, and reads a small fraction of the volume.
+5. What I store is what I read back, even from a copy of the blocks alone.
+6. A call that's refused changes nothing.
