@@ -1,0 +1,62 @@
+// A simulated disk: numbered blocks of one size, which grows as blocks are needed.
+
+// Positions inside a block are stored in 16 bits.
+pub type BlockSize = Int where 512 <= it <= 32_768
+
+pub type Block = u32
+
+// Block 0 is the header. Each free block begins with the number of the next, or 0 if it's the last.
+const magic = "livefold"
+const block_size_at = 8
+const first_free_at = 12
+
+pub type Disk { pub readonly block_size: BlockSize, bytes: List<u8> }
+
+pub fn Disk.new(block_size: BlockSize) -> Disk {
+  var bytes = List.filled(block_size, u8(0))
+  bytes[..magic.size].copy_from(magic)
+  bytes.store_le32(block_size_at, u32(block_size))
+  Disk { block_size, bytes }
+}
+
+pub fn Disk.block_count(self) -> Size { @bytes.size / @block_size }
+
+// Lends a block to code that changes the disk. Queries go through a Reader, which counts.
+pub fn Disk.block(self, block: Block) -> edit [u8] {
+  start = Int(block) * @block_size
+  @bytes[start..start + @block_size]
+}
+
+// Returns a block of zeros.
+pub fn Disk.allocate(edit self) -> Block {
+  reused = @bytes.load_le32(first_free_at)
+  if reused != 0 {
+    @bytes.store_le32(first_free_at, @block(reused).load_le32(0))
+    @block(reused).store_le32(0, 0)
+    return reused
+  }
+
+  block = u32(@block_count())
+  @bytes.grow_by(@block_size, 0)
+  block
+}
+
+// Wipes a block, and keeps it for reuse.
+pub fn Disk.free(edit self, block: Block) {
+  require block != 0
+
+  next = @bytes.load_le32(first_free_at)
+  @block(block).fill(0)
+  @block(block).store_le32(0, next)
+  @bytes.store_le32(first_free_at, block)
+}
+
+// Reads a disk, and counts the reads. There's no cache, so a block that's read twice counts twice.
+pub type Reader { disk: read Disk, pub readonly blocks_read: Size = 0 }
+
+pub fn Disk.reader(self) -> Reader { Reader { disk: self } }
+
+pub fn Reader.read(edit self, block: Block) -> [u8] {
+  @blocks_read += 1
+  @disk.block(block)
+}
