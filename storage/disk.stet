@@ -27,6 +27,10 @@ pub fn Disk.block(self, block: Block) -> edit [u8] {
   @bytes[start..start + @block_size]
 }
 
+pub fn Disk.copy_block(edit self, source: Block, target: Block) {
+  @bytes.copy_items(Int(source) * @block_size, Int(target) * @block_size, @block_size)
+}
+
 // Returns a block of zeros.
 pub fn Disk.allocate(edit self) -> Block {
   reused = @bytes.load_le32(first_free_at)

@@ -26,103 +26,115 @@ pub fn Cell.size(self) -> Int {
   offset_size + label_at + @key.label.size + number_size + @value.size
 }
 
-// The bytes that an empty page has for cells.
-pub fn capacity(block_size: Size) -> Int { block_size - header_size }
+// A block that's being read as a page.
+pub data Page { bytes: [u8] }
 
 // A leaf has level 0, and a branch is one level above its children.
-pub fn level(page: [u8]) -> u16 { page.load_le16(0) }
+pub fn Page.level(self) -> u16 { @bytes.load_le16(0) }
 
-pub fn count(page: [u8]) -> Int { page.load_le16(count_at) }
+pub fn Page.is_leaf(self) -> Bool { @level() == 0 }
 
-pub fn room(page: [u8]) -> Int { end(page, count(page)) - offset_at(count(page)) }
+pub fn Page.count(self) -> Int { @bytes.load_le16(count_at) }
 
-pub fn used(page: [u8]) -> Int { capacity(page.size) - room(page) }
+pub fn Page.room(self) -> Int { @end(@count()) - offset_at(@count()) }
+
+pub fn Page.used(self) -> Int { @bytes.size - header_size - @room() }
 
 fn offset_at(slot: Int) -> Int { header_size + offset_size * slot }
 
-fn start(page: [u8], slot: Int) -> Int { page.load_le16(offset_at(slot)) }
+fn Page.start(self, slot: Int) -> Int { @bytes.load_le16(offset_at(slot)) }
 
-fn end(page: [u8], slot: Int) -> Int {
-  if slot == 0 { page.size } else { start(page, slot - 1) }
+fn Page.end(self, slot: Int) -> Int {
+  if slot == 0 { @bytes.size } else { @start(slot - 1) }
 }
 
-fn value_start(page: [u8], slot: Int) -> Int {
-  at = start(page, slot)
-  at + label_at + page.load_le16(at) + number_size
+fn Page.value_start(self, slot: Int) -> Int {
+  at = @start(slot)
+  at + label_at + @bytes.load_le16(at) + number_size
 }
 
-pub inline fn key(page: [u8], slot: Int) -> Key {
-  at = start(page, slot)
-  number_at = at + label_at + page.load_le16(at)
-  Key { label: page[at + label_at..number_at], number: Int.wrap(page.load_le64(number_at)) }
+pub inline fn Page.key(self, slot: Int) -> Key {
+  at = @start(slot)
+  number_at = at + label_at + @bytes.load_le16(at)
+  Key { label: @bytes[at + label_at..number_at], number: Int.wrap(@bytes.load_le64(number_at)) }
 }
 
-pub fn value(page: [u8], slot: Int) -> edit [u8] { page[value_start(page, slot)..end(page, slot)] }
+pub fn Page.value(self, slot: Int) -> [u8] { @bytes[@value_start(slot)..@end(slot)] }
 
-pub inline fn cell(page: [u8], slot: Int) -> Cell {
-  Cell { key: key(page, slot), value: value(page, slot) }
-}
+pub inline fn Page.cell(self, slot: Int) -> Cell { Cell { key: @key(slot), value: @value(slot) } }
 
 // Returns the first slot whose key isn't before `wanted`, or the count if there's none.
-pub fn find(page: [u8], wanted: Key) -> Int {
-  first_slot(page, 0, found => not found.is_before(wanted))
-}
+pub fn Page.find(self, wanted: Key) -> Int { @first_slot(0, key => not key.is_before(wanted)) }
 
 // Returns the last slot whose key isn't after `wanted`. Slot 0 counts as before every key.
-pub fn find_child(page: [u8], wanted: Key) -> Int {
-  first_slot(page, 1, found => wanted.is_before(found)) - 1
+pub fn Page.find_child(self, wanted: Key) -> Int {
+  @first_slot(1, key => wanted.is_before(key)) - 1
 }
 
-inline fn first_slot(page: [u8], lowest: Int, is_reached: fn(Key) -> Bool) -> Int {
-  var low = lowest, high = count(page)
+inline fn Page.first_slot(self, lowest: Int, is_reached: fn(Key) -> Bool) -> Int {
+  var low = lowest, high = @count()
   while low < high {
     middle = (low + high) >> 1
-    if is_reached(key(page, middle)) { high = middle } else { low = middle + 1 }
+    if is_reached(@key(middle)) { high = middle } else { low = middle + 1 }
   }
 
   low
 }
 
-pub fn clear(edit page: [u8], new_level: u16) {
-  page.fill(0)
-  page.store_le16(0, new_level)
+// The functions below change a page, so they take its block.
+
+pub fn clear(edit bytes: [u8], level: u16) {
+  bytes.fill(0)
+  bytes.store_le16(0, level)
 }
 
-pub fn insert(edit page: [u8], slot: Int, added: Cell) {
-  require 0 <= slot <= count(page), added.size() <= room(page)
+pub fn insert(edit bytes: [u8], slot: Int, added: Cell) {
+  require 0 <= slot <= Page { bytes }.count(), added.size() <= Page { bytes }.room()
 
-  cells = count(page)
+  page = Page { bytes }
+  count = page.count()
   size = added.size() - offset_size
-  bottom = end(page, cells)
-  at = end(page, slot) - size
-  page.copy_items(bottom, bottom - size, at + size - bottom)
-  page.copy_items(offset_at(slot), offset_at(slot + 1), offset_size * (cells - slot))
-  shift_offsets(edit page[offset_at(slot + 1)..offset_at(cells + 1)], -size)
-  page.store_le16(offset_at(slot), u16(at))
-  page.store_le16(count_at, u16(cells + 1))
+  bottom = page.end(count)
+  at = page.end(slot) - size
+  bytes.copy_items(bottom, bottom - size, at + size - bottom)
+  bytes.copy_items(offset_at(slot), offset_at(slot + 1), offset_size * (count - slot))
+  shift_offsets(edit bytes[offset_at(slot + 1)..offset_at(count + 1)], -size)
+  bytes.store_le16(offset_at(slot), u16(at))
+  bytes.store_le16(count_at, u16(count + 1))
 
   number_at = at + label_at + added.key.label.size
-  page.store_le16(at, u16(added.key.label.size))
-  page[at + label_at..number_at].copy_from(added.key.label)
-  page.store_le64(number_at, u64.wrap(added.key.number))
-  page[number_at + number_size..at + size].copy_from(added.value)
+  bytes.store_le16(at, u16(added.key.label.size))
+  bytes[at + label_at..number_at].copy_from(added.key.label)
+  bytes.store_le64(number_at, u64.wrap(added.key.number))
+  bytes[number_at + number_size..at + size].copy_from(added.value)
 }
 
-pub fn push(edit page: [u8], added: Cell) { insert(edit page, count(page), added) }
+pub fn push(edit bytes: [u8], added: Cell) {
+  count = Page { bytes }.count()
+  insert(edit bytes, count, added)
+}
 
-pub fn remove(edit page: [u8], slot: Int) {
-  require 0 <= slot < count(page)
+// Replaces a value with another of the same size.
+pub fn overwrite(edit bytes: [u8], slot: Int, value: [u8]) {
+  page = Page { bytes }
+  (start, end) = (page.value_start(slot), page.end(slot))
+  bytes[start..end].copy_from(value)
+}
 
-  cells = count(page)
-  at = start(page, slot)
-  size = end(page, slot) - at
-  bottom = end(page, cells)
-  page.copy_items(bottom, bottom + size, at - bottom)
-  page[bottom..bottom + size].fill(0)
-  page.copy_items(offset_at(slot + 1), offset_at(slot), offset_size * (cells - slot - 1))
-  shift_offsets(edit page[offset_at(slot)..offset_at(cells - 1)], size)
-  page.store_le16(offset_at(cells - 1), 0)
-  page.store_le16(count_at, u16(cells - 1))
+pub fn remove(edit bytes: [u8], slot: Int) {
+  require 0 <= slot < Page { bytes }.count()
+
+  page = Page { bytes }
+  count = page.count()
+  at = page.start(slot)
+  size = page.end(slot) - at
+  bottom = page.end(count)
+  bytes.copy_items(bottom, bottom + size, at - bottom)
+  bytes[bottom..bottom + size].fill(0)
+  bytes.copy_items(offset_at(slot + 1), offset_at(slot), offset_size * (count - slot - 1))
+  shift_offsets(edit bytes[offset_at(slot)..offset_at(count - 1)], size)
+  bytes.store_le16(offset_at(count - 1), 0)
+  bytes.store_le16(count_at, u16(count - 1))
 }
 
 // A negative distance is added in two's complement.

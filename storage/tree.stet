@@ -1,0 +1,315 @@
+// A B+ tree on a disk's blocks.
+//
+// Leaves hold the entries. A branch has a cell for each child, with the lowest key that belongs
+// there, and a link: the child's block and the number of entries under it. Those numbers let a
+// range be counted without reading it. A branch's first key is never looked at.
+import ./disk { Block, BlockSize, Disk, Reader }
+import ./page { Cell, Key, Page }
+
+// The root stays in the same block for the tree's whole life, so whoever stores it does so once.
+pub data Tree { root: Block }
+
+data Link { block: Block, entries: Int }
+
+const link_size = 12
+
+// The new right half of a page that was split, and the lowest key that belongs in it.
+data Split { label: List<u8>, number: Int, link: Link }
+
+// The most that an entry's label and value may add up to. Four such cells fit in a page, with
+// their links, so both halves of a split have room.
+pub fn max_entry_size(block_size: BlockSize) -> Int { block_size / 4 - 32 }
+
+fn node_at(store: Disk, block: Block) -> Page { Page { bytes: store.block(block) } }
+
+fn read_node(edit reader: Reader, block: Block) -> Page { Page { bytes: reader.read(block) } }
+
+fn link_at(node: Page, slot: Int) -> Link {
+  bytes = node.value(slot)
+  Link { block: bytes.load_le32(0), entries: Int(bytes.load_le64(4)) }
+}
+
+fn Link.bytes(self) -> [u8; link_size] {
+  var bytes = [u8(0); link_size]
+  bytes.store_le32(0, @block)
+  bytes.store_le64(4, u64(@entries))
+  bytes
+}
+
+fn add_entries(edit store: Disk, block: Block, slot: Int, change: Int) {
+  var link = link_at(node_at(store, block), slot)
+  link.entries += change
+  page.overwrite(edit store.block(block), slot, link.bytes())
+}
+
+fn entries_before(node: Page, slot: Int) -> Int {
+  if node.is_leaf() { return slot }
+  var total = 0
+  for earlier in 0..slot { total += link_at(node, earlier).entries }
+  total
+}
+
+fn link_to(store: Disk, block: Block) -> Link {
+  node = node_at(store, block)
+  Link { block, entries: entries_before(node, node.count()) }
+}
+
+pub fn Tree.new(edit store: Disk) -> Tree { Tree { root: store.allocate() } }
+
+pub fn Tree.size(self, edit reader: Reader) -> Int {
+  node = read_node(edit reader, @root)
+  entries_before(node, node.count())
+}
+
+// Returns how many entries are before the key, and reads one block on each level.
+pub fn Tree.rank(self, edit reader: Reader, key: Key) -> Int {
+  var node = read_node(edit reader, @root), before = 0
+  while not node.is_leaf() {
+    slot = node.find_child(key)
+    before += entries_before(node, slot)
+    node = read_node(edit reader, link_at(node, slot).block)
+  }
+
+  before + node.find(key)
+}
+
+pub fn Tree.get(self, edit reader: Reader, key: Key) -> [u8]? {
+  from reader
+
+  var node = read_node(edit reader, @root)
+  while not node.is_leaf() {
+    node = read_node(edit reader, link_at(node, node.find_child(key)).block)
+  }
+
+  node.value(try slot_of(node, key))
+}
+
+fn slot_of(leaf: Page, key: Key) -> Int? {
+  slot = leaf.find(key)
+  if slot < leaf.count() and leaf.key(slot) == key { slot } else { none }
+}
+
+// Adds an entry, or replaces the one with the same key.
+pub fn Tree.put(self, edit store: Disk, key: Key, value: [u8]) {
+  require key.label.size + value.size <= max_entry_size(store.block_size)
+
+  (_, overflow) = put_under(edit store, @root, Cell { key, value })
+  split = overflow else return
+
+  // The root's left half moves out, and the root becomes the parent of both halves.
+  left = store.allocate()
+  store.copy_block(@root, left)
+  left_link = link_to(store, left)
+  level = node_at(store, left).level() + 1
+  edit root = store.block(@root)
+  page.clear(edit root, level)
+  page.push(edit root, Cell { key: Key { label: [], number: 0 }, value: left_link.bytes() })
+  page.push(edit root, Cell { key: split.key(), value: split.link.bytes() })
+}
+
+fn Split.key(self) -> Key { Key { label: @label, number: @number } }
+
+// Returns whether the key is new, and the block's other half if it had to be split.
+fn put_under(edit store: Disk, block: Block, entry: Cell) -> (Bool, Split?) {
+  if node_at(store, block).is_leaf() { return put_in_leaf(edit store, block, entry) }
+
+  slot = node_at(store, block).find_child(entry.key)
+  (is_new, overflow) = put_under(edit store, link_at(node_at(store, block), slot).block, entry)
+  add_entries(edit store, block, slot, Int(is_new))
+  split = overflow else return (is_new, none)
+  add_entries(edit store, block, slot, -split.link.entries)
+  added = Cell { key: split.key(), value: split.link.bytes() }
+  (is_new, insert_or_split(edit store, block, slot + 1, added))
+}
+
+fn put_in_leaf(edit store: Disk, block: Block, entry: Cell) -> (Bool, Split?) {
+  leaf = node_at(store, block)
+  slot = leaf.find(entry.key)
+  is_new = slot == leaf.count() or leaf.key(slot) != entry.key
+  if not is_new {
+    if leaf.value(slot).size == entry.value.size {
+      page.overwrite(edit store.block(block), slot, entry.value)
+      return (false, none)
+    }
+
+    page.remove(edit store.block(block), slot)
+  }
+
+  (is_new, insert_or_split(edit store, block, slot, entry))
+}
+
+fn insert_or_split(edit store: Disk, block: Block, slot: Int, added: Cell) -> Split? {
+  if added.size() <= node_at(store, block).room() {
+    page.insert(edit store.block(block), slot, added)
+    return none
+  }
+
+  saved = copy store.block(block)
+  full = Page { bytes: saved }
+  var cells = List.filled_by(full.count(), at => full.cell(at))
+  cells.insert(slot, added)
+  cut = split_point(cells, slot, full.is_leaf())
+  right = store.allocate()
+  fill(edit store.block(block), full.level(), cells[..cut])
+  fill(edit store.block(right), full.level(), cells[cut..])
+
+  // If the new entry starts the right leaf, the left one may still be full. The keys between them
+  // go right, or each of those could split it again.
+  last = cells[cut - 1].key
+  is_left_full = full.is_leaf() and cut == slot
+  lowest = if is_left_full { Key { ..last, number: last.number + 1 } } else { cells[cut].key }
+  Split { label: lowest.label, number: lowest.number, link: link_to(store, right) }
+}
+
+// Returns how many cells stay on the left. That's half of the bytes, unless the new cell is at the
+// end of the page or of a run of one label. Ids only grow, so more are likely to follow it, and
+// cutting there leaves full pages behind and not half-empty ones.
+fn split_point(cells: [Cell], added_at: Int, are_entries: Bool) -> Int {
+  total = cells.sum(cell => cell.size())
+  var half = 0, bytes = 0
+  while 2 * bytes < total {
+    bytes += cells[half].size()
+    half += 1
+  }
+
+  if added_at <= half { return half }
+  label = cells[added_at].key.label
+  ends_run = added_at == cells.size - 1
+    or (cells[added_at - 1].key.label == label and cells[added_at + 1].key.label != label)
+  if not ends_run { return half }
+  if not are_entries { return added_at - 1 }  // The child that just split may well split again.
+  fits_on_left = cells[added_at + 1..].sum(cell => cell.size()) >= cells[added_at].size()
+  added_at + Int(fits_on_left)
+}
+
+fn fill(edit node: [u8], level: u16, cells: [Cell]) {
+  page.clear(edit node, level)
+  for cell in cells { page.push(edit node, cell) }
+}
+
+// Returns whether the key was there.
+pub fn Tree.remove(self, edit store: Disk, key: Key) -> Bool {
+  if not remove_under(edit store, @root, key) { return false }
+  while not node_at(store, @root).is_leaf() and node_at(store, @root).count() == 1 {
+    only_child = link_at(node_at(store, @root), 0).block
+    store.copy_block(only_child, @root)
+    store.free(only_child)
+  }
+
+  true
+}
+
+fn remove_under(edit store: Disk, block: Block, key: Key) -> Bool {
+  if node_at(store, block).is_leaf() {
+    slot = slot_of(node_at(store, block), key) else return false
+    page.remove(edit store.block(block), slot)
+    return true
+  }
+
+  slot = node_at(store, block).find_child(key)
+  child = link_at(node_at(store, block), slot).block
+  if not remove_under(edit store, child, key) { return false }
+  add_entries(edit store, block, slot, -1)
+
+  if node_at(store, child).count() == 0 {
+    page.remove(edit store.block(block), slot)
+    store.free(child)
+  } else if node_at(store, child).used() < store.block_size / 3 {
+    _ = try_merge(edit store, block, slot) or try_merge(edit store, block, slot + 1)
+  }
+
+  true
+}
+
+// Moves the cells of the child at `slot` into the child before it, if both exist and there's room.
+fn try_merge(edit store: Disk, parent: Block, slot: Int) -> Bool {
+  if not 1 <= slot < node_at(store, parent).count() { return false }
+  left = link_at(node_at(store, parent), slot - 1).block
+  right = link_at(node_at(store, parent), slot)
+
+  // A branch's first key starts to matter once it isn't first, so it takes the parent's.
+  source = node_at(store, right.block)
+  first_key = if source.is_leaf() { source.key(0) } else { node_at(store, parent).key(slot) }
+  growth = first_key.label.size - source.key(0).label.size
+  if source.used() + growth > node_at(store, left).room() { return false }
+
+  label = copy first_key.label
+  number = first_key.number
+  saved = copy source.bytes
+  moved = Page { bytes: saved }
+  edit merged = store.block(left)
+  page.push(edit merged, Cell { key: Key { label, number }, value: moved.value(0) })
+  for at in 1..moved.count() { page.push(edit merged, moved.cell(at)) }
+  add_entries(edit store, parent, slot - 1, right.entries)
+  page.remove(edit store.block(parent), slot)
+  store.free(right.block)
+  true
+}
+
+// Frees all of the tree's blocks.
+pub fn Tree.destroy(self, edit store: Disk) {
+  var doomed: List<Block> = [@root]
+  while doomed.pop() is some(block) {
+    node = node_at(store, block)
+    if not node.is_leaf() {
+      for slot in 0..node.count() { doomed.push(link_at(node, slot).block) }
+    }
+
+    store.free(block)
+  }
+}
+
+// A position in a tree. It holds the blocks from the root down to there, so visiting keys in
+// order reads each block once at most.
+pub type Cursor { path: List<Place> }
+
+data Place { block: Block, node: Page, slot: Int }
+
+// Returns a cursor, which has no position until `seek` gives it one.
+pub fn Tree.cursor(self, edit reader: Reader) -> Cursor {
+  from reader
+
+  Cursor { path: [Place { block: @root, node: read_node(edit reader, @root), slot: 0 }] }
+}
+
+// Moves to just before the first entry whose key isn't before this one.
+pub fn Cursor.seek(edit self, edit reader: Reader, key: Key) {
+  var depth = 0
+  while not @path[depth].node.is_leaf() {
+    @path[depth].slot = @path[depth].node.find_child(key)
+    @descend(edit reader, depth)
+    depth += 1
+  }
+
+  @path[depth].slot = @path[depth].node.find(key)
+}
+
+// Steps into the child that the branch at this depth is at, and reads it unless it's held already.
+fn Cursor.descend(edit self, edit reader: Reader, depth: Int) {
+  block = link_at(@path[depth].node, @path[depth].slot).block
+  if depth + 1 < @path.size and @path[depth + 1].block == block { return }
+  @path.truncate(depth + 1)
+  @path.push(Place { block, node: read_node(edit reader, block), slot: 0 })
+}
+
+// Returns the next entry, and moves past it.
+pub inline fn Cursor.next(edit self, edit reader: Reader) -> Cell? {
+  bottom = @path.size - 1
+  if @path[bottom].slot == @path[bottom].node.count() and not @next_leaf(edit reader) {
+    return none
+  }
+
+  @path[bottom].slot += 1
+  @path[bottom].node.cell(@path[bottom].slot - 1)
+}
+
+// Returns false at the end of the tree. Only a root can be empty, so the next leaf has an entry.
+fn Cursor.next_leaf(edit self, edit reader: Reader) -> Bool {
+  bottom = @path.size - 1
+  turn =
+    @path[..bottom].find_last_where(place => place.slot + 1 < place.node.count()) else return false
+
+  @path[turn].slot += 1
+  for depth in turn..bottom { @descend(edit reader, depth) }
+  true
+}
