@@ -64,3 +64,5 @@ pub fn Reader.read(edit self, block: Block) -> [u8] {
   @blocks_read += 1
   @disk.block(block)
 }
+
+pub fn Reader.block_size(self) -> BlockSize { @disk.block_size }

@@ -1,0 +1,139 @@
+// Rows of bytes, of any length, each under an id.
+//
+// A row is cut into pieces that fit in a tree, and ends with the first piece that isn't full, even
+// if that's empty. First pieces have a tree to themselves, so a scan of short rows reads no others.
+import ./disk { BlockSize, Disk, Reader }
+import ./page { Key }
+import ./tree { Cursor, Tree }
+
+pub data Table { heads: Tree, tails: Tree }
+
+// A later piece's key has the row's id as its label.
+const id_size = 8
+
+fn piece_size(block_size: BlockSize) -> Int { tree.max_entry_size(block_size) - id_size }
+
+fn head_key(id: Int) -> Key { Key { label: [], number: id } }
+
+pub fn Table.new(edit store: Disk) -> Table {
+  Table { heads: Tree(edit store), tails: Tree(edit store) }
+}
+
+pub fn Table.size(self, edit reader: Reader) -> Int { @heads.size(edit reader) }
+
+// Adds a row, or replaces it.
+pub fn Table.put(self, edit store: Disk, id: Int, row: [u8]) {
+  @put_from(edit store, id, 0, row)
+  @remove_tails(edit store, id, row.size / piece_size(store.block_size) + 1)
+}
+
+// Adds to a row that has `old_size` bytes, and rewrites only its last piece.
+pub fn Table.append(self, edit store: Disk, id: Int, old_size: Size, more: [u8]) {
+  size = piece_size(store.block_size)
+  last = old_size / size
+  var reader = store.reader()
+  var rest = @get_part(edit reader, id, Size(last * size), old_size)
+  rest.extend(more)
+  @put_from(edit store, id, last, rest)
+}
+
+// Stores the end of a row, which starts with the piece that has the number `first`.
+fn Table.put_from(self, edit store: Disk, id: Int, first: Int, rest: [u8]) {
+  size = piece_size(store.block_size)
+  label = u64(id).be_bytes()
+  for n in 0..=rest.size / size {
+    piece = rest[n * size..min(rest.size, (n + 1) * size)]
+    if first + n == 0 {
+      @heads.put(edit store, head_key(id), piece)
+    } else {
+      @tails.put(edit store, Key { label, number: first + n }, piece)
+    }
+  }
+}
+
+pub fn Table.remove(self, edit store: Disk, id: Int) {
+  if not @heads.remove(edit store, head_key(id)) { panic("only a row that exists is removed") }
+  @remove_tails(edit store, id, 1)
+}
+
+fn Table.remove_tails(self, edit store: Disk, id: Int, first: Int) {
+  label = u64(id).be_bytes()
+  var number = first
+  while @tails.remove(edit store, Key { label, number }) { number += 1 }
+}
+
+pub fn Table.get(self, edit reader: Reader, id: Int) -> List<u8>? {
+  var row = copy (try @heads.get(edit reader, head_key(id)))
+  if row.size == piece_size(reader.block_size()) {
+    var tails = @tails.cursor(edit reader)
+    add_tails(edit tails, edit reader, id, edit row)
+  }
+
+  row
+}
+
+// Returns the bytes from `start` up to `end` of a row that has them.
+pub fn Table.get_part(self, edit reader: Reader, id: Int, start: Size, end: Size) -> List<u8> {
+  size = piece_size(reader.block_size())
+  label = u64(id).be_bytes()
+  var part = List<u8>(), at: Int = start
+  part.reserve(end - start)
+  while at < end {
+    number = at / size
+    found = if number == 0 {
+      @heads.get(edit reader, head_key(id))
+    } else {
+      @tails.get(edit reader, Key { label, number })
+    }
+
+    piece = found else panic("the row is as long as its caller says")
+    stop = min(end, (number + 1) * size)
+    part.extend(piece[at - number * size..stop - number * size])
+    at = stop
+  }
+
+  part
+}
+
+// Adds the rest of a row to its first piece, which is full.
+fn add_tails(edit tails: Cursor, edit reader: Reader, id: Int, edit row: List<u8>) {
+  tails.seek(edit reader, Key { label: u64(id).be_bytes(), number: 1 })
+  loop {
+    piece = (tails.next(edit reader) else panic("a full piece has another after it")).value
+    row.extend(piece)
+    if piece.size < piece_size(reader.block_size()) { return }
+  }
+}
+
+// Visits every row, in order of id.
+pub fn Table.each<E>(self, edit reader: Reader, visit: fn(Int, [u8]) fails E) fails E {
+  var heads = @heads.cursor(edit reader), tails = @tails.cursor(edit reader)
+  heads.seek(edit reader, head_key(0))
+  while heads.next(edit reader) is some(head) {
+    visit_row(edit tails, edit reader, head.key.number, head.value, visit)
+  }
+}
+
+// Visits the rows that have these ids. If they're in order, no block is read twice.
+pub fn Table.each_of(self, edit reader: Reader, ids: [Int], visit: fn(Int, [u8])) {
+  var heads = @heads.cursor(edit reader), tails = @tails.cursor(edit reader)
+  for id in ids {
+    heads.seek(edit reader, head_key(id))
+    head = heads.next(edit reader) else panic("each id has a row")
+    if head.key.number != id { panic("each id has a row") }
+    visit_row(edit tails, edit reader, id, head.value, visit)
+  }
+}
+
+inline fn visit_row<E>(
+  edit tails: Cursor,
+  edit reader: Reader,
+  id: Int,
+  head: [u8],
+  visit: fn(Int, [u8]) fails E,
+) fails E {
+  if head.size < piece_size(reader.block_size()) { return visit(id, head) }
+  var row = copy head
+  add_tails(edit tails, edit reader, id, edit row)
+  visit(id, row)
+}
