@@ -114,6 +114,8 @@ fn put_under(edit store: Disk, block: Block, entry: Cell) -> (Bool, Split?) {
   if node_at(store, block).is_leaf() { return put_in_leaf(edit store, block, entry) }
 
   slot = node_at(store, block).find_child(entry.key)
+
+  // allow(may-not-terminate): each call is one level nearer the leaves.
   (is_new, overflow) = put_under(edit store, link_at(node_at(store, block), slot).block, entry)
   add_entries(edit store, block, slot, Int(is_new))
   split = overflow else return (is_new, none)
@@ -208,6 +210,8 @@ fn remove_under(edit store: Disk, block: Block, key: Key) -> Bool {
 
   slot = node_at(store, block).find_child(key)
   child = link_at(node_at(store, block), slot).block
+
+  // allow(may-not-terminate): each call is one level nearer the leaves.
   if not remove_under(edit store, child, key) { return false }
   add_entries(edit store, block, slot, -1)
 

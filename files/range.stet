@@ -1,0 +1,45 @@
+// Ranges of stored values. Every comparison in a query comes down to one of these.
+
+// It starts at `low`, and stops short of `high` if there is one.
+pub data Range { low: List<u8> = [], high: List<u8>? = none }
+
+pub inline fn Range.has(self, value: [u8]) -> Bool {
+  not value.less(@low) and (if @high is some(high) { value.less(high) } else { true })
+}
+
+// Nothing sorts between a value and this.
+fn just_after(value: [u8]) -> List<u8> { concat([value, [0]]) }
+
+pub fn exactly(value: [u8]) -> Range { Range { low: value, high: just_after(value) } }
+
+pub fn below(value: [u8]) -> Range { Range { high: value } }
+
+pub fn at_most(value: [u8]) -> Range { Range { high: just_after(value) } }
+
+pub fn above(value: [u8]) -> Range { Range { low: just_after(value) } }
+
+pub fn at_least(value: [u8]) -> Range { Range { low: value } }
+
+// This is for texts, in which the byte 0xff never appears.
+pub fn starting_with(prefix: Str) -> Range {
+  Range { low: prefix.bytes, high: concat([prefix, [0xff]]) }
+}
+
+pub fn Range.is_empty(self) -> Bool { @high is some(high) and not @low.less(high) }
+
+// Whether `low` is the only value in it.
+pub fn Range.is_single(self) -> Bool {
+  @high is some(high)
+    and high.size == @low.size + 1
+    and high.starts_with(@low)
+    and high[@low.size] == 0
+}
+
+pub fn Range.intersection(self, other: Range) -> Range {
+  claim every value: [u8] { result.has(value) == (@has(value) and other.has(value)) }
+
+  low = if @low.less(other.low) { other.low } else { @low }
+  high = @high else return Range { low, high: other.high }
+  other_high = other.high else return Range { low, high }
+  Range { low, high: if high.less(other_high) { high } else { other_high } }
+}
