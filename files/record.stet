@@ -1,6 +1,7 @@
 // All of one file's attributes, as they're stored: a field for each, in order of attribute. A field
 // is the attribute's number, the value's size and then the value.
 import leb128
+import ./values
 
 // An attribute's position among those that its volume has declared.
 pub type AttributeId = Size
@@ -43,6 +44,12 @@ pub fn Record.fields(self) -> List<Field> {
 
 pub fn Record.name(self) -> Str {
   (@get(name_id) else panic("every file has a name")).utf8() else panic("a name is text")
+}
+
+pub fn Record.file_size(self) -> Size {
+  stored = @get(size_id) else panic("every file has a size")
+  some(:int(size)) = values.decode(:int, stored) else panic("a size is a whole number")
+  Size(size)
 }
 
 // Returns the bytes of a new record. If two changes are to one attribute, the later one wins.

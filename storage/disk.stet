@@ -9,6 +9,7 @@ pub type Block = u32
 const magic = "livefold"
 const block_size_at = 8
 const first_free_at = 12
+const serial_at = 16
 
 pub type Disk { pub readonly block_size: BlockSize, bytes: List<u8> }
 
@@ -53,6 +54,13 @@ pub fn Disk.free(edit self, block: Block) {
   @block(block).fill(0)
   @block(block).store_le32(0, next)
   @bytes.store_le32(first_free_at, block)
+}
+
+// Returns 1, then 2 and so on, over the disk's whole life.
+pub fn Disk.new_serial(edit self) -> Int {
+  serial = Int(@bytes.load_le64(serial_at)) + 1
+  @bytes.store_le64(serial_at, u64(serial))
+  serial
 }
 
 // Reads a disk, and counts the reads. There's no cache, so a block that's read twice counts twice.

@@ -1,0 +1,25 @@
+import ./values { Kind }
+
+// Why a call was refused. A call that's refused has changed nothing.
+pub type Problem =
+  | empty_name
+  | no_such_file(Text)
+  | name_taken(Text)
+  | bad_attribute_name(Text)
+  | no_such_attribute(Text)
+  | wrong_kind(Text, Kind)
+  | built_in(Text)
+
+Problem is Shown {
+  fn text(self) -> Text {
+    match self {
+      :empty_name => "a name can't be empty"
+      :no_such_file(name) => "there's no file named {name}"
+      :name_taken(name) => "there's already a file named {name}"
+      :bad_attribute_name(name) => "{name} isn't a word that can name an attribute"
+      :no_such_attribute(name) => "no attribute named {name} has been declared"
+      :wrong_kind(name, kind) => "the attribute {name} takes {kind.name} values"
+      :built_in(name) => "the attribute {name} is kept by the volume itself"
+    }
+  }
+}

@@ -1,0 +1,59 @@
+// The attributes that a volume has declared.
+import ./index { Index }
+import ./problem { Problem }
+import ./record { AttributeId, Change }
+import ./values { Kind, Value }
+
+pub data Attribute { name: Text, kind: Kind, index: Index? = none }
+
+// An attribute's id is its position in the map, from which nothing is ever removed.
+pub type Schema { attributes: Map<Text, Attribute> }
+
+// An attribute's name has to be a word of these that isn't a keyword, so that a query can spell it.
+pub fn is_word_char(c: Char) -> Bool {
+  c is 'a'..='z' | 'A'..='Z' | '0'..='9' | '_' or Int(c) > 127
+}
+
+const keywords: List<Text> = ["and", "or", "not", "has"]
+
+fn is_attribute_name(name: Str) -> Bool {
+  name.size > 0
+    and not name[0].is_digit()
+    and name.chars.all(is_word_char)
+    and not keywords.has(name)
+}
+
+pub fn Schema.new(names: Index) -> Schema {
+  Schema {
+    attributes: Map.of_pairs([
+      ("name", Attribute { name: "name", kind: :text, index: names }),
+      ("size", Attribute { name: "size", kind: :int }),
+    ]),
+  }
+}
+
+pub fn Schema.size(self) -> Size { @attributes.size }
+
+pub fn Schema.at(self, id: AttributeId) -> edit Attribute { @attributes.value_at(id) }
+
+pub fn Schema.id_of(self, name: Str) -> AttributeId {
+  Size(@attributes.position(name) else fail Problem.no_such_attribute(name))
+}
+
+// Adds an attribute, unless it's there already with the same kind.
+pub fn Schema.declare(edit self, name: Str, kind: Kind) {
+  if not is_attribute_name(name) { fail Problem.bad_attribute_name(name) }
+  declared = @attributes.get_or_insert(name, Attribute { name, kind }).kind
+  if declared != kind { fail Problem.wrong_kind(name, declared) }
+}
+
+pub fn Attribute.encode(self, value: Value) -> List<u8> {
+  value.encode(@kind) else fail Problem.wrong_kind(@name, @kind)
+}
+
+// Checks a change that a caller asks for.
+pub fn Schema.change(self, name: Str, value: read Value?) -> Change {
+  attribute = @id_of(name)
+  if attribute <= record.size_id { fail Problem.built_in(name) }
+  Change { attribute, value: value.map(given => @at(attribute).encode(given)) }
+}
