@@ -3,18 +3,24 @@
 
 pub module
 
+part questions
+
 import ./files/index { Index }
 import ./files/problem
 import ./files/range
 import ./files/record { Change, Record }
 import ./files/schema { Schema }
 import ./files/values
+import ./queries/filter { Filter }
+import ./queries/query
 import ./storage/disk { Disk, Reader }
 import ./storage/table { Table }
 
 pub type BlockSize = disk.BlockSize
 pub type Kind = values.Kind
 pub type Value = values.Value
+pub type Comparison = query.Comparison
+pub type Query = query.Query
 pub type Problem = problem.Problem
 
 // A file's id stays the same when it's renamed, and is never given to another file.

@@ -1,5 +1,8 @@
 import ./values { Kind }
 
+// A query is saved in a format that can only nest so far, and is read by recursion.
+pub const max_query_depth = 64
+
 // Why a call was refused. A call that's refused has changed nothing.
 pub type Problem =
   | empty_name
@@ -9,6 +12,7 @@ pub type Problem =
   | no_such_attribute(Text)
   | wrong_kind(Text, Kind)
   | built_in(Text)
+  | too_deep
 
 Problem is Shown {
   fn text(self) -> Text {
@@ -20,6 +24,7 @@ Problem is Shown {
       :no_such_attribute(name) => "no attribute named {name} has been declared"
       :wrong_kind(name, kind) => "the attribute {name} takes {kind.name} values"
       :built_in(name) => "the attribute {name} is kept by the volume itself"
+      :too_deep => "a query can't be nested more than {max_query_depth} levels deep"
     }
   }
 }

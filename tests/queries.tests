@@ -1,0 +1,33 @@
+import livefolders { Query, Volume }
+import random
+import ./model { Model }
+
+test "after any edits, files read back and a scan finds what the plain version does" (seed: u32) {
+  var rng = random.new(seed), volume = model.empty_volume(), plain = Model {}
+  for _ in 0..150 { model.edit_at_random(edit volume, edit plain, edit rng) }
+  model.expect_same_files(volume, plain)
+  for _ in 0..20 {
+    query = model.random_query(edit rng)
+    expect volume.scan(query).files == plain.find(query)
+  }
+}
+
+test "a mistaken query is refused, and not answered with nothing" {
+  volume = model.empty_volume()
+  expect volume.scan(:has("yeer")) fails :no_such_attribute("yeer")
+  expect volume.scan(:compare("year", :less, :text("2020"))) fails :wrong_kind("year", :int)
+  expect volume.scan(:none_of([:starts_with("year", "20")])) fails :wrong_kind("year", :int)
+  expect volume.scan(:compare("strength", :less, :real(0.0 / 0.0))) fails :wrong_kind(_, :real)
+}
+
+pub fn nested(depth: Int) -> Query {
+  var query = Query.compare("year", :equal, :int(2025))
+  for _ in 1..depth { query = :any_of([query]) }
+  query
+}
+
+test "a query can be 64 levels deep, and no more" {
+  volume = model.empty_volume()
+  expect volume.scan(nested(64)).files.is_empty()
+  expect volume.scan(nested(65)) fails :too_deep
+}
