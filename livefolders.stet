@@ -8,10 +8,11 @@ part questions
 import ./files/index { Index }
 import ./files/problem
 import ./files/range
-import ./files/record { Change, Record }
+import ./files/record { AttributeId, Change, Record }
 import ./files/schema { Schema }
 import ./files/values
 import ./queries/filter { Filter }
+import ./queries/plan
 import ./queries/query
 import ./storage/disk { Disk, Reader }
 import ./storage/table { Table }

@@ -59,7 +59,7 @@ const declared: List<(Text, Kind)> = [
   ("cited", :flag),
 ]
 
-pub const attribute_names: List<Text> = ["topic", "year", "strength", "cited", "size", "name"]
+const attribute_names: List<Text> = ["topic", "year", "strength", "cited", "size", "name"]
 
 // The smallest blocks make the deepest trees.
 pub fn empty_volume() -> Volume {
@@ -68,7 +68,7 @@ pub fn empty_volume() -> Volume {
   volume
 }
 
-pub fn pick<T: Copy>(edit rng: Rng, choices: [T]) -> T { choices[rng.below(choices.size)] }
+fn pick<T: Copy>(edit rng: Rng, choices: [T]) -> T { choices[rng.below(choices.size)] }
 
 // Some are about as long as an index's entries, and some are longer than a piece of a record.
 fn random_text(edit rng: Rng) -> Text {
@@ -188,5 +188,15 @@ pub fn expect_same_files(volume: Volume, model: Model) {
   for PlainFile { id, name, contents, attributes } in model.files {
     expect volume.file(name) == livefolders.File { id, name, size: contents.size, attributes }
     expect volume.read(name) == contents
+  }
+}
+
+// Adds or drops an index, which the plain version doesn't have.
+pub fn toggle_an_index(edit volume: Volume, edit rng: Rng) {
+  attribute = pick(edit rng, volume.attributes()[1..])
+  if attribute.is_indexed {
+    volume.drop_index(attribute.name)
+  } else {
+    volume.add_index(attribute.name)
   }
 }

@@ -12,6 +12,31 @@ test "after any edits, files read back and a scan finds what the plain version d
   }
 }
 
+test "indexes come and go between edits, and no answer changes" (seed: u32) {
+  var rng = random.new(seed), volume = model.empty_volume(), plain = Model {}
+  for _ in 0..12 {
+    for _ in 0..15 { model.edit_at_random(edit volume, edit plain, edit rng) }
+    queries = List.filled_by(5, _ => model.random_query(edit rng))
+    for query in queries { expect volume.find(query).files == plain.find(query) }
+    model.toggle_an_index(edit volume, edit rng)
+    for query in queries { expect volume.find(query).files == plain.find(query) }
+  }
+}
+
+test "adding an index twice or dropping it twice does nothing, and its blocks are reused" {
+  var volume = model.empty_volume()
+  for n in 0..200 { volume.create("{n}", "", [("year", :int(n))]) }
+  volume.add_index("year")
+  blocks = volume.block_count()
+  volume.add_index("year")
+  volume.drop_index("year")
+  volume.drop_index("year")
+  volume.add_index("year")
+  expect volume.block_count() == blocks
+  expect volume.drop_index("name") fails :built_in("name")
+  expect volume.add_index("yeer") fails :no_such_attribute("yeer")
+}
+
 test "a mistaken query is refused, and not answered with nothing" {
   volume = model.empty_volume()
   expect volume.scan(:has("yeer")) fails :no_such_attribute("yeer")
