@@ -3,7 +3,7 @@
 
 pub module
 
-part questions
+part questions, folders
 
 import ./files/index { Index }
 import ./files/problem
@@ -14,6 +14,7 @@ import ./files/values
 import ./queries/filter { Filter }
 import ./queries/plan
 import ./queries/query
+import ./queries/watch { Folder }
 import ./storage/disk { Disk, Reader }
 import ./storage/table { Table }
 
@@ -22,13 +23,22 @@ pub type Kind = values.Kind
 pub type Value = values.Value
 pub type Comparison = query.Comparison
 pub type Query = query.Query
+pub type Crossing = watch.Crossing
+pub type Notice = watch.Notice
 pub type Problem = problem.Problem
 
 // A file's id stays the same when it's renamed, and is never given to another file.
 pub data File { id: Int, name: Text, size: Size, attributes: Map<Text, Value> }
 
 // A file's record and its contents are in separate tables, so that queries never read contents.
-pub type Volume { store: Disk, records: Table, contents: Table, schema: Schema }
+pub type Volume {
+  store: Disk,
+  records: Table,
+  contents: Table,
+  schema: Schema,
+  folders: Map<Text, Folder> = Map(),
+  notices: List<Notice> = [],
+}
 
 // A file as it's stored.
 data Stored { id: Int, bytes: List<u8> }
@@ -188,6 +198,7 @@ fn Volume.commit(edit self, id: Int, before: Record?, after: Record?) {
   })
 
   @each_unshared(after, before, (edit store, tree, value) => tree.add(edit store, value, id))
+  @notices.append(watch.notices(@folders, id, before, after))
 }
 
 // Visits each indexed value that the first record has and the second doesn't.

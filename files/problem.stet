@@ -7,6 +7,7 @@ pub const max_query_depth = 64
 pub type Problem =
   | empty_name
   | no_such_file(Text)
+  | no_such_folder(Text)
   | name_taken(Text)
   | bad_attribute_name(Text)
   | no_such_attribute(Text)
@@ -19,6 +20,7 @@ Problem is Shown {
     match self {
       :empty_name => "a name can't be empty"
       :no_such_file(name) => "there's no file named {name}"
+      :no_such_folder(name) => "there's no folder named {name}"
       :name_taken(name) => "there's already a file named {name}"
       :bad_attribute_name(name) => "{name} isn't a word that can name an attribute"
       :no_such_attribute(name) => "no attribute named {name} has been declared"

@@ -26,6 +26,9 @@ pub fn Filter.matches(self, file: Record) -> Bool {
   }
 }
 
+// Matches the files that the first does and the second doesn't.
+pub fn difference(first: Filter, second: Filter) -> Filter { :all_of([first, :none_of([second])]) }
+
 pub fn Filter.new(question: Query, attributes: Schema) -> Filter fails Problem {
   compile(question, attributes) catch TooDeep(_) { fail Problem.too_deep }
 }

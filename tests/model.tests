@@ -1,11 +1,11 @@
 // A plain version of a volume, written from the spec, and random edits and queries to compare on.
-import livefolders { Comparison, Entry, Kind, Query, Value, Volume }
+import livefolders { Comparison, Entry, Kind, Notice, Query, Value, Volume }
 import random { Rng }
 
 pub data PlainFile { id: Int, name: Text, contents: List<u8>, attributes: Map<Text, Value> }
 
 // Its files are oldest first.
-pub data Model { files: List<PlainFile> = [], last_id: Int = 0 }
+pub data Model { files: List<PlainFile> = [], last_id: Int = 0, folders: Map<Text, Query> = Map() }
 
 fn PlainFile.get(self, attribute: Str) -> Value? {
   match attribute {
@@ -199,4 +199,50 @@ pub fn toggle_an_index(edit volume: Volume, edit rng: Rng) {
   } else {
     volume.add_index(attribute.name)
   }
+}
+
+// Saves, changes or removes a folder in both.
+pub fn change_a_folder(edit volume: Volume, edit model: Model, edit rng: Rng) {
+  name = "folder {rng.below(8)}"
+  if model.folders.has(name) and rng.chance(0.3) {
+    volume.remove_folder(name)
+    model.folders.swap_remove(name)
+  } else {
+    model.folders[name] = random_query(edit rng)
+    volume.save_folder(name, model.folders[name])
+  }
+}
+
+// For each folder and each file in it, the folder's name and the file's id, and the file's name.
+pub type Members = Map<(Text, Int), Text>
+
+pub fn Model.members(self) -> Members {
+  var members = Members()
+  for folder, query in @folders {
+    for entry in @find(query) { members[(folder, entry.id)] = entry.name }
+  }
+
+  members
+}
+
+// Expects one notice for each difference between two listings of all the folders, and no others.
+pub fn expect_notices(notices: [Notice], before: Members, after: Members) {
+  var expected = List<Notice>()
+  for (folder, id), name in before {
+    if not after.has((folder, id)) { expected.push(Notice { folder, crossing: :left, id, name }) }
+  }
+
+  for (folder, id), name in after {
+    if not before.has((folder, id)) {
+      expected.push(Notice { folder, crossing: :entered, id, name })
+    }
+  }
+
+  expect notices.sorted_by(notice => (notice.folder[..], notice.id))
+    == expected.sorted_by(notice => (notice.folder[..], notice.id))
+}
+
+pub fn expect_same_folders(volume: Volume, model: Model) {
+  expect Map.of_pairs(volume.folders()) == model.folders
+  for name, query in model.folders { expect volume.list(name).files == model.find(query) }
 }
