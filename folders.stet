@@ -15,12 +15,18 @@ pub fn Volume.save_folder(edit self, name: Str, question: Query) fails Problem {
   }
 
   @folders[name] = Folder { question, wanted }
+  @store_folder(@folders.position(name) else panic("it was just put there"))
 }
 
 // Removes a folder, with a notice that each of its files has left. The files themselves stay.
 pub fn Volume.remove_folder(edit self, name: Str) fails Problem {
-  removed = @folders.swap_remove(name) else fail Problem.no_such_folder(name)
-  @announce(name, :left, removed.wanted)
+  position = @folders.position(name) else fail Problem.no_such_folder(name)
+  @announce(name, :left, @folders.value_at(position).wanted)
+
+  // The last folder moves into the gap, on the disk as in the map.
+  @folders.swap_remove(name)
+  folder_rows.remove(edit @store, @folders.size)
+  if position < @folders.size { @store_folder(position) }
 }
 
 fn Volume.announce(edit self, folder: Str, crossing: Crossing, wanted: Filter) {

@@ -3,8 +3,9 @@
 
 pub module
 
-part questions, folders
+part questions, folders, image
 
+import bytes { Bytes }
 import ./files/index { Index }
 import ./files/problem
 import ./files/range
@@ -17,6 +18,7 @@ import ./queries/query
 import ./queries/watch { Folder }
 import ./storage/disk { Disk, Reader }
 import ./storage/table { Table }
+import ./storage/tree { Tree }
 
 pub type BlockSize = disk.BlockSize
 pub type Kind = values.Kind
@@ -25,16 +27,15 @@ pub type Comparison = query.Comparison
 pub type Query = query.Query
 pub type Crossing = watch.Crossing
 pub type Notice = watch.Notice
+pub type Damaged = disk.Damaged
 pub type Problem = problem.Problem
 
 // A file's id stays the same when it's renamed, and is never given to another file.
 pub data File { id: Int, name: Text, size: Size, attributes: Map<Text, Value> }
 
-// A file's record and its contents are in separate tables, so that queries never read contents.
+// The schema and the folders are read from the disk once, and each change to them is written back.
 pub type Volume {
   store: Disk,
-  records: Table,
-  contents: Table,
   schema: Schema,
   folders: Map<Text, Folder> = Map(),
   notices: List<Notice> = [],
@@ -54,22 +55,27 @@ fn size_change(size: Int) -> Change {
 // Makes an empty volume, which grows as it's filled.
 pub fn Volume.new(block_size: BlockSize = 4096) -> Volume {
   var store = Disk(block_size)
-  records = Table(edit store)
-  contents = Table(edit store)
-  names = Index(edit store, [])
-  Volume { store, records, contents, schema: Schema(names) }
+  for expected in tables {
+    if Table(edit store) != expected { panic("a new disk's blocks are handed out in order") }
+  }
+
+  var volume = Volume { store, schema: Schema() }
+  volume.schema.at(record.name_id).index = Index(edit volume.store, [])
+  volume.store_attribute(record.name_id)
+  volume.store_attribute(record.size_id)
+  volume
 }
 
 pub fn Volume.block_count(self) -> Size { @store.block_count() }
 
 pub fn Volume.file_count(self) -> Int {
   var reader = @store.reader()
-  @records.size(edit reader)
+  records.size(edit reader)
 }
 
 // Adds an attribute that files may have. Declaring it again with the same kind does nothing.
 pub fn Volume.declare(edit self, attribute: Str, kind: Kind) fails Problem {
-  @schema.declare(attribute, kind)
+  @store_attribute(@schema.declare(attribute, kind))
 }
 
 // Makes a file, and returns its id. If an attribute is listed twice, its last value counts.
@@ -84,14 +90,14 @@ pub fn Volume.create(
   for (attribute, value) in attributes { changes.push(@schema.change(attribute, value)) }
 
   id = @store.new_serial()
-  @contents.put(edit @store, id, contents)
+  file_contents.put(edit @store, id, contents)
   @commit(id, none, Record { bytes: Record { bytes: [] }.changed(changes) })
   id
 }
 
 pub fn Volume.remove(edit self, name: Str) fails Problem {
   file = @open(name)
-  @contents.remove(edit @store, file.id)
+  file_contents.remove(edit @store, file.id)
   @commit(file.id, file.record(), none)
 }
 
@@ -119,14 +125,14 @@ pub fn Volume.update(edit self, name: Str, attributes: [(Str, Value?)]) fails Pr
 // Replaces a file's contents.
 pub fn Volume.write(edit self, name: Str, contents: [u8]) fails Problem {
   file = @open(name)
-  @contents.put(edit @store, file.id, contents)
+  file_contents.put(edit @store, file.id, contents)
   @change(file, [size_change(contents.size)])
 }
 
 pub fn Volume.append(edit self, name: Str, more: [u8]) fails Problem {
   file = @open(name)
   size = file.record().file_size()
-  @contents.append(edit @store, file.id, size, more)
+  file_contents.append(edit @store, file.id, size, more)
   @change(file, [size_change(size + more.size)])
 }
 
@@ -138,14 +144,14 @@ pub fn Volume.read(self, name: Str, start: Size = 0, limit: Size? = none) -> Lis
   if start >= size { return [] }
   end = if limit is some(count) { Size(min(start + count, size)) } else { size }
   var reader = @store.reader()
-  @contents.get_part(edit reader, file.id, start, end)
+  file_contents.get_part(edit reader, file.id, start, end)
 }
 
 pub fn Volume.file(self, name: Str) -> File? { @describe(try @lookup(name)) }
 
 pub fn Volume.file_by_id(self, id: Int) -> File? {
   var reader = @store.reader()
-  @describe(Stored { id, bytes: try @records.get(edit reader, id) })
+  @describe(Stored { id, bytes: try records.get(edit reader, id) })
 }
 
 fn Volume.describe(self, file: Stored) -> File {
@@ -166,7 +172,7 @@ fn Volume.lookup(self, name: Str) -> Stored? {
   var reader = @store.reader(), ids = List<Int>()
   names.add_ids(edit reader, range.exactly(name), edit ids)
   for id in ids {
-    bytes = @records.get(edit reader, id) else panic("an index only has files that exist")
+    bytes = records.get(edit reader, id) else panic("an index only has files that exist")
     if Record { bytes }.get(record.name_id) == name.bytes { return Stored { id, bytes } }
   }
 
@@ -188,16 +194,16 @@ fn Volume.change(edit self, file: Stored, changes: [Change]) {
 // Every change to a record comes through here. A file that doesn't exist has none.
 fn Volume.commit(edit self, id: Int, before: Record?, after: Record?) {
   if after is some(kept) {
-    @records.put(edit @store, id, kept.bytes)
+    records.put(edit @store, id, kept.bytes)
   } else {
-    @records.remove(edit @store, id)
+    records.remove(edit @store, id)
   }
 
-  @each_unshared(before, after, (edit store, tree, value) => {
-    if not tree.remove(edit store, value, id) { panic("an index has every value") }
+  @each_unshared(before, after, (edit store, held, value) => {
+    if not held.remove(edit store, value, id) { panic("an index has every value") }
   })
 
-  @each_unshared(after, before, (edit store, tree, value) => tree.add(edit store, value, id))
+  @each_unshared(after, before, (edit store, held, value) => held.add(edit store, value, id))
   @notices.append(watch.notices(@folders, id, before, after))
 }
 

@@ -63,5 +63,5 @@ test "an edit that's refused says why, and changes nothing" {
 
   volume.declare("year", :int)
   volume.rename("costs", "costs")
-  expect volume.store == evidence().store and volume.schema == evidence().schema
+  expect volume.image() == evidence().image() and volume.schema == evidence().schema
 }

@@ -31,18 +31,18 @@ pub fn Volume.scan(self, question: Query) -> Answer fails Problem {
 fn Volume.search(self, wanted: Filter) -> Answer {
   var reader = @store.reader(), used = List<AttributeId>()
   chosen = plan.choose(wanted, @schema, edit reader) else return @test_all(wanted, edit reader)
-  if chosen.files >= @records.size(edit reader) { return @test_all(wanted, edit reader) }
+  if chosen.files >= records.size(edit reader) { return @test_all(wanted, edit reader) }
 
   ids = chosen.candidates(edit reader, edit used)
   var answer = Answer { indexes: used.map(attribute => @schema.at(attribute).name) }
-  @records.each_of(edit reader, ids, (id, bytes) => answer.consider(wanted, id, Record { bytes }))
+  records.each_of(edit reader, ids, (id, bytes) => answer.consider(wanted, id, Record { bytes }))
   answer.blocks_read = reader.blocks_read
   answer
 }
 
 fn Volume.test_all(self, wanted: Filter, edit reader: Reader) -> Answer {
   var answer = Answer {}
-  @records.each(edit reader, (id, bytes) => answer.consider(wanted, id, Record { bytes }))
+  records.each(edit reader, (id, bytes) => answer.consider(wanted, id, Record { bytes }))
   answer.blocks_read = reader.blocks_read
   answer
 }
@@ -52,11 +52,12 @@ pub fn Volume.add_index(edit self, attribute: Str) fails Problem {
   indexed = @schema.id_of(attribute)
   if @schema.at(indexed).index is not none { return }
   var reader = @store.reader(), entries = List<(List<u8>, Int)>()
-  @records.each(edit reader, (id, bytes) => {
+  records.each(edit reader, (id, bytes) => {
     if Record { bytes }.get(indexed) is some(value) { entries.push((value, id)) }
   })
 
   @schema.at(indexed).index = Index(edit @store, entries)
+  @store_attribute(indexed)
 }
 
 // Frees an attribute's index, if it has one. The index of names can't be dropped.
@@ -64,6 +65,7 @@ pub fn Volume.drop_index(edit self, attribute: Str) fails Problem {
   indexed = @schema.id_of(attribute)
   if indexed == record.name_id { fail Problem.built_in(attribute) }
   if @schema.at(indexed).index.take() is some(dropped) { dropped.tree.destroy(edit @store) }
+  @store_attribute(indexed)
 }
 
 pub data Attribute { name: Text, kind: Kind, is_indexed: Bool }

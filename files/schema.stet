@@ -23,10 +23,10 @@ fn is_attribute_name(name: Str) -> Bool {
     and not keywords.has(name)
 }
 
-pub fn Schema.new(names: Index) -> Schema {
+pub fn Schema.new() -> Schema {
   Schema {
     attributes: Map.of_pairs([
-      ("name", Attribute { name: "name", kind: :text, index: names }),
+      ("name", Attribute { name: "name", kind: :text }),
       ("size", Attribute { name: "size", kind: :int }),
     ]),
   }
@@ -40,11 +40,12 @@ pub fn Schema.id_of(self, name: Str) -> AttributeId {
   Size(@attributes.position(name) else fail Problem.no_such_attribute(name))
 }
 
-// Adds an attribute, unless it's there already with the same kind.
-pub fn Schema.declare(edit self, name: Str, kind: Kind) {
+// Adds an attribute, unless it's there already with the same kind, and returns its id.
+pub fn Schema.declare(edit self, name: Str, kind: Kind) -> AttributeId {
   if not is_attribute_name(name) { fail Problem.bad_attribute_name(name) }
-  declared = @attributes.get_or_insert(name, Attribute { name, kind }).kind
-  if declared != kind { fail Problem.wrong_kind(name, declared) }
+  id = Size(@attributes.position_or_insert(name, Attribute { name, kind }))
+  if @at(id).kind != kind { fail Problem.wrong_kind(name, @at(id).kind) }
+  id
 }
 
 pub fn Attribute.encode(self, value: Value) -> List<u8> {

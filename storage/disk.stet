@@ -1,4 +1,5 @@
 // A simulated disk: numbered blocks of one size, which grows as blocks are needed.
+import crc
 
 // Positions inside a block are stored in 16 bits.
 pub type BlockSize = Int where 512 <= it <= 32_768
@@ -6,10 +7,19 @@ pub type BlockSize = Int where 512 <= it <= 32_768
 pub type Block = u32
 
 // Block 0 is the header. Each free block begins with the number of the next, or 0 if it's the last.
-const magic = "livefold"
-const block_size_at = 8
-const first_free_at = 12
-const serial_at = 16
+// The checksum covers all that follows it, and is only filled in when an image is made.
+const magic = "livefol1"
+const checksum_at = 8
+const block_size_at = 12
+const first_free_at = 16
+const serial_at = 20
+
+// Bytes that aren't a volume's image, with the part that's wrong.
+pub data Damaged { what: Text }
+
+Damaged is Shown {
+  fn text(self) -> Text { "the image is damaged: {@what} isn't as it should be" }
+}
 
 pub type Disk { pub readonly block_size: BlockSize, bytes: List<u8> }
 
@@ -18,6 +28,23 @@ pub fn Disk.new(block_size: BlockSize) -> Disk {
   bytes[..magic.size].copy_from(magic)
   bytes.store_le32(block_size_at, u32(block_size))
   Disk { block_size, bytes }
+}
+
+fn checksum(image: [u8]) -> u32 { crc.crc32c(0, image[block_size_at..]) }
+
+pub fn Disk.image(self) -> List<u8> {
+  var image = copy @bytes
+  image.store_le32(checksum_at, checksum(image))
+  image
+}
+
+pub fn Disk.load(take image: List<u8>) -> Disk {
+  if not image.starts_with(magic) { fail Damaged { what: "its start" } }
+  stated_size = image.le32(block_size_at) else fail Damaged { what: "its length" }
+  block_size = BlockSize.of(stated_size) else fail Damaged { what: "the block size" }
+  if image.size % block_size != 0 { fail Damaged { what: "its length" } }
+  if image.load_le32(checksum_at) != checksum(image) { fail Damaged { what: "its checksum" } }
+  Disk { block_size, bytes: image }
 }
 
 pub fn Disk.block_count(self) -> Size { @bytes.size / @block_size }

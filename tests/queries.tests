@@ -45,14 +45,16 @@ test "a mistaken query is refused, and not answered with nothing" {
   expect volume.scan(:compare("strength", :less, :real(0.0 / 0.0))) fails :wrong_kind(_, :real)
 }
 
-pub fn nested(depth: Int) -> Query {
+fn nested(depth: Int) -> Query {
   var query = Query.compare("year", :equal, :int(2025))
   for _ in 1..depth { query = :any_of([query]) }
   query
 }
 
 test "a query can be 64 levels deep, and no more" {
-  volume = model.empty_volume()
+  var volume = model.empty_volume()
   expect volume.scan(nested(64)).files.is_empty()
+  volume.save_folder("deep", nested(64))
+  expect Volume.mount(volume.image()).folders() == [("deep", nested(64))]
   expect volume.scan(nested(65)) fails :too_deep
 }
