@@ -38,12 +38,61 @@ fn Volume.store_folder(edit self, position: Int) {
 // Returns a copy of all the blocks. They hold everything but the notices that haven't been taken.
 pub fn Volume.image(self) -> List<u8> { @store.image() }
 
-// Opens a volume from an image.
+// Opens a volume from an image. All of it is checked first, so a volume that opens is sound, even
+// if its checksum was forged.
 pub fn Volume.mount(take image: List<u8>) -> Volume fails Damaged {
   store = Disk.load(image)
+  var checker = Audit(store)
+  for checked in [records, attribute_rows, folder_rows] { _ = checker.check_table(checked) }
+  content_sizes = checker.check_table(file_contents)
   attributes = load_schema(store)
+  index_sizes = List.filled_by(attributes.size(), id => {
+    attributes.at(Size(id)).index.map(held => checker.check_tree(held.tree))
+  })
+
+  checker.finish()
   folders = load_folders(store, attributes)
-  Volume { store, schema: attributes, folders }
+  volume = Volume { store, schema: attributes, folders }
+  volume.check_files(content_sizes, index_sizes)
+  volume
+}
+
+// Checks that each file has its contents, and that each index has its files and nothing else.
+fn Volume.check_files(self, content_sizes: [(Int, Int)], index_sizes: [Int?]) {
+  var reader = @store.reader(), sizes = List<(Int, Int)>(), names = Set<Text>()
+  var holders = List.filled(@schema.size(), 0)
+  records.each(edit reader, (id, stored) => {
+    file = Record { bytes: stored }
+    if not @is_sound(id, file) or not names.add(file.name()) { fail Damaged { what: "file {id}" } }
+    sizes.push((id, file.file_size()))
+    for field in file.fields() { holders[field.attribute] += 1 }
+  })
+
+  if sizes != content_sizes { fail Damaged { what: "the files' contents" } }
+  for id, size in index_sizes {
+    if size is some(entries) and entries != holders[id] { fail Damaged { what: "an index" } }
+  }
+}
+
+fn Volume.is_sound(self, id: Int, file: Record) -> Bool {
+  if not 1 <= id <= @store.last_serial() or not file.is_well_formed() { return false }
+  name = file.get(record.name_id) else return false
+  size = file.get(record.size_id) else return false
+  some(:int(byte_count)) = values.decode(:int, size) else return false
+  if name.is_empty() or Size.of(byte_count) is none { return false }
+
+  var reader = @store.reader()
+  for Field { attribute, value } in file.fields() {
+    if attribute >= @schema.size() or values.decode(@schema.at(attribute).kind, value) is none {
+      return false
+    }
+
+    if @schema.at(attribute).index is some(held) and not held.has(edit reader, value, id) {
+      return false
+    }
+  }
+
+  true
 }
 
 fn load_schema(store: Disk) -> Schema {
@@ -58,6 +107,7 @@ fn load_schema(store: Disk) -> Schema {
     attributes.at(position).index = row.index_root.map(root => Index { tree: Tree { root } })
   })
 
+  if attributes.at(record.name_id).index is none { fail Damaged { what: "the index of names" } }
   attributes
 }
 

@@ -9,13 +9,14 @@ import bytes { Bytes }
 import ./files/index { Index }
 import ./files/problem
 import ./files/range
-import ./files/record { AttributeId, Change, Record }
+import ./files/record { AttributeId, Change, Field, Record }
 import ./files/schema { Schema }
 import ./files/values
 import ./queries/filter { Filter }
 import ./queries/plan
 import ./queries/query
 import ./queries/watch { Folder }
+import ./storage/audit { Audit }
 import ./storage/disk { Disk, Reader }
 import ./storage/table { Table }
 import ./storage/tree { Tree }

@@ -55,6 +55,11 @@ pub fn Index.remove(self, edit store: Disk, value: [u8], id: Int) -> Bool {
   @tree.remove(edit store, Key { label, number: id })
 }
 
+pub fn Index.has(self, edit reader: Reader, value: [u8], id: Int) -> Bool {
+  label = label_of(value, reader.block_size())
+  @tree.get(edit reader, Key { label, number: id }) is not none
+}
+
 // Returns how many files `add_ids` would offer, and reads just two paths through the tree.
 pub fn Index.count(self, edit reader: Reader, values: Range) -> Int {
   if values.is_empty() { return 0 }

@@ -42,6 +42,13 @@ pub fn Record.fields(self) -> List<Field> {
   fields
 }
 
+// Whether these are bytes that `changed` could have written.
+pub fn Record.is_well_formed(self) -> Bool {
+  fields = @fields()
+  @changed([]) == @bytes
+    and every at in 1..fields.size { fields[at - 1].attribute < fields[at].attribute }
+}
+
 pub fn Record.name(self) -> Str {
   (@get(name_id) else panic("every file has a name")).utf8() else panic("a name is text")
 }

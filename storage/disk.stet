@@ -44,6 +44,7 @@ pub fn Disk.load(take image: List<u8>) -> Disk {
   block_size = BlockSize.of(stated_size) else fail Damaged { what: "the block size" }
   if image.size % block_size != 0 { fail Damaged { what: "its length" } }
   if image.load_le32(checksum_at) != checksum(image) { fail Damaged { what: "its checksum" } }
+  if Size.of(image.load_le64(serial_at)) is none { fail Damaged { what: "the last id" } }
   Disk { block_size, bytes: image }
 }
 
@@ -61,7 +62,7 @@ pub fn Disk.copy_block(edit self, source: Block, target: Block) {
 
 // Returns a block of zeros.
 pub fn Disk.allocate(edit self) -> Block {
-  reused = @bytes.load_le32(first_free_at)
+  reused = @first_free()
   if reused != 0 {
     @bytes.store_le32(first_free_at, @block(reused).load_le32(0))
     @block(reused).store_le32(0, 0)
@@ -77,15 +78,25 @@ pub fn Disk.allocate(edit self) -> Block {
 pub fn Disk.free(edit self, block: Block) {
   require block != 0
 
-  next = @bytes.load_le32(first_free_at)
+  next = @first_free()
   @block(block).fill(0)
   @block(block).store_le32(0, next)
   @bytes.store_le32(first_free_at, block)
 }
 
+pub fn Disk.first_free(self) -> Block { @bytes.load_le32(first_free_at) }
+
+// Returns the block that follows a free one in the list, or none if it wasn't left as a free one
+// is.
+pub fn Disk.next_free(self, block: Block) -> Block? {
+  if @block(block)[4..].all(byte => byte == 0) { @block(block).load_le32(0) } else { none }
+}
+
+pub fn Disk.last_serial(self) -> Int { Int(@bytes.load_le64(serial_at)) }
+
 // Returns 1, then 2 and so on, over the disk's whole life.
 pub fn Disk.new_serial(edit self) -> Int {
-  serial = Int(@bytes.load_le64(serial_at)) + 1
+  serial = @last_serial() + 1
   @bytes.store_le64(serial_at, u64(serial))
   serial
 }

@@ -81,6 +81,18 @@ inline fn Page.first_slot(self, lowest: Int, is_reached: fn(Key) -> Bool) -> Int
   low
 }
 
+// Whether every cell is whole and in its place, so that the methods above can't go out of range.
+pub fn Page.is_well_formed(self) -> Bool {
+  offsets_end = offset_at(@count())
+  if offsets_end > @bytes.size { return false }
+  for slot in 0..@count() {
+    if not offsets_end <= @start(slot) <= @end(slot) - label_at { return false }
+    if @value_start(slot) > @end(slot) { return false }
+  }
+
+  true
+}
+
 // The functions below change a page, so they take its block.
 
 pub fn clear(edit bytes: [u8], level: u16) {

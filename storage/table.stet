@@ -137,3 +137,29 @@ inline fn visit_row<E>(
   add_tails(edit tails, edit reader, id, edit row)
   visit(id, row)
 }
+
+// Returns each row's id and size, or none unless the trees' entries are just the pieces of whole
+// rows.
+internal fn Table.row_sizes(self, edit reader: Reader) -> List<(Int, Int)>? {
+  full = piece_size(reader.block_size())
+  var heads = @heads.cursor(edit reader)
+  var tails = @tails.cursor(edit reader)
+  var rows = List<(Int, Int)>()
+  heads.seek(edit reader, head_key(0))
+  tails.seek(edit reader, head_key(0))
+  while heads.next(edit reader) is some(head) {
+    if head.key.label.size > 0 or head.value.size > full { return none }
+    label = u64(head.key.number).be_bytes()
+    var last_size = head.value.size, number = 0
+    while last_size == full {
+      number += 1
+      piece = try tails.next(edit reader)
+      if piece.key != (Key { label, number }) { return none }
+      last_size = piece.value.size
+    }
+
+    rows.push((head.key.number, number * full + last_size))
+  }
+
+  if tails.next(edit reader) is none { rows } else { none }
+}

@@ -9,9 +9,9 @@ import ./page { Cell, Key, Page }
 // The root stays in the same block for the tree's whole life, so whoever stores it does so once.
 pub data Tree { root: Block }
 
-data Link { block: Block, entries: Int }
+internal data Link { block: Block, entries: Int }
 
-const link_size = 12
+internal const link_size = 12
 
 // The new right half of a page that was split, and the lowest key that belongs in it.
 data Split { label: List<u8>, number: Int, link: Link }
@@ -24,9 +24,9 @@ fn node_at(store: Disk, block: Block) -> Page { Page { bytes: store.block(block)
 
 fn read_node(edit reader: Reader, block: Block) -> Page { Page { bytes: reader.read(block) } }
 
-fn link_at(node: Page, slot: Int) -> Link {
+internal fn link_at(node: Page, slot: Int) -> Link {
   bytes = node.value(slot)
-  Link { block: bytes.load_le32(0), entries: Int(bytes.load_le64(4)) }
+  Link { block: bytes.load_le32(0), entries: Int.wrap(bytes.load_le64(4)) }
 }
 
 fn Link.bytes(self) -> [u8; link_size] {

@@ -1,4 +1,5 @@
 import random
+import ./audit { Audit }
 
 type Model = Map<(List<u8>, Int), List<u8>>
 
@@ -23,6 +24,10 @@ fn expect_same(tree: Tree, store: Disk, model: Model) {
 
   expect cursor.next(edit reader) is none
   expect tree.size(edit reader) == model.size
+
+  var checker = Audit(store)
+  expect checker.check_tree(tree) == model.size
+  checker.finish()
 }
 
 fn put_random(tree: Tree, edit store: Disk, edit model: Model, edit rng: random.Rng) {

@@ -1,3 +1,4 @@
+import crc
 import livefolders { Damaged, Volume }
 import random
 import ./model { Model }
@@ -44,4 +45,45 @@ test "nothing of a removed file's contents stays on the disk" {
   for name in ["a", "b", "c"] { volume.create(name, "{name} secret".repeat(300)) }
   volume.remove("b")
   expect volume.image().contains("a secret") and not volume.image().contains("b secret")
+}
+
+fn busy_image() -> List<u8> {
+  var rng = random.new(5), volume = model.empty_volume(), plain = Model {}
+  for attribute in ["topic", "year", "cited"] { volume.add_index(attribute) }
+  for _ in 0..3 { model.change_a_folder(edit volume, edit plain, edit rng) }
+  for _ in 0..50 { model.edit_at_random(edit volume, edit plain, edit rng) }
+  volume.drop_index("cited")
+  volume.image()
+}
+
+// Picks a byte that isn't padding. Half of them are in a block's header or its first offsets.
+fn telling_byte(busy: [u8], edit rng: random.Rng) -> Int {
+  if rng.chance(0.5) { return rng.below(busy.size / 512) * 512 + rng.below(28) }
+  start = rng.below(busy.size)
+  start + (busy[start..].find_where(byte => byte != 0) else 0)
+}
+
+test "a forged image is refused, or else it works like any other" (seed: u32) {
+  busy = busy_image()
+  var rng = random.new(seed)
+  for _ in 0..12 {
+    var image = copy busy
+    at = telling_byte(busy, edit rng)
+    image[at] = image[at] +% [u8(1), 255, 128, u8.wrap(rng.next())][rng.below(4)]
+    image.store_le32(8, crc.crc32c(0, image[12..]))
+    var volume = Volume.mount(image) catch _ { continue }
+
+    for attribute in volume.attributes() {
+      volume.save_folder("all", :has(attribute.name))
+      expect volume.list("all").files == volume.scan(:has(attribute.name)).files
+    }
+
+    volume.create("new", List.filled(2000, u8(1)))
+    for entry in volume.scan(:all_of([])).files {
+      expect volume.read(entry.name).size == (try volume.file(entry.name)).size
+      volume.remove(entry.name)
+    }
+
+    expect Volume.mount(volume.image()).file_count() == 0
+  }
 }
