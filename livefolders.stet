@@ -6,6 +6,7 @@ pub module
 part questions, folders, image
 
 import bytes { Bytes }
+import scan
 import ./files/index { Index }
 import ./files/problem
 import ./files/range
@@ -15,6 +16,7 @@ import ./files/values
 import ./queries/filter { Filter }
 import ./queries/plan
 import ./queries/query
+import ./queries/syntax
 import ./queries/watch { Folder }
 import ./storage/audit { Audit }
 import ./storage/disk { Disk, Reader }
@@ -29,6 +31,7 @@ pub type Query = query.Query
 pub type Crossing = watch.Crossing
 pub type Notice = watch.Notice
 pub type Damaged = disk.Damaged
+pub type ParseError = scan.ParseError
 pub type Problem = problem.Problem
 
 // A file's id stays the same when it's renamed, and is never given to another file.

@@ -1,6 +1,10 @@
 // Asking a volume which files match a query, and the indexes that make that cheap.
 part of livefolders
 
+// Reads a query such as `side = "against" and year >= 2024`. To put someone else's text in a query,
+// build the Query from its cases and not from a string.
+pub fn parse(text: Str) -> Query fails ParseError { syntax.parse(text) }
+
 pub data Entry { id: Int, name: Text }
 
 // The files that match, oldest first, and what it took to find them. `indexes` are those that gave

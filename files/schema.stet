@@ -16,7 +16,7 @@ pub fn is_word_char(c: Char) -> Bool {
 
 const keywords: List<Text> = ["and", "or", "not", "has"]
 
-fn is_attribute_name(name: Str) -> Bool {
+pub fn is_attribute_name(name: Str) -> Bool {
   name.size > 0
     and not name[0].is_digit()
     and name.chars.all(is_word_char)
