@@ -37,7 +37,7 @@ fn Volume.search(self, wanted: Filter) -> Answer {
   chosen = plan.choose(wanted, @schema, edit reader) else return @test_all(wanted, edit reader)
   if chosen.files >= records.size(edit reader) { return @test_all(wanted, edit reader) }
 
-  ids = chosen.candidates(edit reader, edit used)
+  ids = chosen.candidates(records, edit reader, edit used)
   var answer = Answer { indexes: used.map(attribute => @schema.at(attribute).name) }
   records.each_of(edit reader, ids, (id, bytes) => answer.consider(wanted, id, Record { bytes }))
   answer.blocks_read = reader.blocks_read

@@ -73,6 +73,12 @@ pub fn Index.count(self, edit reader: Reader, values: Range) -> Int {
   end - @tree.rank(edit reader, Key { label: labels.low, number: 0 })
 }
 
+// Guesses how many of a range's files are in one block.
+pub fn Index.files_per_block(self, edit reader: Reader, values: Range) -> Int {
+  labels = labels_of(values, reader.block_size())
+  @tree.entries_per_leaf(edit reader, Key { label: labels.low, number: 0 })
+}
+
 // Adds the id of each file whose value may be in the range.
 pub fn Index.add_ids(self, edit reader: Reader, values: Range, edit ids: List<Int>) {
   if values.is_empty() { return }

@@ -3,8 +3,10 @@
 // It starts at `low`, and stops short of `high` if there is one.
 pub data Range { low: List<u8> = [], high: List<u8>? = none }
 
-pub inline fn Range.has(self, value: [u8]) -> Bool {
-  not value.less(@low) and (if @high is some(high) { value.less(high) } else { true })
+pub inline fn Range.has(self, value: [u8]) -> Bool { not value.less(@low) and @ends_after(value) }
+
+inline fn Range.ends_after(self, value: [u8]) -> Bool {
+  if @high is some(high) { value.less(high) } else { true }
 }
 
 // Nothing sorts between a value and this.
@@ -35,11 +37,12 @@ pub fn Range.is_single(self) -> Bool {
     and high[@low.size] == 0
 }
 
-pub fn Range.intersection(self, other: Range) -> Range {
-  claim every value: [u8] { result.has(value) == (@has(value) and other.has(value)) }
+pub fn Range.intersection(take self, other: Range) -> Range {
+  claim every value: [u8] {
+    result.has(value) == ((old self).has(value) and other.has(value))
+  }
 
-  low = if @low.less(other.low) { other.low } else { @low }
-  high = @high else return Range { low, high: other.high }
-  other_high = other.high else return Range { low, high }
-  Range { low, high: if high.less(other_high) { high } else { other_high } }
+  if @low.less(other.low) { @low = other.low }
+  if other.high is some(high) and @ends_after(high) { @high = high }
+  self
 }

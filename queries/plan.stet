@@ -8,6 +8,7 @@ import ../files/range { Range }
 import ../files/record { AttributeId }
 import ../files/schema { Schema }
 import ../storage/disk { Reader }
+import ../storage/table { Table }
 import ./filter { Filter }
 
 // It offers at most `files` candidates.
@@ -51,9 +52,14 @@ fn look_up(
   Plan { source: :lookup(attribute, found, allowed), files: found.count(edit reader, allowed) }
 }
 
-// Returns the candidates' ids, in order and with no repeats. Each index that's read is added to
-// `used`.
-pub fn Plan.candidates(self, edit reader: Reader, edit used: List<AttributeId>) -> List<Int> {
+// Returns the ids of the candidates among the records, in order and with no repeats. Each index
+// that's read is added to `used`.
+pub fn Plan.candidates(
+  self,
+  records: Table,
+  edit reader: Reader,
+  edit used: List<AttributeId>,
+) -> List<Int> {
   claim terminates
 
   var ids = List<Int>()
@@ -62,11 +68,58 @@ pub fn Plan.candidates(self, edit reader: Reader, edit used: List<AttributeId>) 
       used.push_unique(attribute)
       found.add_ids(edit reader, allowed, edit ids)
     }
-    :union(parts) => for part in parts { ids.append(part.candidates(edit reader, edit used)) }
-    :intersection(parts) => return parts[0].candidates(edit reader, edit used)
+    :union(parts) => for part in parts {
+      ids.append(part.candidates(records, edit reader, edit used))
+    }
+    :intersection(parts) => {
+      ids = parts[0].candidates(records, edit reader, edit used)
+      for part in parts[1..] {
+        if not part.is_worth_reading(ids.size, records, edit reader) { continue }
+        keep_shared(edit ids, part.candidates(records, edit reader, edit used))
+      }
+    }
   }
 
   if not ids.is_sorted() { numbers.sort_ints(edit ids) }
   ids.dedup()
   ids
+}
+
+// With no more candidates than this, weighing another index takes about as many reads as they do.
+const few_candidates = 8
+
+// A block of an index covers hundreds of files, and each candidate may cost a block of its own. So
+// reading a second index often saves more than it costs. This guesses whether it will, supposing
+// that the attributes are unrelated.
+fn Plan.is_worth_reading(self, candidates: Int, records: Table, edit reader: Reader) -> Bool {
+  if candidates <= few_candidates { return false }
+  all_files = F64(records.size(edit reader))
+  record_blocks = all_files / F64(records.rows_per_block(edit reader))
+  remaining = F64(candidates) * F64(@files) / all_files
+  saved = blocks_hit(F64(candidates), record_blocks) - blocks_hit(remaining, record_blocks)
+  @blocks(edit reader) < saved
+}
+
+// How many of the blocks some files that are chosen at random are likely to be in.
+fn blocks_hit(files: F64, blocks: F64) -> F64 { blocks * (1.0 - (-files / blocks).exp()) }
+
+// Guesses how many blocks of indexes it reads.
+fn Plan.blocks(self, edit reader: Reader) -> F64 {
+  claim terminates
+
+  match @source {
+    :lookup(_, found, allowed) =>
+      1.0 + F64(@files) / F64(found.files_per_block(edit reader, allowed))
+    :union(parts) => parts.sum(part => part.blocks(edit reader))
+    :intersection(parts) => parts[0].blocks(edit reader)
+  }
+}
+
+// Keeps the ids that are also among the others. Both are in order.
+fn keep_shared(edit ids: List<Int>, others: [Int]) {
+  var at = 0
+  ids.retain(id => {
+    while at < others.size and others[at] < id { at += 1 }
+    at < others.size and others[at] == id
+  })
 }

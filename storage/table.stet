@@ -21,6 +21,11 @@ pub fn Table.new(edit store: Disk) -> Table {
 
 pub fn Table.size(self, edit reader: Reader) -> Int { @heads.size(edit reader) }
 
+// Guesses how many rows start in one block.
+pub fn Table.rows_per_block(self, edit reader: Reader) -> Int {
+  @heads.entries_per_leaf(edit reader, head_key(0))
+}
+
 // Adds a row, or replaces it.
 pub fn Table.put(self, edit store: Disk, id: Int, row: [u8]) {
   @put_from(edit store, id, 0, row)

@@ -73,6 +73,17 @@ pub fn Tree.rank(self, edit reader: Reader, key: Key) -> Int {
   before + node.find(key)
 }
 
+// Guesses how many entries a leaf holds, from those around the key. It's at least 1.
+pub fn Tree.entries_per_leaf(self, edit reader: Reader, key: Key) -> Int {
+  var node = read_node(edit reader, @root)
+  if node.is_leaf() { return max(node.count(), 1) }
+  while node.level() > 1 {
+    node = read_node(edit reader, link_at(node, node.find_child(key)).block)
+  }
+
+  entries_before(node, node.count()) / node.count()
+}
+
 pub fn Tree.get(self, edit reader: Reader, key: Key) -> [u8]? {
   from reader
 

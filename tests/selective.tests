@@ -49,6 +49,13 @@ test "a selective query starts from its best index, and reads little" {
     expect found.blocks_read * 10 <= scanned.blocks_read
   }
 
+  // Neither condition is selective alone, so the second index narrows what the first one offers.
+  both = Query.all_of([below("year", 40), below("topic", 20), at_least("side", 0)])
+  narrowed = volume.find(both)
+  expect narrowed.files == volume.scan(both).files and narrowed.indexes == ["topic", "year"]
+  expect narrowed.files_tested == narrowed.files.size
+  expect narrowed.blocks_read * 10 <= volume.scan(both).blocks_read
+
   // An index that rules nothing out isn't worth reading.
   expect volume.find(:has("year")).indexes.is_empty()
 }
