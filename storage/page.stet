@@ -3,14 +3,18 @@
 //   level, count | offset 0, offset 1, … | zeros | …, cell 1, cell 0
 //
 // Cells are packed in key order from the end of the block, so each ends where the one before it
-// starts, and adding one after the last moves nothing. A cell is the size of its key's label, the
-// label, the key's number and then the value. A block of zeros is an empty leaf.
+// starts, and adding one after the last moves nothing. A block of zeros is an empty leaf.
+//
+// A cell is a 16-bit tag, its key's label, its key's number and then its value. The number takes
+// only the bytes that it needs, and the tag has the sizes of both.
 
 const count_at = 2
 const header_size = 4
 const offset_size = 2
-const label_at = 2
-const number_size = 8
+const tag_size = 2
+
+// A tag's low bits are the number's size less one, and the rest are the label's size.
+const width_bits = 3
 
 // Keys are ordered by label, and then by number. An index uses a value and a file's id.
 pub data Key { label: [u8], number: Int }
@@ -21,10 +25,12 @@ pub fn Key.is_before(self, other: Key) -> Bool {
   if @label == other.label { @number < other.number } else { @label.less(other.label) }
 }
 
+fn number_size(number: Int) -> Int { (Int((u64.wrap(number) | 1).bit_width()) + 7) / 8 }
+
+pub fn Key.size(self) -> Int { @label.size + number_size(@number) }
+
 // The bytes that a cell takes from its page, with its offset.
-pub fn Cell.size(self) -> Int {
-  offset_size + label_at + @key.label.size + number_size + @value.size
-}
+pub fn Cell.size(self) -> Int { offset_size + tag_size + @key.size() + @value.size }
 
 // A block that's being read as a page.
 pub data Page { bytes: [u8] }
@@ -48,15 +54,22 @@ fn Page.end(self, slot: Int) -> Int {
   if slot == 0 { @bytes.size } else { @start(slot - 1) }
 }
 
-fn Page.value_start(self, slot: Int) -> Int {
+// Returns where a cell's label, its number and its value start.
+inline fn Page.layout(self, slot: Int) -> (Int, Int, Int) {
   at = @start(slot)
-  at + label_at + @bytes.load_le16(at) + number_size
+  tag = Int(@bytes.load_le16(at))
+  number_at = at + tag_size + (tag >> width_bits)
+  (at + tag_size, number_at, number_at + (tag & ((1 << width_bits) - 1)) + 1)
 }
 
+fn Page.value_start(self, slot: Int) -> Int { @layout(slot).2 }
+
 pub inline fn Page.key(self, slot: Int) -> Key {
-  at = @start(slot)
-  number_at = at + label_at + @bytes.load_le16(at)
-  Key { label: @bytes[at + label_at..number_at], number: Int.wrap(@bytes.load_le64(number_at)) }
+  (label_at, number_at, value_at) = @layout(slot)
+
+  // The header, an offset and the tag come before any number, so there are always 8 bytes to load.
+  number = @bytes.load_le64(value_at - 8) >> (64 - 8 * (value_at - number_at))
+  Key { label: @bytes[label_at..number_at], number: Int.wrap(number) }
 }
 
 pub fn Page.value(self, slot: Int) -> [u8] { @bytes[@value_start(slot)..@end(slot)] }
@@ -86,7 +99,7 @@ pub fn Page.is_well_formed(self) -> Bool {
   offsets_end = offset_at(@count())
   if offsets_end > @bytes.size { return false }
   for slot in 0..@count() {
-    if not offsets_end <= @start(slot) <= @end(slot) - label_at { return false }
+    if not offsets_end <= @start(slot) <= @end(slot) - tag_size { return false }
     if @value_start(slot) > @end(slot) { return false }
   }
 
@@ -114,11 +127,13 @@ pub fn insert(edit bytes: [u8], slot: Int, added: Cell) {
   bytes.store_le16(offset_at(slot), u16(at))
   bytes.store_le16(count_at, u16(count + 1))
 
-  number_at = at + label_at + added.key.label.size
-  bytes.store_le16(at, u16(added.key.label.size))
-  bytes[at + label_at..number_at].copy_from(added.key.label)
-  bytes.store_le64(number_at, u64.wrap(added.key.number))
-  bytes[number_at + number_size..at + size].copy_from(added.value)
+  Key { label, number } = added.key
+  width = number_size(number)
+  number_at = at + tag_size + label.size
+  bytes.store_le16(at, u16((label.size << width_bits) | (width - 1)))
+  bytes[at + tag_size..number_at].copy_from(label)
+  bytes[number_at..number_at + width].copy_from(u64.wrap(number).le_bytes()[..width])
+  bytes[number_at + width..at + size].copy_from(added.value)
 }
 
 pub fn push(edit bytes: [u8], added: Cell) {

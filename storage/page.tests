@@ -44,3 +44,12 @@ test "keys are found by label, and then by number" {
     expect Page { bytes }.find(wanted) == slot and Page { bytes }.find_child(wanted) == child
   }
 }
+
+test "a number of any width reads back, even from the lowest cell of a full page" {
+  number = each(0, 255, 256, 1 << 56, Int.max_value(), -1)
+  var bytes = [u8(0); 512]
+  added = Key { label: [], number }
+  value = List.filled(504 - added.size(), u8(9))
+  push(edit bytes, Cell { key: added, value })
+  expect Page { bytes }.room() == 0 and Page { bytes }.cell(0) == Cell { key: added, value }
+}

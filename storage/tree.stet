@@ -17,7 +17,7 @@ internal const link_size = 12
 data Split { label: List<u8>, number: Int, link: Link }
 
 // The most that an entry's label and value may add up to. Four such cells fit in a page, with
-// their links, so both halves of a split have room.
+// their links, so both halves of a split have room. A label's size also fits in a cell's tag.
 pub fn max_entry_size(block_size: BlockSize) -> Int { block_size / 4 - 32 }
 
 fn node_at(store: Disk, block: Block) -> Page { Page { bytes: store.block(block) } }
@@ -245,7 +245,7 @@ fn try_merge(edit store: Disk, parent: Block, slot: Int) -> Bool {
   // A branch's first key starts to matter once it isn't first, so it takes the parent's.
   source = node_at(store, right.block)
   first_key = if source.is_leaf() { source.key(0) } else { node_at(store, parent).key(slot) }
-  growth = first_key.label.size - source.key(0).label.size
+  growth = first_key.size() - source.key(0).size()
   if source.used() + growth > node_at(store, left).room() { return false }
 
   label = copy first_key.label

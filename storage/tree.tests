@@ -51,13 +51,13 @@ test "a tree holds what a map would, in order" (seed: u32) {
   expect tree.rank(edit reader, key_of(pair)) == model.count((other, _) => other < pair)
 }
 
-// Such a cell takes 13 bytes, so 3,900 of them would just fill 100 leaves.
+// Such a cell takes 7 bytes, so 7,200 of them would just fill 100 leaves.
 test "rising numbers fill their pages, and falling ones fill half" {
   (labels, is_rising, max_blocks) = each((1, true, 110), (5, true, 125), (1, false, 230))
   var store = Disk(512)
   tree = Tree(edit store)
-  for n in 0..3900 {
-    number = if is_rising { n } else { 3900 - n }
+  for n in 0..7200 {
+    number = if is_rising { n } else { 7200 - n }
     tree.put(edit store, Key { label: [u8(n % labels)], number }, [])
   }
 

@@ -87,3 +87,9 @@ test "a forged image is refused, or else it works like any other" (seed: u32) {
     expect Volume.mount(volume.image()).file_count() == 0
   }
 }
+
+test "the largest blocks can index the longest labels" {
+  var volume = Volume(32_768)
+  for n in 0..100 { volume.create("{n}".pad_end(4090 + n, '.')) }
+  expect Volume.mount(volume.image()).find(:starts_with("name", "7")).files.size == 11
+}
