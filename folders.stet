@@ -6,7 +6,7 @@ part of livefolders
 pub fn Volume.save_folder(edit self, name: Str, question: Query) fails Problem {
   if name.is_empty() { fail Problem.empty_name }
   wanted = Filter(question, @schema)
-  if @folders.get(name) is some(replaced) {
+  if @folders.by_name.get(name) is some(replaced) {
     was_wanted = copy replaced.wanted
     @announce(name, :left, filter.difference(was_wanted, wanted))
     @announce(name, :entered, filter.difference(wanted, was_wanted))
@@ -14,19 +14,18 @@ pub fn Volume.save_folder(edit self, name: Str, question: Query) fails Problem {
     @announce(name, :entered, wanted)
   }
 
-  @folders[name] = Folder { question, wanted }
-  @store_folder(@folders.position(name) else panic("it was just put there"))
+  @store_folder(@folders.put(name, question, wanted))
 }
 
 // Removes a folder, with a notice that each of its files has left. The files themselves stay.
 pub fn Volume.remove_folder(edit self, name: Str) fails Problem {
-  position = @folders.position(name) else fail Problem.no_such_folder(name)
-  @announce(name, :left, @folders.value_at(position).wanted)
+  position = @folders.by_name.position(name) else fail Problem.no_such_folder(name)
+  @announce(name, :left, @folders.by_name.value_at(position).wanted)
 
-  // The last folder moves into the gap, on the disk as in the map.
-  @folders.swap_remove(name)
-  folder_rows.remove(edit @store, @folders.size)
-  if position < @folders.size { @store_folder(position) }
+  // The last folder moves into the gap, on the disk as in memory.
+  @folders.remove(name)
+  folder_rows.remove(edit @store, @folders.by_name.size)
+  if position < @folders.by_name.size { @store_folder(position) }
 }
 
 fn Volume.announce(edit self, folder: Str, crossing: Crossing, wanted: Filter) {
@@ -37,12 +36,12 @@ fn Volume.announce(edit self, folder: Str, crossing: Crossing, wanted: Filter) {
 
 // Returns the files that are in a folder now.
 pub fn Volume.list(self, folder: Str) -> Answer fails Problem {
-  @search((@folders.get(folder) else fail Problem.no_such_folder(folder)).wanted)
+  @search((@folders.by_name.get(folder) else fail Problem.no_such_folder(folder)).wanted)
 }
 
 // Returns each folder's name and query, in order of name.
 pub fn Volume.folders(self) -> List<(Text, Query)> {
-  @folders.map((name, folder) => (name, folder.question)).sorted_by(pair => pair.0[..])
+  @folders.by_name.map((name, folder) => (name, folder.question)).sorted_by(pair => pair.0[..])
 }
 
 // Returns the notices since the last call, oldest first. They're kept in memory until they're

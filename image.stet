@@ -26,8 +26,8 @@ fn Volume.store_attribute(edit self, id: AttributeId) {
 
 fn Volume.store_folder(edit self, position: Int) {
   row = FolderRow {
-    name: @folders.key_at(position),
-    question: @folders.value_at(position).question,
+    name: @folders.by_name.key_at(position),
+    question: @folders.by_name.value_at(position).question,
   }
 
   var encoded = List<u8>()
@@ -111,13 +111,14 @@ fn load_schema(store: Disk) -> Schema {
   attributes
 }
 
-fn load_folders(store: Disk, attributes: Schema) -> Map<Text, Folder> {
-  var reader = store.reader(), folders = Map<Text, Folder>()
+fn load_folders(store: Disk, attributes: Schema) -> Folders {
+  var reader = store.reader(), folders = Folders()
   folder_rows.each(edit reader, (id, encoded) => {
     row = bytes.try_decode<FolderRow>(encoded) else fail Damaged { what: "a folder" }
     wanted = Filter(row.question, attributes) catch _ { fail Damaged { what: "a folder's query" } }
-    if id != folders.size or folders.has(row.name) { fail Damaged { what: "the list of folders" } }
-    folders[row.name] = Folder { question: row.question, wanted }
+    if id != folders.by_name.size or folders.put(row.name, row.question, wanted) != id {
+      fail Damaged { what: "the list of folders" }
+    }
   })
 
   folders

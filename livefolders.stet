@@ -17,7 +17,7 @@ import ./queries/filter { Filter }
 import ./queries/plan
 import ./queries/query
 import ./queries/syntax
-import ./queries/watch { Folder }
+import ./queries/watch { Folders }
 import ./storage/audit { Audit }
 import ./storage/disk { Disk, Reader }
 import ./storage/table { Table }
@@ -41,7 +41,7 @@ pub data File { id: Int, name: Text, size: Size, attributes: Map<Text, Value> }
 pub type Volume {
   store: Disk,
   schema: Schema,
-  folders: Map<Text, Folder> = Map(),
+  folders: Folders = Folders(),
   notices: List<Notice> = [],
 }
 
@@ -208,7 +208,7 @@ fn Volume.commit(edit self, id: Int, before: Record?, after: Record?) {
   })
 
   @each_unshared(after, before, (edit store, held, value) => held.add(edit store, value, id))
-  @notices.append(watch.notices(@folders, id, before, after))
+  @notices.append(@folders.notices(id, before, after))
 }
 
 // Visits each indexed value that the first record has and the second doesn't.

@@ -59,6 +59,16 @@ test "a rename moves a file between folders that ask about names" {
   expect volume.take_notices() == [notice(:entered, 1, "new/draft"), notice(:left, 1, "new/draft")]
 }
 
+test "one edit gives one notice for each folder, in order of name" {
+  var volume = watched()
+  volume.save_folder("either", livefolders.parse(`topic = "coal" or year = 2030 or topic = "coal"`))
+  volume.update("costs", [("topic", Value.text("coal")), ("year", Value.int(2030))])
+  expect volume.take_notices() == [
+    Notice { folder: "either", crossing: :entered, id: 1, name: "costs" },
+    notice(:left, 1, "costs"),
+  ]
+}
+
 test "a folder that's refused leaves the old one as it was" {
   var volume = watched()
   expect volume.save_folder("recent", :has("yeer")) fails :no_such_attribute("yeer")
