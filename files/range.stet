@@ -10,17 +10,67 @@ inline fn Range.ends_after(self, value: [u8]) -> Bool {
 }
 
 // Nothing sorts between a value and this.
-fn just_after(value: [u8]) -> List<u8> { concat([value, [0]]) }
+fn just_after(value: [u8]) -> List<u8> {
+  claim every other: [u8] { other.less(result) == not value.less(other) }
 
-pub fn exactly(value: [u8]) -> Range { Range { low: value, high: just_after(value) } }
+  next = concat([value, [0]])
+  prove every other: [u8] { other.less(next) == not value.less(other) } by {
+    nothing_between(value, next, other)
+  }
 
-pub fn below(value: [u8]) -> Range { Range { high: value } }
+  next
+}
 
-pub fn at_most(value: [u8]) -> Range { Range { high: just_after(value) } }
+proof fn nothing_between(value: [u8], next: [u8], other: [u8]) {
+  require next == value + [0]
 
-pub fn above(value: [u8]) -> Range { Range { low: just_after(value) } }
+  claim other.less(next) == not value.less(other)
 
-pub fn at_least(value: [u8]) -> Range { Range { low: value } }
+  if other.size >= value.size and other[..value.size] == value {
+    less_past(other, next, value.size)
+    less_past(value, other, value.size)
+    if other.size > value.size and other[value.size] == 0 { less_past(other, next, value.size + 1) }
+  } else {
+    shared = min(other.size, value.size)
+    if other[..shared] == value[..shared] {
+      less_past(other, next, shared)
+      less_past(value, other, shared)
+    } else {
+      less_before(other, next, shared)
+      less_before(value, other, shared)
+    }
+  }
+}
+
+pub fn exactly(value: [u8]) -> Range {
+  claim every other: [u8] { result.has(other) == (other == value) }
+
+  Range { low: value, high: just_after(value) }
+}
+
+pub fn below(value: [u8]) -> Range {
+  claim every other: [u8] { result.has(other) == (other.less(value)) }
+
+  Range { high: value }
+}
+
+pub fn at_most(value: [u8]) -> Range {
+  claim every other: [u8] { result.has(other) == (not value.less(other)) }
+
+  Range { high: just_after(value) }
+}
+
+pub fn above(value: [u8]) -> Range {
+  claim every other: [u8] { result.has(other) == (value.less(other)) }
+
+  Range { low: just_after(value) }
+}
+
+pub fn at_least(value: [u8]) -> Range {
+  claim every other: [u8] { result.has(other) == (not other.less(value)) }
+
+  Range { low: value }
+}
 
 // This is for texts, in which the byte 0xff never appears.
 pub fn starting_with(prefix: Str) -> Range {

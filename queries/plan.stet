@@ -19,8 +19,6 @@ type Source = lookup(AttributeId, Index, Range) | union(List<Plan>) | intersecti
 
 // Returns none if the indexes can't find every match.
 pub fn choose(wanted: Filter, attributes: Schema, edit reader: Reader) -> Plan? {
-  claim terminates
-
   match wanted {
     :within(attribute, allowed) => look_up(attribute, allowed, attributes, edit reader)
     :contains(attribute, _) => look_up(attribute, Range {}, attributes, edit reader)
@@ -60,8 +58,6 @@ pub fn Plan.candidates(
   edit reader: Reader,
   edit used: List<AttributeId>,
 ) -> List<Int> {
-  claim terminates
-
   var ids = List<Int>()
   match @source {
     :lookup(attribute, found, allowed) => {
@@ -105,8 +101,6 @@ fn blocks_hit(files: F64, blocks: F64) -> F64 { blocks * (1.0 - (-files / blocks
 
 // Guesses how many blocks of indexes it reads.
 fn Plan.blocks(self, edit reader: Reader) -> F64 {
-  claim terminates
-
   match @source {
     :lookup(_, found, allowed) =>
       1.0 + F64(@files) / F64(found.files_per_block(edit reader, allowed))
