@@ -25,21 +25,6 @@ proof fn nothing_between(value: [u8], next: [u8], other: [u8]) {
   require next == value + [0]
 
   claim other.less(next) == not value.less(other)
-
-  if other.size >= value.size and other[..value.size] == value {
-    less_past(other, next, value.size)
-    less_past(value, other, value.size)
-    if other.size > value.size and other[value.size] == 0 { less_past(other, next, value.size + 1) }
-  } else {
-    shared = min(other.size, value.size)
-    if other[..shared] == value[..shared] {
-      less_past(other, next, shared)
-      less_past(value, other, shared)
-    } else {
-      less_before(other, next, shared)
-      less_before(value, other, shared)
-    }
-  }
 }
 
 pub fn exactly(value: [u8]) -> Range {
