@@ -203,23 +203,14 @@ fn Volume.commit(edit self, id: Int, before: Record?, after: Record?) {
     records.remove(edit @store, id)
   }
 
-  @each_unshared(before, after, (edit store, held, value) => {
-    if not held.remove(edit store, value, id) { panic("an index has every value") }
+  record.each_difference(before, after, (attribute, old_value, new_value) => {
+    held = @schema.at(attribute).index else return
+    if old_value is some(value) and not held.remove(edit @store, value, id) {
+      panic("an index has every value")
+    }
+
+    if new_value is some(value) { held.add(edit @store, value, id) }
   })
 
-  @each_unshared(after, before, (edit store, held, value) => held.add(edit store, value, id))
   @notices.append(@folders.notices(id, before, after))
-}
-
-// Visits each indexed value that the first record has and the second doesn't.
-fn Volume.each_unshared(
-  edit self,
-  first: Record?,
-  second: Record?,
-  visit: fn(edit Disk, Index, [u8]),
-) {
-  for field in (first else return).fields() {
-    found = @schema.at(field.attribute).index else continue
-    if second?.get(field.attribute) != field.value { visit(edit @store, found, field.value) }
-  }
 }

@@ -80,3 +80,24 @@ pub fn Record.changed(self, changes: [Change]) -> List<u8> {
 
   bytes
 }
+
+// Visits each attribute that the two records differ on, with its value in each.
+pub fn each_difference(first: Record?, second: Record?, visit: fn(AttributeId, [u8]?, [u8]?)) {
+  others = second.map(found => found.fields()) else []
+  var at = 0
+  for field in first.map(found => found.fields()) else [] {
+    while at < others.size and others[at].attribute < field.attribute {
+      visit(others[at].attribute, none, others[at].value)
+      at += 1
+    }
+
+    if at < others.size and others[at].attribute == field.attribute {
+      if others[at].value != field.value { visit(field.attribute, field.value, others[at].value) }
+      at += 1
+    } else {
+      visit(field.attribute, field.value, none)
+    }
+  }
+
+  for added in others[at..] { visit(added.attribute, none, added.value) }
+}

@@ -25,3 +25,25 @@ test "a record holds what a map would" (batches: List<List<(Pick, Repeats?)>>) {
     }
   }
 }
+
+fn record_of(picks: [(Pick, Bool)]) -> List<u8> {
+  Record { bytes: [] }.changed(picks.map(((pick, bit)) => Change {
+    attribute: attributes[pick],
+    value: [u8(bit)].list(),
+  }))
+}
+
+test "each difference is visited once, and nothing else" (
+  a: List<(Pick, Bool)>,
+  b: List<(Pick, Bool)>,
+) {
+  (first_bytes, second_bytes) = (record_of(a), record_of(b))
+  (first, second) = (Record { bytes: first_bytes }, Record { bytes: second_bytes })
+  var visited = List<AttributeId>()
+  each_difference(first, second, (attribute, in_first, in_second) => {
+    expect in_first == first.get(attribute) and in_second == second.get(attribute)
+    visited.push(attribute)
+  })
+
+  expect visited == attributes.filter(attribute => first.get(attribute) != second.get(attribute))
+}
