@@ -13,3 +13,14 @@
 4. A selective query starts from its most selective index, and reads a small fraction of the volume.
 5. What I store is what I read back, even from a copy of the blocks alone.
 6. A call that's refused changes nothing.
+
+## Other rules
+- An attribute has to be declared before a file or a query uses it, and can't be removed or given another kind. Its name is a word of letters, digits and underscores that doesn't start with a digit, and isn't `and`, `or`, `not` or `has`.
+- Names of files and folders are any text that isn't empty. Texts are compared byte by byte, so case matters.
+- A rename onto a name that's taken is refused.
+- A whole number up to 2^53 is accepted for a real attribute. NaN is refused, and -0 is stored as 0.
+- A query can be nested 64 levels deep, and can be any width.
+- A notice has the name that the file had while it was in the folder. One edit's notices come in order of their folders' names.
+- Notices that haven't been taken aren't in an image, and mounting gives none. List a folder to learn where it starts.
+- A read past the end of a file returns the bytes that there are.
+- The blocks of removed files and dropped indexes are wiped and reused, but the volume never shrinks. A removed name or indexed value may linger in a tree's branches, so an image isn't proof against recovering those.

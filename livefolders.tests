@@ -65,3 +65,8 @@ test "an edit that's refused says why, and changes nothing" {
   volume.rename("costs", "costs")
   expect volume.image() == evidence().image() and volume.schema == evidence().schema
 }
+
+test "a refusal can be shown to a person" {
+  expect "{Problem.wrong_kind("year", :int)}" == "the attribute year takes int values"
+  expect "{Damaged { what: "block 7" }}" == "the image is damaged: block 7 isn't as it should be"
+}
