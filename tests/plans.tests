@@ -1,0 +1,76 @@
+// A second index is only worth reading on a large volume, for a query that neither index narrows
+// much alone. The small random volumes of the other tests hardly ever get that far.
+import livefolders { Query, Value, Volume }
+import random { Rng }
+import ./model { Model, PlainFile }
+
+const labels: List<Text> = ["a", "b", "c", "d"]
+const value_count = 30
+
+// A label's values have no pattern, and one file in ten lacks it.
+fn filled(edit rng: Rng) -> (Volume, Model) {
+  var volume = Volume(512), plain = Model {}
+  for label in labels { volume.declare(label, :int) }
+  for n in 0..1000 {
+    var attributes = Map<Text, Value>()
+    for label in labels {
+      if rng.chance(0.9) { attributes[label] = :int(rng.below(value_count)) }
+    }
+
+    id = volume.create("card {n}", "", attributes.map((key, value) => (key[..], value)))
+    plain.files.push(PlainFile { id, name: "card {n}", contents: [], attributes })
+  }
+
+  for label in labels { volume.add_index(label) }
+  (volume, plain)
+}
+
+fn narrow_condition(edit rng: Rng) -> Query {
+  label = labels[rng.below(labels.size)]
+  match rng.below(4) {
+    0 => :compare(label, :less, :int(1 + rng.below(3)))
+    1 => :compare(label, :greater, :int(value_count - 2 - rng.below(3)))
+    else => :compare(label, :equal, :int(rng.below(value_count)))
+  }
+}
+
+fn narrow_query(edit rng: Rng, depth: Int) -> Query {
+  if depth == 0 or rng.chance(0.3) { return narrow_condition(edit rng) }
+  var parts = List.filled_by(2 + rng.below(2), _ => narrow_query(edit rng, depth - 1))
+  if rng.chance(0.7) { return :any_of(parts) }
+  if rng.chance(0.5) { parts[0] = :none_of([parts[0]]) }
+  :all_of(parts)
+}
+
+test "an `or` that's read as the second index offers all of its sides" {
+  var rng = random.new(1)
+  (volume, plain) = filled(edit rng)
+  query = livefolders.parse(`a < 2 and (b < 2 or c < 2)`)
+  found = volume.find(query)
+  expect found.indexes == ["a", "b", "c"] and found.files == plain.find(query)
+  for side in [`a < 2 and b < 2 and not c < 2`, `a < 2 and c < 2 and not b < 2`] {
+    expect plain.find(livefolders.parse(side)).size > 0
+  }
+}
+
+test "a plan that reads several indexes keeps every match, as indexes are dropped" (seed: u32) {
+  set_time_limit(120s)
+  var rng = random.new(seed), narrowed = 0
+  var (volume, plain) = filled(edit rng)
+  cases = List.filled_by(30, _ => {
+    query = Query.all_of([narrow_condition(edit rng), narrow_query(edit rng, 2)])
+    (query, plain.find(query))
+  })
+
+  for (query, expected) in cases {
+    found = volume.find(query)
+    expect found.files == expected
+    if found.indexes.size >= 2 and expected.size > 0 { narrowed += 1 }
+  }
+
+  // If the planner stopped reading further indexes here, this test would no longer cover them.
+  expect narrowed >= 3
+
+  volume.drop_index(labels[rng.below(labels.size)])
+  for (query, expected) in cases { expect volume.find(query).files == expected }
+}
