@@ -69,6 +69,16 @@ test "one edit gives one notice for each folder, in order of name" {
   ]
 }
 
+test "the order of notices is that of the names' bytes, and not of their lengths or their saving" {
+  var volume = model.empty_volume()
+  for name in ["b", "é", "a b", "9", "B", "a", "10"] {
+    volume.save_folder(name, if name.size == 1 { :has("year") } else { recent_nuclear })
+  }
+
+  volume.create("costs", "", [("topic", :text("nuclear")), ("year", :int(2025))])
+  expect volume.take_notices().map(each => each.folder) == ["10", "9", "B", "a", "a b", "b", "é"]
+}
+
 test "a folder that's refused leaves the old one as it was" {
   var volume = watched()
   expect volume.save_folder("recent", :has("yeer")) fails :no_such_attribute("yeer")

@@ -201,9 +201,12 @@ pub fn toggle_an_index(edit volume: Volume, edit rng: Rng) {
   }
 }
 
+// Their order by bytes isn't their order by length, or by letters alone.
+const folder_names: List<Text> = ["10", "9", "B", "a", "a b", "aa", "b", "é"]
+
 // Saves, changes or removes a folder in both.
 pub fn change_a_folder(edit volume: Volume, edit model: Model, edit rng: Rng) {
-  name = "folder {rng.below(8)}"
+  name = pick(edit rng, folder_names)
   if model.folders.has(name) and rng.chance(0.3) {
     volume.remove_folder(name)
     model.folders.swap_remove(name)
@@ -226,7 +229,10 @@ pub fn Model.members(self) -> Members {
 }
 
 // Expects one notice for each difference between two listings of all the folders, and no others.
+// They're the notices of one call, so they come in order of their folders' names.
 pub fn expect_notices(notices: [Notice], before: Members, after: Members) {
+  expect notices.map(notice => notice.folder).is_sorted()
+
   var expected = List<Notice>()
   for (folder, id), name in before {
     if not after.has((folder, id)) { expected.push(Notice { folder, crossing: :left, id, name }) }
