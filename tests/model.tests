@@ -68,7 +68,7 @@ pub fn empty_volume() -> Volume {
   volume
 }
 
-fn pick<T: Copy>(edit rng: Rng, choices: [T]) -> T { choices[rng.below(choices.size)] }
+pub fn pick<T: Copy>(edit rng: Rng, choices: [T]) -> T { choices[rng.below(choices.size)] }
 
 // Some are about as long as an index's entries, and some are longer than a piece of a record.
 fn random_text(edit rng: Rng) -> Text {
@@ -77,7 +77,7 @@ fn random_text(edit rng: Rng) -> Text {
 
 fn random_name(edit rng: Rng) -> Text { "{random_text(edit rng)}{rng.below(10)}" }
 
-fn random_value(edit rng: Rng, attribute: Str) -> Value {
+pub fn random_value(edit rng: Rng, attribute: Str) -> Value {
   match attribute {
     "name" => :text(random_name(edit rng))
     "topic" => :text(random_text(edit rng))
@@ -202,7 +202,7 @@ pub fn toggle_an_index(edit volume: Volume, edit rng: Rng) {
 }
 
 // Their order by bytes isn't their order by length, or by letters alone.
-const folder_names: List<Text> = ["10", "9", "B", "a", "a b", "aa", "b", "é"]
+pub const folder_names: List<Text> = ["10", "9", "B", "a", "a b", "aa", "b", "é"]
 
 // Saves, changes or removes a folder in both.
 pub fn change_a_folder(edit volume: Volume, edit model: Model, edit rng: Rng) {
