@@ -17,6 +17,15 @@ fn random_topic(edit rng: Rng) -> Value { :text("motion {rng.below(topic_count)}
 
 fn random_year(edit rng: Rng) -> Value { :int(2000 + rng.below(28)) }
 
+fn random_labels(edit rng: Rng) -> [(Str, Value); 4] {
+  [
+    ("topic", random_topic(edit rng)),
+    ("side", :text(if rng.chance(0.5) { "for" } else { "against" })),
+    ("year", random_year(edit rng)),
+    ("strength", :real(rng.float())),
+  ]
+}
+
 fn timed(job: Str, count: Int, start: MonotonicTime) {
   elapsed = Clock.monotonic() - start
   Console.print(
@@ -34,12 +43,7 @@ fn fill(edit volume: Volume, edit rng: Rng, file_count: Int) {
   contents = rng.bytes(400)
   var start = Clock.monotonic()
   for n in 0..file_count {
-    volume.create(file_name(n), contents, [
-      ("topic", random_topic(edit rng)),
-      ("side", :text(if rng.chance(0.5) { "for" } else { "against" })),
-      ("year", random_year(edit rng)),
-      ("strength", :real(rng.float())),
-    ])
+    volume.create(file_name(n), contents, random_labels(edit rng))
   }
 
   timed("create a file", file_count, start)
@@ -122,6 +126,14 @@ fn churn(edit volume: Volume, edit rng: Rng, file_count: Int) {
   }
 }
 
+// Adds four files for each that's there, and then removes as many from all over the volume.
+fn swell_and_thin(edit volume: Volume, edit rng: Rng) {
+  for n in 0..4 * volume.file_count() { volume.create("more/{n}", "", random_labels(edit rng)) }
+  for entry in volume.scan(:all_of([])).files {
+    if rng.chance(0.8) and entry.name != file_name(77) { volume.remove(entry.name) }
+  }
+}
+
 fn main() {
   file_count = if Env.args() is [count] {
     count.to_int() else fail Wrong { what: "expected a number of files" }
@@ -138,4 +150,11 @@ fn main() {
   mounted = Volume.mount(volume.image())
   timed("save and mount, per file", mounted.file_count(), start)
   if mounted.list("0").files != volume.list("0").files { fail Wrong { what: "the image differs" } }
+
+  Console.print("After those edits:")
+  ask(volume)
+  for (name, _) in volume.folders() { volume.remove_folder(name) }
+  swell_and_thin(edit volume, edit rng)
+  Console.print("After growing fivefold, and removing four files in five:")
+  ask(volume)
 }

@@ -1,24 +1,25 @@
-import livefolders { Query, Volume }
-import random
+import livefolders { Query, Value, Volume }
+import random { Rng }
 
 const file_count = 6000
 
 // Files are labeled at random, so that those that match a query are spread over the whole volume.
-fn library() -> Volume {
+fn random_labels(edit rng: Rng) -> List<(Str, Value)> {
+  [("topic", :int(rng.below(1000))), ("side", :int(rng.below(2))), ("year", :int(rng.below(1000)))]
+}
+
+fn add_card(edit volume: Volume, number: Int, edit rng: Rng) {
+  volume.create("card {number}", List.filled(300, u8(0)), random_labels(edit rng))
+}
+
+fn library(count: Int) -> Volume {
   var volume = Volume(512), rng = random.new(1)
   for attribute in ["topic", "side", "year"] {
     volume.declare(attribute, :int)
     volume.add_index(attribute)
   }
 
-  for n in 0..file_count {
-    volume.create("card {n}", List.filled(300, u8(0)), [
-      ("topic", :int(rng.below(1000))),
-      ("side", :int(rng.below(2))),
-      ("year", :int(rng.below(1000))),
-    ])
-  }
-
+  for number in 0..count { add_card(edit volume, number, edit rng) }
   volume
 }
 
@@ -30,7 +31,7 @@ fn at_least(attribute: Str, value: Int) -> Query { :compare(attribute, :at_least
 
 test "a selective query starts from its best index, and reads little" {
   set_time_limit(120s)
-  volume = library()
+  volume = library(file_count)
   cases: List<(Query, Text)> = [
     (:all_of([equal("side", 1), at_least("year", 500), equal("topic", 7)]), "topic"),
     (:all_of([below("topic", 500), equal("side", 1), at_least("year", 999)]), "year"),
@@ -58,4 +59,76 @@ test "a selective query starts from its best index, and reads little" {
 
   // An index that rules nothing out isn't worth reading.
   expect volume.find(:has("year")).indexes.is_empty()
+}
+
+// A volume never shrinks, and a scan of a worn one may read more, so either could hide its wear. A
+// fairer measure is the same files, with the same indexes, on a volume that has just been filled.
+fn refilled(worn: Volume) -> Volume {
+  var fresh = library(0)
+  for entry in worn.scan(:all_of([])).files {
+    file = worn.file(entry.name) else panic("it was just found")
+    fresh.create(file.name, "", file.attributes.map((key, value) => (key[..], value)))
+  }
+
+  fresh
+}
+
+type Wear = relabeled | thinned | oldest_replaced
+
+fn worn_library(wear: Wear) -> Volume {
+  var rng = random.new(2)
+  var volume = library(if wear == :thinned { 5 * file_count } else { file_count })
+  match wear {
+    // Every index's entries move to one end and back, and every record grows and shrinks.
+    :relabeled => {
+      for number in 0..file_count {
+        volume.update("card {number}", ["topic", "side", "year"].map(key => (key, Value.int(-1))))
+        volume.rename("card {number}", "{number}".pad_end(70, '.'))
+      }
+
+      for number in 0..file_count {
+        volume.rename("{number}".pad_end(70, '.'), "card {number}")
+        volume.update("card {number}", random_labels(edit rng).map(((key, to)) => (key, some(to))))
+      }
+    }
+    :thinned => {
+      var numbers = List.filled_by(5 * file_count, number => number)
+      rng.shuffle(edit numbers)
+      for number in numbers[file_count..] { volume.remove("card {number}") }
+    }
+    // One old file in twenty stays, to keep a nearly empty block in use if it can.
+    :oldest_replaced => for number in 0..2 * file_count {
+      if number % 20 == 0 or volume.file("card {number}") is none { continue }
+      volume.remove("card {number}")
+      add_card(edit volume, file_count + number, edit rng)
+    }
+  }
+
+  volume
+}
+
+test "a selective query still reads little after heavy editing and removal" {
+  set_time_limit(120s)
+  wear = each(Wear.all)
+  volume = worn_library(wear)
+  fresh = refilled(volume)
+  expect volume.file_count() == file_count
+
+  // Blocks are merged when they fall below a third full.
+  expect volume.scan(:all_of([])).blocks_read <= 3 * fresh.scan(:all_of([])).blocks_read
+  for value in [0, 7, 500, 999] {
+    cases: List<(Query, Text)> = [
+      (:all_of([equal("side", 1), at_least("year", 100), equal("topic", value)]), "topic"),
+      (:all_of([at_least("topic", 100), equal("side", 1), equal("year", value)]), "year"),
+      (:all_of([equal("side", 0), :any_of([equal("topic", value), equal("topic", 2)])]), "topic"),
+    ]
+
+    for (query, best) in cases {
+      found = volume.find(query)
+      scanned = volume.scan(query)
+      expect found.files == scanned.files and found.indexes[0] == best
+      expect found.blocks_read * 10 <= scanned.blocks_read
+      expect found.blocks_read * 2 <= fresh.find(query).blocks_read * 3
+    }
+  }
 }
