@@ -6,6 +6,7 @@ import xxh
 import ../storage/disk { BlockSize, Disk, Reader }
 import ../storage/page { Key }
 import ../storage/tree { Tree }
+import ./byte_order
 import ./range { Range }
 
 pub data Index { tree: Tree }
@@ -22,6 +23,12 @@ fn label_of(value: [u8], block_size: BlockSize) -> List<u8> {
 
 // Returns a range that has the label of every value in this one.
 fn labels_of(values: Range, block_size: BlockSize) -> Range {
+  claim every value: [u8] {
+    if values.has(value) { result.has(label_of(value, block_size)) }
+  } by {
+    labels_keep_their_bounds(values, value, block_size)
+  }
+
   if values.is_single() { return range.exactly(label_of(values.low, block_size)) }
   kept = kept_size(block_size)
   low = values.low.first_items(kept)
@@ -88,5 +95,29 @@ pub fn Index.add_ids(self, edit reader: Reader, values: Range, edit ids: List<In
   while cursor.next(edit reader) is some(entry) {
     if labels.high is some(high) and not entry.key.label.less(high) { return }
     ids.push(entry.key.number)
+  }
+}
+
+proof fn labels_keep_their_bounds(values: Range, value: [u8], block_size: BlockSize) {
+  require values.has(value)
+
+  spec kept = kept_size(block_size)
+  spec label = label_of(value, block_size)
+  claim not label.less(values.low.first_items(kept))
+  claim if values.high is some(high) {
+    label.less(if high.size > kept { high[..kept] + [0xff; hash_size + 1] } else { high })
+  }
+
+  cut = min(kept, value.size)
+  hash = label[cut..]
+  prove label == value[..cut] + hash and hash.size <= hash_size
+  byte_order.cut_stays_above(values.low, value, kept, hash)
+  if values.high is some(high) {
+    if high.size > kept {
+      byte_order.longer_0xff_is_above(hash, [0xff; hash_size + 1])
+      byte_order.cut_stays_below_cut(value, high, kept, hash, [0xff; hash_size + 1])
+    } else if value.size > kept {
+      byte_order.cut_stays_below(value, high, kept, hash)
+    }
   }
 }

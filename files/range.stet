@@ -1,4 +1,5 @@
 // Ranges of stored values. Every comparison in a query comes down to one of these.
+import ./byte_order
 
 // It starts at `low`, and stops short of `high` if there is one.
 pub data Range { low: List<u8> = [], high: List<u8>? = none }
@@ -15,16 +16,10 @@ fn just_after(value: [u8]) -> List<u8> {
 
   next = concat([value, [0]])
   prove every other: [u8] { other.less(next) == not value.less(other) } by {
-    nothing_between(value, next, other)
+    byte_order.nothing_between(value, next, other)
   }
 
   next
-}
-
-proof fn nothing_between(value: [u8], next: [u8], other: [u8]) {
-  require next == value + [0]
-
-  claim other.less(next) == not value.less(other)
 }
 
 pub fn exactly(value: [u8]) -> Range {
@@ -59,13 +54,28 @@ pub fn at_least(value: [u8]) -> Range {
 
 // This is for texts, in which the byte 0xff never appears.
 pub fn starting_with(prefix: Str) -> Range {
+  claim every text: Str { result.has(text) == text.starts_with(prefix) } by {
+    byte_order.text_has_no_0xff(text.bytes)
+    byte_order.prefixed_values_are_together(prefix.bytes, text.bytes)
+  }
+
   Range { low: prefix.bytes, high: concat([prefix, [0xff]]) }
 }
 
-pub fn Range.is_empty(self) -> Bool { @high is some(high) and not @low.less(high) }
+pub fn Range.is_empty(self) -> Bool {
+  claim result == every value: [u8] { not @has(value) }
+
+  @high is some(high) and not @low.less(high)
+}
 
 // Whether `low` is the only value in it.
 pub fn Range.is_single(self) -> Bool {
+  claim every value: [u8] {
+    if result { @has(value) == (value == @low) }
+  } by {
+    if @high is some(high) { byte_order.nothing_between(@low, high, value) }
+  }
+
   @high is some(high)
     and high.size == @low.size + 1
     and high.starts_with(@low)
