@@ -1,5 +1,7 @@
 // All of one file's attributes, as they're stored: a field for each, in order of attribute. A field
 // is the attribute's number, the value's size and then the value.
+part proofs/record
+
 import leb128
 import ./values
 
@@ -17,8 +19,34 @@ pub data Field { attribute: AttributeId, value: [u8] }
 // Sets an attribute to a value in its stored form, or takes it off if there's none.
 pub data Change { attribute: AttributeId, value: List<u8>? }
 
+// The fields that the bytes spell, up to the first that isn't whole.
+pub spec fn Record.spelled(self) -> [Field] { fields_in(@bytes) }
+
+pub spec fn Record.value(self, attribute: AttributeId) -> [u8]? { value_in(@spelled(), attribute) }
+
+// Whether its fields are in order of attribute, with none repeated.
+pub spec fn Record.is_in_order(self) -> Bool { are_in_order(@spelled()) }
+
+// What an attribute's value becomes. The last change to it wins.
+pub spec fn value_after(changes: [Change], attribute: AttributeId, before: [u8]?) -> [u8]? {
+  last = changes.last() else return before
+  if last.attribute != attribute {
+    return value_after(changes[..changes.size - 1], attribute, before)
+  }
+
+  if last.value is some(value) { value[..] } else { none }
+}
+
 // Returns the field at `at`, and moves past it. Returns none if no whole field is there.
 inline fn Record.field_at(self, edit at: Int) -> Field? {
+  proved require 0 <= at <= @bytes.size
+
+  claim if result is some(field) {
+    old at < at <= @bytes.size and fields_in(@bytes[old at..]) == [field] + fields_in(@bytes[at..])
+  } else {
+    fields_in(@bytes[old at..]).is_empty()
+  }
+
   attribute = try Size.of(try leb128.read(@bytes, edit at))
   size = try leb128.read(@bytes, edit at)
   if size > u64(@bytes.size - at) { return none }
@@ -28,8 +56,13 @@ inline fn Record.field_at(self, edit at: Int) -> Field? {
 }
 
 pub fn Record.get(self, attribute: AttributeId) -> [u8]? {
+  claim result == @value(attribute)
+
   var at = 0
   while @field_at(edit at) is some(field) and field.attribute <= attribute {
+    invariant 0 <= at <= @bytes.size
+    invariant value_in(fields_in(@bytes[at..]), attribute) == @value(attribute)
+
     if field.attribute == attribute { return field.value }
   }
 
@@ -37,8 +70,15 @@ pub fn Record.get(self, attribute: AttributeId) -> [u8]? {
 }
 
 pub fn Record.fields(self) -> List<Field> {
+  claim result == @spelled()
+
   var fields = List<Field>(), at = 0
-  while @field_at(edit at) is some(field) { fields.push(field) }
+  while @field_at(edit at) is some(field) {
+    invariant 0 <= at <= @bytes.size and fields + fields_in(@bytes[at..]) == @spelled()
+
+    fields.push(field)
+  }
+
   fields
 }
 
@@ -61,23 +101,71 @@ pub fn Record.file_size(self) -> Size {
 
 // Returns the bytes of a new record. If two changes are to one attribute, the later one wins.
 pub fn Record.changed(self, changes: [Change]) -> List<u8> {
+  claim if @is_in_order() { Record { bytes: result }.is_in_order() }
+  claim every attribute: AttributeId {
+    if @is_in_order() {
+      Record { bytes: result }.value(attribute)
+        == value_after(changes, attribute, @value(attribute))
+    }
+  }
+
   var fields = @fields()
-  for change in changes {
+  for done, change in changes {
+    invariant if @is_in_order() { are_in_order(fields) }
+    invariant every attribute: AttributeId {
+      if @is_in_order() {
+        value_in(fields, attribute) == value_after(changes[..done], attribute, @value(attribute))
+      }
+    }
+
+    spec before = fields
     at = fields.partition_point(field => field.attribute < change.attribute)
     if at < fields.size and fields[at].attribute == change.attribute { fields.remove(at) }
     if change.value is some(value) {
       fields.insert(at, Field { attribute: change.attribute, value })
     }
+
+    proof if @is_in_order() {
+      prove are_in_order(fields)
+      prove every field in before { field.attribute == change.attribute or fields.has(field) }
+      prove every field in fields {
+        if field.attribute == change.attribute {
+          change.value is some(value) and field.value == value
+        } else {
+          before.has(field)
+        }
+      }
+
+      prove if change.value is some(value) {
+        fields.has(Field { attribute: change.attribute, value })
+      }
+
+      prove every attribute: AttributeId {
+        value_in(fields, attribute) == value_after([change], attribute, value_in(before, attribute))
+      } by {
+        finds_every_field(fields, attribute)
+        finds_every_field(before, attribute)
+      }
+    }
   }
+
+  write_fields(fields)
+}
+
+fn write_fields(fields: [Field]) -> List<u8> {
+  claim fields_in(result) == fields
 
   var bytes = List<u8>()
   bytes.reserve(fields.sum(field => field.value.size + 2))
-  for field in fields {
+  for done, field in fields {
+    invariant bytes == fields[..done].flat_map(field_bytes)
+
     leb128.put(edit bytes, u64(field.attribute))
     leb128.put(edit bytes, u64(field.value.size))
     bytes.extend(field.value)
   }
 
+  proof fields_read_back(fields, bytes)
   bytes
 }
 
