@@ -33,10 +33,35 @@ pub spec fn Value.is_less(self, other: Value) -> Bool {
   }
 }
 
+pub spec fn Value.kind(self) -> Kind {
+  match self {
+    :text(_) => :text
+    :int(_) => :int
+    :real(_) => :real
+    :flag(_) => :flag
+  }
+}
+
+// Whether an attribute of this kind can have the value as it is.
+pub spec fn Value.is_of(self, kind: Kind) -> Bool {
+  @kind() == kind and not (self is :real(number) and number.is_nan())
+}
+
+// The stored form of a value that's already of its attribute's kind.
+pub spec fn Value.stored(self) -> [u8] {
+  match self {
+    :text(text) => text.bytes
+    :int(number) => int_bits(number).be_bytes()
+    :real(number) => real_bits(number).be_bytes()
+    :flag(is_set) => [u8(is_set)]
+  }
+}
+
 // Returns the stored form, or none if the value isn't of that kind. NaN is of no kind, since it has
 // no place in an order.
 pub fn Value.encode(self, kind: Kind) -> List<u8>? {
   claim (result is not none) == (@as_kind(kind) is not none)
+  claim if result is some(stored) and @as_kind(kind) is some(meant) { stored == meant.stored() }
 
   match (self, kind) {
     (:text(text), :text) => copy text.bytes
@@ -102,24 +127,8 @@ proof fn words_keep_their_order(a: u64, b: u64) {
   big_endian_order(a.be_bytes(), b.be_bytes())
 }
 
-// What `encode` gives for a value that's already of its attribute's kind.
-spec fn Value.stored(self) -> [u8] {
-  match self {
-    :text(text) => text.bytes
-    :int(number) => int_bits(number).be_bytes()
-    :real(number) => real_bits(number).be_bytes()
-    :flag(is_set) => [u8(is_set)]
-  }
-}
-
-proof fn stored_form(value: Value, kind: Kind) {
-  claim if value.encode(kind) is some(stored) {
-    value.as_kind(kind) is some(meant) and stored == meant.stored()
-  }
-}
-
-proof fn stored_order(a: Value, b: Value, kind: Kind) {
-  require identical(a.as_kind(kind), some(a)), identical(b.as_kind(kind), some(b))
+pub proof fn stored_order(a: Value, b: Value, kind: Kind) {
+  require a.is_of(kind), b.is_of(kind)
 
   claim a.stored().less(b.stored()) == a.is_less(b) and (a.stored() == b.stored()) == (a == b)
 
@@ -142,8 +151,6 @@ pub proof fn stored_values_keep_their_order(a: Value, b: Value, kind: Kind) {
       and (first == second) == (x == y)
   }
 
-  stored_form(a, kind)
-  stored_form(b, kind)
   if a.as_kind(kind) is some(x) and b.as_kind(kind) is some(y) { stored_order(x, y, kind) }
 }
 
@@ -166,11 +173,10 @@ pub proof fn stored_values_read_back(value: Value, kind: Kind) {
 
 pub proof fn only_stored_values_are_read(kind: Kind, stored: [u8]) {
   claim if decode(kind, stored) is some(value) {
-    value.encode(kind) == stored and identical(value.as_kind(kind), some(value))
+    value.encode(kind) == stored and value.is_of(kind)
   }
 
   if decode(kind, stored) is some(value) {
-    stored_form(value, kind)
     if stored.size == 8 { prove stored.load_be64(0).be_bytes() == stored }
     if value is :int(number) { prove int_bits(number) == stored.load_be64(0) }
     if value is :real(number) { prove real_bits(number) == stored.load_be64(0) }

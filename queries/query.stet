@@ -13,3 +13,29 @@ pub type Query =
   | all_of(List<Query>)
   | any_of(List<Query>)
   | none_of(List<Query>)
+
+pub spec fn Comparison.holds(self, value: Value, bound: Value) -> Bool {
+  match self {
+    :equal => value == bound
+    :not_equal => value != bound
+    :less => value.is_less(bound)
+    :at_most => value.is_less(bound) or value == bound
+    :greater => bound.is_less(value)
+    :at_least => bound.is_less(value) or value == bound
+  }
+}
+
+// What a query means, for a file with these attributes, including its name and size.
+pub spec fn Query.is_true_of(self, file: Map<Text, Value>) -> Bool {
+  match self {
+    :compare(name, comparison, given) => file.get(name) is some(value)
+      and given.as_kind(value.kind()) is some(bound)
+      and comparison.holds(value, bound)
+    :starts_with(name, prefix) => file.get(name) is some(:text(text)) and text.starts_with(prefix)
+    :contains(name, part) => file.get(name) is some(:text(text)) and text.contains(part)
+    :has(name) => file.has(name)
+    :all_of(parts) => parts.all(part => part.is_true_of(file))
+    :any_of(parts) => parts.any(part => part.is_true_of(file))
+    :none_of(parts) => not parts.any(part => part.is_true_of(file))
+  }
+}
