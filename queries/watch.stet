@@ -23,54 +23,120 @@ const any_file: Anchor = 0
 
 fn anchor(attribute: AttributeId, value: [u8]) -> Anchor { xxh.xxh64(value, u64(attribute)) }
 
-// Each file in the folder has at least one of its anchors.
+spec fn has_anchor(file: Record, held: Anchor) -> Bool {
+  held == any_file
+    or any field in file.spelled() { held == xxh.xxh64_spec(field.value, u64(field.attribute)) }
+}
+
+// Whether each file that the filter accepts has at least one of the anchors.
+spec fn is_anchored(wanted: Filter, anchors: [Anchor]) -> Bool {
+  every file: Record {
+    if wanted.accepts(file) {
+      any held in anchors { has_anchor(file, held) }
+    }
+  }
+}
+
 pub type Folder { pub readonly question: Query, pub readonly wanted: Filter, anchors: List<Anchor> }
+  claim is_anchored(@wanted, @anchors)
+
+type NamesByAnchor = Map<Anchor, Set<Text>>
+
+spec fn is_filed(by_anchor: NamesByAnchor, held: Anchor, name: Str) -> Bool {
+  by_anchor.get(held) is some(names) and names.has(name)
+}
 
 pub type Folders {
   pub readonly by_name: Map<Text, Folder> = Map(),
-  by_anchor: Map<Anchor, Set<Text>> = Map(),
+  by_anchor: NamesByAnchor = Map(),
 }
+  // Each folder can be found from each of its anchors.
+  claim every name, folder in @by_name {
+    every held in folder.anchors { is_filed(@by_anchor, held, name) }
+  }
 
 pub fn Folders.new() -> Folders { Folders {} }
 
 // Adds a folder at the end, or replaces one where it is, and returns its position.
 pub fn Folders.put(edit self, name: Str, question: Query, wanted: Filter) -> Int {
-  @release(name)
-  anchors = @choose_anchors(wanted) else [any_file]
-  for held in anchors { @by_anchor.get_or_insert(held, Set()).add(name) }
+  claim @by_name.get(name) is some(folder)
+    and identical(folder.question, question)
+    and identical(folder.wanted, wanted)
+  claim every other: Text {
+    other == name or identical(@by_name.get(other), (old @by_name).get(other))
+  }
+
+  if @by_name.get(name) is some(replaced) { release(edit @by_anchor, name, replaced.anchors) }
+  anchors = choose_anchors(wanted, @by_anchor) else [any_file]
+  prove is_anchored(wanted, anchors)
+  hold(edit @by_anchor, name, anchors)
   @by_name[name] = Folder { question, wanted, anchors }
   @by_name.position(name) else panic("it was just put there")
 }
 
 // The last folder moves into the gap.
 pub fn Folders.remove(edit self, name: Str) {
-  @release(name)
-  @by_name.swap_remove(name)
+  claim not @by_name.has(name)
+  claim every other: Text {
+    other == name or identical(@by_name.get(other), (old @by_name).get(other))
+  }
+
+  if @by_name.swap_remove(name) is some(removed) { release(edit @by_anchor, name, removed.anchors) }
 }
 
-fn Folders.release(edit self, name: Str) {
-  for held in (@by_name.get(name) else return).anchors {
-    if edit @by_anchor.get(held) is some(names) {
+fn hold(edit by_anchor: NamesByAnchor, name: Str, anchors: [Anchor]) {
+  claim every held in anchors { is_filed(by_anchor, held, name) }
+  claim keeps_others(old by_anchor, by_anchor, name)
+
+  for done, held in anchors {
+    invariant every each in anchors[..done] { is_filed(by_anchor, each, name) }
+    invariant keeps_others(old by_anchor, by_anchor, name)
+
+    by_anchor.get_or_insert(held, Set()).add(name)
+  }
+}
+
+fn release(edit by_anchor: NamesByAnchor, name: Str, anchors: [Anchor]) {
+  claim keeps_others(old by_anchor, by_anchor, name)
+
+  for held in anchors {
+    invariant keeps_others(old by_anchor, by_anchor, name)
+
+    if edit by_anchor.get(held) is some(names) {
       names.swap_remove(name)
-      if names.is_empty() { @by_anchor.swap_remove(held) }
+      if names.is_empty() { by_anchor.swap_remove(held) }
+    }
+  }
+}
+
+spec fn keeps_others(before: NamesByAnchor, after: NamesByAnchor, name: Str) -> Bool {
+  every held: Anchor {
+    every other: Text {
+      if other != name and is_filed(before, held, other) { is_filed(after, held, other) }
     }
   }
 }
 
 // Returns anchors of which each match has at least one. Given a choice, it takes those that the
 // fewest folders have, so that folders don't pile up on a value that they all ask for.
-fn Folders.choose_anchors(self, wanted: Filter) -> List<Anchor>? {
+fn choose_anchors(wanted: Filter, by_anchor: NamesByAnchor) -> List<Anchor>? {
+  claim if result is some(anchors) { is_anchored(wanted, anchors) }
   claim terminates
 
   var anchors = List<Anchor>()
   match wanted {
     :within(attribute, allowed) if allowed.is_single() =>
       anchors.push(anchor(attribute, allowed.low))
-    :any_of(parts) => for part in parts { anchors.append(try @choose_anchors(part)) }
+    :any_of(parts) => for done, part in parts {
+      invariant every each in parts[..done] { is_anchored(each, anchors) }
+
+      anchors.append(try choose_anchors(part, by_anchor))
+    }
     :all_of(parts) => {
-      choices = parts.filter_map(part => @choose_anchors(part))
+      choices = parts.filter_map(part => choose_anchors(part, by_anchor))
       anchors =
-        try choices.min_by(choice => choice.sum(held => 1 + (@by_anchor.get(held)?.size else 0)))
+        try choices.min_by(choice => choice.sum(held => 1 + (by_anchor.get(held)?.size else 0)))
+      prove any part in parts { is_anchored(part, anchors) }
     }
     :within(_, _) | :contains(_, _) | :none_of(_) => return none
   }
@@ -78,21 +144,64 @@ fn Folders.choose_anchors(self, wanted: Filter) -> List<Anchor>? {
   anchors
 }
 
+// Adds the anchors of a file's values.
+fn add_anchors(edit anchors: List<Anchor>, file: Record) {
+  claim every held in old anchors { anchors.has(held) }
+  claim every held: Anchor {
+    if has_anchor(file, held) and held != any_file { anchors.has(held) }
+  }
+
+  for field in file.fields() { anchors.push(anchor(field.attribute, field.value)) }
+}
+
 // Returns the names of the folders that the file could be in before or after, in order.
 fn Folders.concerned(self, before: Record?, after: Record?) -> List<Str> {
   from self
 
+  claim every name, folder in @by_name {
+    if folder.lists(before) or folder.lists(after) { result.has(name) }
+  }
+
+  claim every later in 0..result.size {
+    every earlier in 0..later { result[earlier] < result[later] }
+  }
+
   var anchors: List<Anchor> = [any_file], names = List<Str>()
-  for file in [before, after] {
-    for field in (file else continue).fields() {
-      anchors.push(anchor(field.attribute, field.value))
+  if before is some(file) { add_anchors(edit anchors, file) }
+  if after is some(file) { add_anchors(edit anchors, file) }
+  spec unsorted = anchors
+  anchors.sort()
+  anchors.dedup()
+  prove every held in unsorted { anchors.has(held) }
+  prove every name, folder in @by_name {
+    if folder.lists(before) or folder.lists(after) {
+      any held in anchors { is_filed(@by_anchor, held, name) }
+    }
+  } by {
+    if (if folder.lists(before) { before } else { after }) is some(file) {
+      prove any held in folder.anchors { has_anchor(file, held) }
+      if folder.anchors.first_where(held => has_anchor(file, held)) is some(held) {
+        prove unsorted.has(held)
+        prove anchors.has(held) and is_filed(@by_anchor, held, name)
+      }
     }
   }
 
-  anchors.sort()
-  anchors.dedup()
-  for held in anchors {
-    for name in @by_anchor.get(held) else continue { names.push(name) }
+  for done, held in anchors {
+    invariant every each in anchors[..done] {
+      every name: Text {
+        if is_filed(@by_anchor, each, name) { names.has(name) }
+      }
+    }
+
+    spec earlier = names
+    filed = @by_anchor.get(held) else continue
+    for name in filed {
+      invariant every each in earlier { names.has(each) }
+      invariant every each in filed { _rest.has(each) or names.has(each) }
+
+      names.push(name)
+    }
   }
 
   names.sort()
@@ -101,14 +210,16 @@ fn Folders.concerned(self, before: Record?, after: Record?) -> List<Str> {
 }
 
 // A file that doesn't exist has no record, and is in no folder.
-fn Folder.lists(self, file: Record?) -> Bool { file is some(found) and @wanted.matches(found) }
+spec fn Folder.lists(self, file: Record?) -> Bool { file is some(found) and @wanted.accepts(found) }
+
+fn Folder.matches(self, file: Record?) -> Bool { file is some(found) and @wanted.matches(found) }
 
 fn Folder.crossing(self, before: Record?, after: Record?) -> Crossing? {
   claim (result == :entered) == (not @lists(before) and @lists(after))
   claim (result == :left) == (@lists(before) and not @lists(after))
 
-  was_in = @lists(before)
-  if was_in == @lists(after) { none } else if was_in { :left } else { :entered }
+  was_in = @matches(before)
+  if was_in == @matches(after) { none } else if was_in { :left } else { :entered }
 }
 
 // Returns the notices for one edit of one file, in order of their folders' names.
@@ -119,11 +230,40 @@ pub fn Folders.notices(self, id: Int, before: Record?, after: Record?) -> List<N
       and @by_name.get(notice.folder) is some(folder)
       and folder.lists(before) == (notice.crossing == :left)
       and folder.lists(after) == (notice.crossing == :entered)
+      and (if notice.crossing == :left { before } else { after }) is some(file)
+      and notice.name == file.name()
+  }
+
+  // No move goes untold.
+  claim every name, folder in @by_name {
+    if folder.lists(before) != folder.lists(after) {
+      any notice in result { notice.folder == name }
+    }
+  }
+
+  // The folders' names only rise, so none is told twice.
+  claim every later in 0..result.size {
+    every earlier in 0..later { result[earlier].folder < result[later].folder }
   }
 
   var found = List<Notice>()
   if @by_name.is_empty() { return found }
-  for name in @concerned(before, after) {
+  names = @concerned(before, after)
+  for done, name in names {
+    invariant every each in names[..done] {
+      if @by_name.get(each) is some(folder) and folder.lists(before) != folder.lists(after) {
+        any notice in found { notice.folder == each }
+      }
+    }
+
+    invariant every notice in found {
+      every each in names[done..] { notice.folder < each }
+    }
+
+    invariant every later in 0..found.size {
+      every earlier in 0..later { found[earlier].folder < found[later].folder }
+    }
+
     crossing = @by_name[name].crossing(before, after) else continue
     file = (if crossing == :left { before } else { after }) else panic("it's listed, so it exists")
     found.push(Notice { folder: name, crossing, id, name: file.name() })
