@@ -44,6 +44,16 @@ pub type Volume {
   folders: Folders = Folders(),
   notices: List<Notice> = [],
 }
+  // A call that's refused changes nothing.
+  claim every pub method {
+    if fails { identical(self, old self) }
+  }
+  // Only saving or removing a folder changes the folders.
+  claim every pub method except [save_folder, remove_folder] { identical(@folders, old @folders) }
+  // Any other call gives just the notices of one change to one file, or none.
+  claim every pub method except [save_folder, remove_folder, take_notices] {
+    Volume.commit.calls.size <= 1 and (Volume.commit called or @notices == old @notices)
+  }
 
 // A file as it's stored.
 data Stored { id: Int, bytes: List<u8> }
@@ -197,6 +207,8 @@ fn Volume.change(edit self, file: Stored, changes: [Change]) {
 
 // Every change to a record comes through here. A file that doesn't exist has none.
 fn Volume.commit(edit self, id: Int, before: Record?, after: Record?) {
+  claim @notices == old @notices + @folders.notices(id, before, after)
+
   if after is some(kept) {
     records.put(edit @store, id, kept.bytes)
   } else {
