@@ -3,11 +3,40 @@
 // Leaves hold the entries. A branch has a cell for each child, with the lowest key that belongs
 // there, and a link: the child's block and the number of entries under it. Those numbers let a
 // range be counted without reading it. A branch's first key is never looked at.
+//
+// The calls that read a tree are proved right if it's sound. That the calls that change one keep it
+// sound is only tested.
+
+part proofs/tree
+
 import ./disk { Block, BlockSize, Disk, Reader }
 import ./page { Cell, Key, Page }
 
 // The root stays in the same block for the tree's whole life, so whoever stores it does so once.
 pub data Tree { root: Block }
+
+// All of its entries, from left to right.
+pub spec fn Tree.entries(self, store: Disk) -> [Cell] {
+  entries_under(store, page_at(store, @root))
+}
+
+pub spec fn Tree.is_sound(self, store: Disk) -> Bool { is_sound_node(store, page_at(store, @root)) }
+
+pub spec fn are_in_order(entries: [Cell]) -> Bool {
+  every later in 0..entries.size {
+    every earlier in 0..later { entries[earlier].key.is_before(entries[later].key) }
+  }
+}
+
+pub spec fn from_key(entries: [Cell], key: Key) -> [Cell] {
+  entries.filter(entry => not entry.key.is_before(key))
+}
+
+pub proof fn Tree.is_in_order(self, store: Disk) {
+  claim if @is_sound(store) { are_in_order(@entries(store)) }
+
+  if @is_sound(store) { sound_entries_are_in_order(store, page_at(store, @root), 0) }
+}
 
 internal data Link { block: Block, entries: Int }
 
@@ -24,7 +53,23 @@ fn node_at(store: Disk, block: Block) -> Page { Page { bytes: store.block(block)
 
 fn read_node(edit reader: Reader, block: Block) -> Page { Page { bytes: reader.read(block) } }
 
+// Each step down is to a lower level and to a page with a cell, so no walk can go on forever.
+fn read_child(edit reader: Reader, parent: Page, block: Block) -> Page {
+  from reader
+
+  claim result == page_at(reader.disk, block) and is_child(result, parent)
+
+  child = read_node(edit reader, block)
+  if Int(child.level()) + 1 != parent.level() or child.count() == 0 {
+    panic("a child is one level down, and isn't empty")
+  }
+
+  child
+}
+
 internal fn link_at(node: Page, slot: Int) -> Link {
+  claim if 0 <= slot < node.cells().size { result == link_in(node, slot) }
+
   bytes = node.value(slot)
   Link { block: bytes.load_le32(0), entries: Int.wrap(bytes.load_le64(4)) }
 }
@@ -43,9 +88,32 @@ fn add_entries(edit store: Disk, block: Block, slot: Int, change: Int) {
 }
 
 fn entries_before(node: Page, slot: Int) -> Int {
+  claim every store: Disk {
+    if is_sound_node(store, node) and 0 <= slot <= node.cells().size {
+      result == entries_in(store, node, 0, slot).size
+    }
+  }
+
   if node.is_leaf() { return slot }
   var total = 0
-  for earlier in 0..slot { total += link_at(node, earlier).entries }
+  for earlier in 0..slot {
+    invariant every store: Disk {
+      if is_sound_node(store, node) and slot <= node.cells().size {
+        total == entries_in(store, node, 0, earlier).size
+      }
+    }
+
+    total += link_at(node, earlier).entries
+    prove every store: Disk {
+      if is_sound_node(store, node) and slot <= node.cells().size {
+        total == entries_in(store, node, 0, earlier + 1).size
+      }
+    } by {
+      unfold is_sound_node(store, node)
+      entries_join(store, node, 0, earlier, earlier + 1)
+    }
+  }
+
   total
 }
 
@@ -57,20 +125,39 @@ fn link_to(store: Disk, block: Block) -> Link {
 pub fn Tree.new(edit store: Disk) -> Tree { Tree { root: store.allocate() } }
 
 pub fn Tree.size(self, edit reader: Reader) -> Int {
+  claim if @is_sound(reader.disk) { result == @entries(reader.disk).size }
+
   node = read_node(edit reader, @root)
   entries_before(node, node.count())
 }
 
 // Returns how many entries are before the key, and reads one block on each level.
 pub fn Tree.rank(self, edit reader: Reader, key: Key) -> Int {
-  var node = read_node(edit reader, @root), before = 0
-  while not node.is_leaf() {
-    slot = node.find_child(key)
-    before += entries_before(node, slot)
-    node = read_node(edit reader, link_at(node, slot).block)
+  spec store = old reader.disk
+  claim if @is_sound(store) {
+    result == @entries(store).size - from_key(@entries(store), key).size
   }
 
-  before + node.find(key)
+  var node = read_node(edit reader, @root), before = 0
+  while not node.is_leaf() {
+    decreases node.height()
+    invariant if @is_sound(store) {
+      is_sound_node(store, node)
+        and @entries(store).size - from_key(@entries(store), key).size
+          == before
+            + entries_under(store, node).size
+            - from_key(entries_under(store, node), key).size
+    }
+
+    slot = node.find_child(key)
+    proof if @is_sound(store) { child_is_right(store, node, key, slot) }
+    before += entries_before(node, slot)
+    node = read_child(edit reader, node, link_at(node, slot).block)
+  }
+
+  slot = node.find(key)
+  proof if @is_sound(store) { slot_is_right(store, node, key, slot) }
+  before + slot
 }
 
 // Guesses how many entries a leaf holds, from those around the key. It's at least 1.
@@ -78,7 +165,9 @@ pub fn Tree.entries_per_leaf(self, edit reader: Reader, key: Key) -> Int {
   var node = read_node(edit reader, @root)
   if node.is_leaf() { return max(node.count(), 1) }
   while node.level() > 1 {
-    node = read_node(edit reader, link_at(node, node.find_child(key)).block)
+    decreases node.height()
+
+    node = read_child(edit reader, node, link_at(node, node.find_child(key)).block)
   }
 
   entries_before(node, node.count()) / node.count()
@@ -87,15 +176,45 @@ pub fn Tree.entries_per_leaf(self, edit reader: Reader, key: Key) -> Int {
 pub fn Tree.get(self, edit reader: Reader, key: Key) -> [u8]? {
   from reader
 
+  spec store = old reader.disk
+  claim if @is_sound(store) {
+    if result is some(value) {
+      @entries(store).has(Cell { key, value })
+    } else {
+      every entry in @entries(store) { entry.key != key }
+    }
+  }
+
   var node = read_node(edit reader, @root)
   while not node.is_leaf() {
-    node = read_node(edit reader, link_at(node, node.find_child(key)).block)
+    decreases node.height()
+    invariant if @is_sound(store) {
+      is_sound_node(store, node)
+        and (every entry in entries_under(store, node) { @entries(store).has(entry) })
+        and (every entry in @entries(store) {
+          entry.key != key or entries_under(store, node).has(entry)
+        })
+    }
+
+    slot = node.find_child(key)
+    proof if @is_sound(store) { child_is_right(store, node, key, slot) }
+    node = read_child(edit reader, node, link_at(node, slot).block)
+  }
+
+  prove if @is_sound(store) {
+    are_in_order(node.cells()) and entries_under(store, node) == node.cells()
   }
 
   node.value(try slot_of(node, key))
 }
 
 fn slot_of(leaf: Page, key: Key) -> Int? {
+  claim if result is some(slot) {
+    0 <= slot < leaf.cells().size and leaf.cells()[slot].key == key
+  } else {
+    not are_in_order(leaf.cells()) or every entry in leaf.cells() { entry.key != key }
+  }
+
   slot = leaf.find(key)
   if slot < leaf.count() and leaf.key(slot) == key { slot } else { none }
 }
