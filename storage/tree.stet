@@ -396,54 +396,175 @@ pub fn Tree.destroy(self, edit store: Disk) {
 // A position in a tree. It holds the blocks from the root down to there, so visiting keys in
 // order reads each block once at most.
 pub type Cursor { path: List<Place> }
+  claim @path.size >= 1
+  claim every depth, place in @path {
+    place.node.height() + depth == @path[0].node.height()
+      and place.slot >= 0
+      and (depth == 0 or place.node.cells().size >= 1)
+  }
 
 data Place { block: Block, node: Page, slot: Int }
+
+// Whether it's in this tree, and the blocks that it holds are the disk's.
+pub spec fn Cursor.is_in(self, walked: Tree, store: Disk) -> Bool {
+  @path[0].block == walked.root and holds_blocks(@path, store)
+}
+
+// The entries that it has yet to give. There's no such list before the first `seek`.
+pub spec fn Cursor.ahead(self, store: Disk) -> [Cell]? {
+  Place { node, slot, .. } = @path[@path.size - 1]
+  if node.height() > 0 or slot > node.cells().size or not holds_blocks(@path, store) { return none }
+  node.cells()[slot..] + entries_after(store, @path[..@path.size - 1])
+}
 
 // Returns a cursor, which has no position until `seek` gives it one.
 pub fn Tree.cursor(self, edit reader: Reader) -> Cursor {
   from reader
+
+  claim result.is_in(self, reader.disk)
 
   Cursor { path: [Place { block: @root, node: read_node(edit reader, @root), slot: 0 }] }
 }
 
 // Moves to just before the first entry whose key isn't before this one.
 pub fn Cursor.seek(edit self, edit reader: Reader, key: Key) {
+  spec store = old reader.disk
+  claim every walked: Tree {
+    if (old self).is_in(walked, store) {
+      @is_in(walked, store)
+        and @ahead(store) is some(entries)
+        and (not walked.is_sound(store) or entries == from_key(walked.entries(store), key))
+    }
+  }
+
+  spec (root, was_held) = (@path[0].node, holds_blocks(@path, store))
   var depth = 0
   while not @path[depth].node.is_leaf() {
+    decreases root.height() - depth
+    invariant 0 <= depth < @path.size
+      and @path[0].block == old @path[0].block
+      and @path[0].node == root
+    invariant if was_held { holds_blocks(@path, store) }
+    invariant if was_held and is_sound_node(store, root) {
+      is_sound_node(store, @path[depth].node)
+        and from_key(entries_under(store, root), key)
+          == from_key(entries_under(store, @path[depth].node), key)
+            + entries_after(store, @path[..depth])
+    }
+
+    spec above = @path[..depth]
     @path[depth].slot = @path[depth].node.find_child(key)
+    proof if was_held and is_sound_node(store, root) {
+      child_is_right(store, @path[depth].node, key, @path[depth].slot)
+    }
+
     @descend(edit reader, depth)
+    prove @path[..depth + 1][..depth] == above
     depth += 1
   }
 
+  spec above = @path[..depth]
   @path[depth].slot = @path[depth].node.find(key)
+  prove depth == @path.size - 1 and @path[..depth] == above
+  proof if was_held and is_sound_node(store, root) {
+    slot_is_right(store, @path[depth].node, key, @path[depth].slot)
+  }
 }
 
-// Steps into the child that the branch at this depth is at, and reads it unless it's held already.
+// Steps to the start of the child that the branch at this depth is at, and reads it unless it's
+// held already.
 fn Cursor.descend(edit self, edit reader: Reader, depth: Int) {
+  spec store = old reader.disk
+  claim depth + 1 < @path.size
+    and @path[..=depth] == (old @path)[..=depth]
+    and @path[depth + 1].slot == 0
+  claim if holds_blocks(old @path, store) {
+    holds_blocks(@path, store)
+      and (@path[depth].slot >= @path[depth].node.cells().size
+        or @path[depth + 1].node == child_at(store, @path[depth].node, @path[depth].slot))
+  }
+
   block = link_at(@path[depth].node, @path[depth].slot).block
-  if depth + 1 < @path.size and @path[depth + 1].block == block { return }
+  if depth + 1 < @path.size and @path[depth + 1].block == block {
+    @path[depth + 1].slot = 0
+    return
+  }
+
   @path.truncate(depth + 1)
-  @path.push(Place { block, node: read_node(edit reader, block), slot: 0 })
+  @path.push(Place { block, node: read_child(edit reader, @path[depth].node, block), slot: 0 })
 }
 
 // Returns the next entry, and moves past it.
 pub inline fn Cursor.next(edit self, edit reader: Reader) -> Cell? {
+  spec store = old reader.disk
+  claim if (old self).ahead(store) is some(entries) {
+    @ahead(store) is some(rest)
+      and if result is some(entry) {
+        entries == [entry] + rest
+      } else {
+        entries.is_empty() and rest.is_empty()
+      }
+  }
+
+  claim every walked: Tree {
+    if (old self).is_in(walked, store) and (old self).ahead(store) is not none {
+      @is_in(walked, store)
+    }
+  }
+
   bottom = @path.size - 1
   if @path[bottom].slot == @path[bottom].node.count() and not @next_leaf(edit reader) {
     return none
   }
 
+  spec above = @path[..bottom]
   @path[bottom].slot += 1
+  prove @path[..bottom] == above
   @path[bottom].node.cell(@path[bottom].slot - 1)
 }
 
 // Returns false at the end of the tree. Only a root can be empty, so the next leaf has an entry.
 fn Cursor.next_leaf(edit self, edit reader: Reader) -> Bool {
-  bottom = @path.size - 1
-  turn =
-    @path[..bottom].find_last_where(place => place.slot + 1 < place.node.count()) else return false
+  spec store = old reader.disk
+  spec last = old @path.size - 1
+  claim if (old self).ahead(store) is not none {
+    @path.size == last + 1
+      and @path[0].block == old @path[0].block
+      and if result {
+        last > 0
+          and @path[last].slot == 0
+          and @ahead(store) is some(entries)
+          and entries == entries_after(store, (old @path)[..last])
+      } else {
+        @path == old @path and entries_after(store, @path[..last]).is_empty()
+      }
+  }
 
+  bottom = @path.size - 1
+  found = @path[..bottom].find_last_where(place => place.slot + 1 < place.node.count())
+  proof finished_places_add_nothing(store, @path[..bottom], (found else -1) + 1)
+  turn = found else return false
+
+  spec above = @path[..turn]
   @path[turn].slot += 1
-  for depth in turn..bottom { @descend(edit reader, depth) }
+  prove @path[..turn] == above and (old @path)[..bottom][..turn + 1][..turn] == above
+  for depth in turn..bottom {
+    invariant depth < @path.size
+      and @path[0].block == old @path[0].block
+      and @path[0].node == old @path[0].node
+    invariant @path[depth].slot < @path[depth].node.cells().size
+      and (depth == turn or @path[depth].slot == 0)
+    invariant if (old self).ahead(store) is not none {
+      holds_blocks(@path, store)
+        and entries_after(store, (old @path)[..bottom])
+          == entries_in(store, @path[depth].node, @path[depth].slot, @path[depth].node.cells().size)
+            + entries_after(store, @path[..depth])
+    }
+
+    spec higher = @path[..depth]
+    @descend(edit reader, depth)
+    prove @path[..depth + 1][..depth] == higher
+  }
+
   true
 }

@@ -157,3 +157,25 @@ proof fn sound_entries_are_in_order(store: Disk, node: Page, start: Int) {
     prove are_in_order(first + rest)
   }
 }
+
+spec fn holds_blocks(path: [Place], store: Disk) -> Bool {
+  every place in path { place.node == page_at(store, place.block) }
+}
+
+// The entries to the right of a path of branches.
+spec fn entries_after(store: Disk, path: [Place]) -> [Cell] {
+  last = path.last() else return []
+  entries_in(store, last.node, last.slot + 1, last.node.cells().size)
+    + entries_after(store, path[..path.size - 1])
+}
+
+proof fn finished_places_add_nothing(store: Disk, path: [Place], kept: Int) {
+  require 0 <= kept <= path.size
+  require every depth in kept..path.size { path[depth].slot + 1 >= path[depth].node.cells().size }
+
+  claim entries_after(store, path) == entries_after(store, path[..kept])
+
+  if kept < path.size {
+    finished_places_add_nothing(store, path[..path.size - 1], kept)
+  }
+}
