@@ -1,7 +1,10 @@
 // Checks the structure of a disk that came from outside. The code that uses trees and tables trusts
 // them, so whatever it relies on has to be checked here.
+
+part proofs/audit
+
 import ./disk { Block, Damaged, Disk }
-import ./page { Key, Page }
+import ./page { Cell, Key, Page }
 import ./table { Table }
 import ./tree { Tree }
 
@@ -36,43 +39,84 @@ pub fn Audit.finish(edit self) {
 
 // Returns the number of entries.
 pub fn Audit.check_tree(edit self, checked: Tree) -> Int {
+  claim if succeeds {
+    checked.is_sound(@store) and result == checked.entries(@store).size
+  }
+
   @check_node(checked.root, none, Key { label: [], number: 0 }, none)
 }
 
 // The block's keys have to be from `low` up to `high`. A root has no parent.
 fn Audit.check_node(edit self, block: Block, parent_level: Int?, low: Key, high: Key?) -> Int {
+  spec store = old @store
+  spec checked = tree.page_at(store, block)
+  claim if succeeds {
+    tree.is_sound_node(store, checked)
+      and result == tree.entries_under(store, checked).size
+      and are_between(tree.entries_under(store, checked), low, high)
+  }
+
+  claim if succeeds and parent_level is some(above) {
+    checked.height() == above - 1 and checked.cells().size >= 1 and result >= 1
+  }
+
   @claim_block(block)
   node = Page { bytes: @store.block(block) }
+  prove node == checked
   if not is_sound(node, parent_level, tree.max_entry_size(@store.block_size)) {
     fail damaged(block)
   }
 
-  var entries = 0
-  for slot in 0..node.count() {
-    end: Key? = if slot + 1 < node.count() { node.key(slot + 1) } else { high }
-    if node.is_leaf() {
-      key = node.key(slot)
-      if key.is_before(low) or (end is some(next) and not key.is_before(next)) {
-        fail damaged(block)
-      }
-
-      entries += 1
-    } else {
-      link = tree.link_at(node, slot)
-      start = if slot == 0 { low } else { node.key(slot) }
-
-      // allow(may-not-terminate): each call is one level nearer the leaves, from below max_level.
-      if @check_node(link.block, node.level(), start, end) != link.entries { fail damaged(block) }
-      entries += link.entries
-    }
+  if node.is_leaf() {
+    if not are_keys_in_order(node, low, high) { fail damaged(block) }
+    return node.count()
   }
 
+  var entries = 0
+  for slot in 0..node.count() {
+    invariant every done in 0..slot { is_checked_child(store, node, done, low, high) }
+    invariant entries == tree.entries_in(store, node, 0, slot).size and entries >= slot
+
+    link = tree.link_at(node, slot)
+    start = if slot == 0 { low } else { node.key(slot) }
+    end: Key? = if slot + 1 < node.count() { node.key(slot + 1) } else { high }
+
+    // allow(may-not-terminate): each call is one level nearer the leaves, from below max_level.
+    if @check_node(link.block, node.level(), start, end) != link.entries { fail damaged(block) }
+    entries += link.entries
+    proof tree.entries_join(store, node, 0, slot, slot + 1)
+  }
+
+  proof checked_branch_is_sound(store, node, low, high)
   entries
+}
+
+fn are_keys_in_order(leaf: Page, low: Key, high: Key?) -> Bool {
+  claim if result {
+    tree.are_in_order(leaf.cells()) and are_between(leaf.cells(), low, high)
+  }
+
+  for slot in 0..leaf.count() {
+    invariant tree.are_in_order(leaf.cells()[..slot])
+    invariant are_between(leaf.cells()[..slot], low, end_of(leaf, slot - 1, high))
+
+    key = leaf.key(slot)
+    end: Key? = if slot + 1 < leaf.count() { leaf.key(slot + 1) } else { high }
+    if key.is_before(low) or (end is some(next) and not key.is_before(next)) { return false }
+  }
+
+  true
 }
 
 fn damaged(block: Block) -> Damaged { Damaged { what: "block {block}" } }
 
 fn is_sound(node: Page, parent_level: Int?, max_entry_size: Int) -> Bool {
+  claim if result and parent_level is some(above) {
+    node.height() == above - 1 and node.cells().size >= 1
+  }
+
+  claim if result and node.height() > 0 { node.cells().size >= 1 }
+
   if not node.is_well_formed() { return false }
   fits_its_place = if parent_level is some(above) {
     node.level() == above - 1 and node.count() >= 1
@@ -85,7 +129,7 @@ fn is_sound(node: Page, parent_level: Int?, max_entry_size: Int) -> Bool {
   }
 }
 
-fn is_sound_cell(cell: page.Cell, is_entry: Bool, max_entry_size: Int) -> Bool {
+fn is_sound_cell(cell: Cell, is_entry: Bool, max_entry_size: Int) -> Bool {
   if Size.of(cell.key.number) is none { return false }
   if is_entry {
     return cell.key.label.size + cell.value.size <= max_entry_size
@@ -96,6 +140,10 @@ fn is_sound_cell(cell: page.Cell, is_entry: Bool, max_entry_size: Int) -> Bool {
 
 // Returns each row's id and size, in order of id.
 pub fn Audit.check_table(edit self, checked: Table) -> List<(Int, Int)> {
+  claim if succeeds {
+    checked.heads.is_sound(@store) and checked.tails.is_sound(@store)
+  }
+
   _ = @check_tree(checked.heads)
   _ = @check_tree(checked.tails)
   var reader = @store.reader()

@@ -59,7 +59,7 @@ internal spec fn is_in_its_slot(entries: [Cell], node: Page, slot: Int) -> Bool 
   }
 }
 
-proof fn entries_join(store: Disk, node: Page, start: Int, cut: Int, end: Int) {
+internal proof fn entries_join(store: Disk, node: Page, start: Int, cut: Int, end: Int) {
   require 0 <= start <= cut <= end <= node.cells().size
   decreases cut - start
 
