@@ -16,7 +16,22 @@ const hash_size = 8
 // The most bytes of a value that an entry keeps.
 fn kept_size(block_size: BlockSize) -> Int { block_size / 8 }
 
+spec fn filed_under(value: [u8], block_size: BlockSize) -> [u8] {
+  opaque
+  kept = block_size / 8
+  if value.size <= kept { value } else { value[..kept] + xxh.xxh64_spec(value, 0).be_bytes() }
+}
+
+// Whether its tree is sound, and has an entry for this file and value.
+pub spec fn Index.lists(self, store: Disk, value: [u8], id: Int) -> Bool {
+  @tree.is_sound(store) and any entry in @tree.entries(store) {
+    entry.key.number == id and entry.key.label == filed_under(value, store.block_size)
+  }
+}
+
 fn label_of(value: [u8], block_size: BlockSize) -> List<u8> {
+  claim result == filed_under(value, block_size)
+
   kept = kept_size(block_size)
   if value.size <= kept { value } else { concat([value[..kept], xxh.xxh64(value).be_bytes()]) }
 }
@@ -24,7 +39,7 @@ fn label_of(value: [u8], block_size: BlockSize) -> List<u8> {
 // Returns a range that has the label of every value in this one.
 fn labels_of(values: Range, block_size: BlockSize) -> Range {
   claim every value: [u8] {
-    if values.has(value) { result.has(label_of(value, block_size)) }
+    if values.has(value) { result.has(filed_under(value, block_size)) }
   } by {
     labels_keep_their_bounds(values, value, block_size)
   }
@@ -63,14 +78,25 @@ pub fn Index.remove(self, edit store: Disk, value: [u8], id: Int) -> Bool {
 }
 
 pub fn Index.has(self, edit reader: Reader, value: [u8], id: Int) -> Bool {
+  claim if @tree.is_sound(reader.disk) { result == @lists(reader.disk, value, id) }
+
   label = label_of(value, reader.block_size())
   @tree.get(edit reader, Key { label, number: id }) is not none
 }
 
 // Returns how many files `add_ids` would offer, and reads just two paths through the tree.
 pub fn Index.count(self, edit reader: Reader, values: Range) -> Int {
+  spec entries = @tree.entries(old reader.disk)
+  claim if @tree.is_sound(reader.disk)
+      and entries.all(entry => entry.key.number >= 0)
+      and not values.is_empty() {
+    labels = labels_of(values, reader.disk.block_size)
+    result == entries.count(entry => labels.has(entry.key.label))
+  }
+
   if values.is_empty() { return 0 }
   labels = labels_of(values, reader.block_size())
+  prove values.has(values.low) and labels.has(filed_under(values.low, reader.disk.block_size))
   end = if labels.high is some(high) {
     @tree.rank(edit reader, Key { label: high, number: 0 })
   } else {
@@ -88,11 +114,32 @@ pub fn Index.files_per_block(self, edit reader: Reader, values: Range) -> Int {
 
 // Adds the id of each file whose value may be in the range.
 pub fn Index.add_ids(self, edit reader: Reader, values: Range, edit ids: List<Int>) {
+  spec store = old reader.disk
+  claim every value: [u8] {
+    every id: Size {
+      if values.has(value) and @lists(store, value, id) { ids.has(id) }
+    }
+  }
+
+  claim terminates
+
   if values.is_empty() { return }
   labels = labels_of(values, reader.block_size())
   var cursor = @tree.cursor(edit reader)
   cursor.seek(edit reader, Key { label: labels.low, number: 0 })
+  proof @tree.is_in_order(store)
   while cursor.next(edit reader) is some(entry) {
+    spec ahead = cursor.ahead(store) else []
+
+    decreases ahead.size
+    invariant cursor.ahead(store) is not none
+    invariant if @tree.is_sound(store) { tree.are_in_order(ahead) }
+    invariant every listed in @tree.entries(store) {
+      if @tree.is_sound(store) and listed.key.number >= 0 and labels.has(listed.key.label) {
+        ids.has(listed.key.number) or ahead.has(listed)
+      }
+    }
+
     if labels.high is some(high) and not entry.key.label.less(high) { return }
     ids.push(entry.key.number)
   }
@@ -102,7 +149,7 @@ proof fn labels_keep_their_bounds(values: Range, value: [u8], block_size: BlockS
   require values.has(value)
 
   spec kept = kept_size(block_size)
-  spec label = label_of(value, block_size)
+  spec label = filed_under(value, block_size)
   claim not label.less(values.low.first_items(kept))
   claim if values.high is some(high) {
     label.less(if high.size > kept { high[..kept] + [0xff; hash_size + 1] } else { high })

@@ -1,4 +1,5 @@
 // The attributes that a volume has declared.
+import ../storage/disk { Disk }
 import ./index { Index }
 import ./problem { Problem }
 import ./record { AttributeId, Change, Record }
@@ -23,6 +24,16 @@ pub spec fn Schema.stores_one(self, file: Record, id: AttributeId, given: Value?
     and value.is_of(@at(id).kind)
     and file.value(id) is some(stored)
     and stored == value.stored()
+}
+
+// Whether each index lists the file, if the file has that attribute.
+pub spec fn Schema.indexes(self, store: Disk, id: Int, file: Record) -> Bool {
+  every attribute in 0..@attributes.size {
+    if @attributes.value_at(attribute).index is some(held)
+        and file.value(Size(attribute)) is some(value) {
+      held.lists(store, value, id)
+    }
+  }
 }
 
 // An attribute's name has to be a word of these that isn't a keyword, so that a query can spell it.

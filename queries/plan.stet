@@ -5,9 +5,9 @@
 import sorted/numbers
 import ../files/index { Index }
 import ../files/range { Range }
-import ../files/record { AttributeId }
+import ../files/record { AttributeId, Record }
 import ../files/schema { Schema }
-import ../storage/disk { Reader }
+import ../storage/disk { Disk, Reader }
 import ../storage/table { Table }
 import ./filter { Filter }
 
@@ -17,21 +17,72 @@ pub type Plan { source: Source, pub readonly files: Int }
 // An intersection's parts are in order, most selective first.
 type Source = lookup(AttributeId, Index, Range) | union(List<Plan>) | intersection(List<Plan>)
 
+// Whether the file has to be among its candidates, whichever parts are worth reading.
+pub spec fn Plan.offers(self, store: Disk, id: Int, file: Record) -> Bool {
+  match @source {
+    :lookup(attribute, found, allowed) =>
+      file.value(attribute) is some(value) and allowed.has(value) and found.lists(store, value, id)
+    :union(parts) => parts.any(part => part.offers(store, id, file))
+    :intersection(parts) => parts.all(part => part.offers(store, id, file))
+  }
+}
+
+// Whether it offers every match that's in the indexes.
+pub spec fn Plan.covers(self, wanted: Filter, attributes: Schema, store: Disk) -> Bool {
+  every id: Size {
+    every file: Record {
+      if wanted.accepts(file) and attributes.indexes(store, id, file) { @offers(store, id, file) }
+    }
+  }
+}
+
+// Whether the ids have every file that it offers.
+pub spec fn Plan.is_among(self, ids: [Int], store: Disk) -> Bool {
+  every id: Size {
+    every file: Record {
+      if @offers(store, id, file) { ids.has(id) }
+    }
+  }
+}
+
 // Returns none if the indexes can't find every match.
 pub fn choose(wanted: Filter, attributes: Schema, edit reader: Reader) -> Plan? {
+  spec store = old reader.disk
+  claim if result is some(chosen) { chosen.covers(wanted, attributes, store) }
+
+  // It starts from the condition with the fewest files.
+  claim if result is some(chosen) and chosen.source is :intersection(parts) {
+    parts.size > 0
+      and chosen.files == parts[0].files
+      and parts.all(part => chosen.files <= part.files)
+  }
+
+  claim terminates
+
   match wanted {
     :within(attribute, allowed) => look_up(attribute, allowed, attributes, edit reader)
     :contains(attribute, _) => look_up(attribute, Range {}, attributes, edit reader)
     :all_of(parts) => {
-      plans = parts
-        .filter_map(part => choose(part, attributes, edit reader))
-        .sorted_by(plan => plan.files)
+      var plans = List<Plan>()
+      for part in parts {
+        invariant every plan in plans { plan.covers(wanted, attributes, store) }
+
+        plans.push(choose(part, attributes, edit reader) else continue)
+      }
+
+      plans.sort_by(plan => plan.files)
       files = (try plans.first()).files
       Plan { source: :intersection(plans), files }
     }
     :any_of(parts) => {
       var plans = List<Plan>()
-      for part in parts { plans.push(try choose(part, attributes, edit reader)) }
+      for done, part in parts {
+        invariant plans.size == done
+        invariant every at in 0..done { plans[at].covers(parts[at], attributes, store) }
+
+        plans.push(try choose(part, attributes, edit reader))
+      }
+
       files = plans.sum(plan => plan.files)
       Plan { source: :union(plans), files }
     }
@@ -58,24 +109,34 @@ pub fn Plan.candidates(
   edit reader: Reader,
   edit used: List<AttributeId>,
 ) -> List<Int> {
+  spec store = old reader.disk
+  claim @is_among(result, store)
+  claim are_rising(result)
+  claim terminates
+
   var ids = List<Int>()
   match @source {
     :lookup(attribute, found, allowed) => {
       used.push_unique(attribute)
       found.add_ids(edit reader, allowed, edit ids)
     }
-    :union(parts) => for part in parts {
+    :union(parts) => for done, part in parts {
+      invariant every earlier in parts[..done] { earlier.is_among(ids, store) }
+
       ids.append(part.candidates(records, edit reader, edit used))
     }
     :intersection(parts) => {
       ids = parts[0].candidates(records, edit reader, edit used)
       for part in parts[1..] {
+        invariant @is_among(ids, store) and are_rising(ids)
+
         if not part.is_worth_reading(ids.size, records, edit reader) { continue }
         keep_shared(edit ids, part.candidates(records, edit reader, edit used))
       }
     }
   }
 
+  prove @is_among(ids, store)
   if not ids.is_sorted() { numbers.sort_ints(edit ids) }
   ids.dedup()
   ids
@@ -101,6 +162,8 @@ fn blocks_hit(files: F64, blocks: F64) -> F64 { blocks * (1.0 - (-files / blocks
 
 // Guesses how many blocks of indexes it reads.
 fn Plan.blocks(self, edit reader: Reader) -> F64 {
+  claim terminates
+
   match @source {
     :lookup(_, found, allowed) =>
       1.0 + F64(@files) / F64(found.files_per_block(edit reader, allowed))
@@ -111,9 +174,33 @@ fn Plan.blocks(self, edit reader: Reader) -> F64 {
 
 // Keeps the ids that are also among the others. Both are in order.
 fn keep_shared(edit ids: List<Int>, others: [Int]) {
-  var at = 0
-  ids.retain(id => {
+  proved require are_rising(ids), are_rising(others)
+
+  claim ids == (old ids).filter(id => others.has(id))
+
+  var at = 0, kept = 0
+  for next in 0..ids.size {
+    invariant ids.size == old ids.size and 0 <= kept <= next and ids[next..] == (old ids)[next..]
+    invariant ids[..kept] == (old ids)[..next].filter(id => others.has(id))
+    invariant 0 <= at <= others.size
+    invariant every other in others[..at] {
+      every id in (old ids)[next..] { other < id }
+    }
+
+    id = ids[next]
     while at < others.size and others[at] < id { at += 1 }
-    at < others.size and others[at] == id
-  })
+    prove others.has(id) == (at < others.size and others[at] == id)
+    if at < others.size and others[at] == id {
+      ids[kept] = id
+      kept += 1
+    }
+  }
+
+  ids.truncate(kept)
+}
+
+pub spec fn are_rising(ids: [Int]) -> Bool {
+  every later in 0..ids.size {
+    every earlier in 0..later { ids[earlier] < ids[later] }
+  }
 }
