@@ -36,6 +36,11 @@ fn Volume.announce(edit self, folder: Str, crossing: Crossing, wanted: Filter) {
 
 // Returns the files that are in a folder now.
 pub fn Volume.list(self, folder: Str) -> Answer fails Problem {
+  claim fails == not @folders.by_name.has(folder)
+  claim if succeeds and @is_consistent() {
+    @is_listing(result.files, @folders.by_name[folder].wanted)
+  }
+
   @search((@folders.by_name.get(folder) else fail Problem.no_such_folder(folder)).wanted)
 }
 

@@ -3,7 +3,7 @@
 
 pub module
 
-part questions, folders, image
+part questions, folders, image, proofs/questions
 
 import bytes { Bytes }
 import scan

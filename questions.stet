@@ -16,37 +16,141 @@ pub data Answer {
   blocks_read: Size = 0,
 }
 
+spec fn Volume.record_of(self, id: Int) -> Record? {
+  bytes = try records.row(@store, id)
+  if bytes.size <= 1 << 48 { Record { bytes } } else { none }
+}
+
+// Whether the table of records is sound, and every index lists each file that has its attribute.
+spec fn Volume.is_consistent(self) -> Bool {
+  records.is_sound(@store) and every id in records.ids(@store) {
+    if @record_of(id) is some(file) { @schema.indexes(@store, id, file) }
+  }
+}
+
+spec fn Volume.matching(self, wanted: Filter, ids: [Int]) -> [Int] {
+  ids.filter(id => @record_of(id) is some(file) and wanted.accepts(file))
+}
+
+// Whether these are just the matches among some ids, in their order and under their names.
+spec fn Volume.are_matches(self, files: [Entry], wanted: Filter, ids: [Int]) -> Bool {
+  files.map(entry => entry.id) == @matching(wanted, ids) and every entry in files {
+    @record_of(entry.id) is some(file) and file.value(record.name_id) == entry.name.bytes
+  }
+}
+
+// Whether these are what testing every file would find.
+spec fn Volume.is_listing(self, files: [Entry], wanted: Filter) -> Bool {
+  @are_matches(files, wanted, records.ids(@store))
+}
+
+// Whether these are the files that the query is true of, going by the values that they store.
+spec fn Volume.is_answer(self, files: [Entry], question: Query) -> Bool {
+  every id in records.ids(@store) {
+    every named: Map<Text, Value> {
+      if @record_of(id) is some(file) and @schema.stores(file, named) {
+        files.any(entry => entry.id == id) == question.is_true_of(named)
+      }
+    }
+  }
+}
+
 fn Answer.consider(edit self, wanted: Filter, id: Int, file: Record) {
+  claim has_considered(old @files, @files, wanted, id, file)
+
   @files_tested += 1
   if wanted.matches(file) { @files.push(Entry { id, name: file.name() }) }
 }
 
 // Answers a query, starting from its most selective index.
 pub fn Volume.find(self, question: Query) -> Answer fails Problem {
+  claim if succeeds and @is_consistent() {
+    @is_listing(result.files, Filter(question, @schema)) and @is_answer(result.files, question)
+  }
+
   @search(Filter(question, @schema))
 }
 
 // Answers a query by testing every file, with no index.
 pub fn Volume.scan(self, question: Query) -> Answer fails Problem {
+  claim if succeeds and @is_consistent() {
+    @is_listing(result.files, Filter(question, @schema)) and @is_answer(result.files, question)
+  }
+
   var reader = @store.reader()
   @test_all(Filter(question, @schema), edit reader)
 }
 
+// Whichever indexes there are, they give the answer of a scan, which reads none.
+pub proof fn indexes_change_no_answer(volume: Volume, question: Query) {
+  require volume.is_consistent()
+
+  claim if volume.find(question) returns found and volume.scan(question) returns scanned {
+    found.files == scanned.files
+  }
+}
+
 fn Volume.search(self, wanted: Filter) -> Answer {
+  claim if @is_consistent() { @is_listing(result.files, wanted) }
+
   var reader = @store.reader(), used = List<AttributeId>()
   chosen = plan.choose(wanted, @schema, edit reader) else return @test_all(wanted, edit reader)
   if chosen.files >= records.size(edit reader) { return @test_all(wanted, edit reader) }
 
   ids = chosen.candidates(records, edit reader, edit used)
   var answer = Answer { indexes: used.map(attribute => @schema.at(attribute).name) }
-  records.each_of(edit reader, ids, (id, bytes) => answer.consider(wanted, id, Record { bytes }))
+  var rows = records.rows(edit reader)
+  for done, id in ids {
+    invariant rows.table == records
+    invariant if @is_consistent() {
+      rows.is_sound(@store)
+        and @are_matches(answer.files, wanted, ids[..done])
+        and every earlier in ids[..done] { records.ids(@store).has(earlier) }
+    }
+
+    spec before = answer.files
+    rows.go_to(edit reader, id)
+    file = Record { bytes: rows.row() }
+    answer.consider(wanted, id, file)
+    proof if @is_consistent() {
+      @one_more_is_tested(before, answer.files, wanted, ids[..done], id, file)
+    }
+
+    prove ids[..done + 1] == ids[..done] + [id]
+  }
+
+  proof if @is_consistent() { @candidates_are_enough(wanted, chosen, ids) }
   answer.blocks_read = reader.blocks_read
   answer
 }
 
 fn Volume.test_all(self, wanted: Filter, edit reader: Reader) -> Answer {
+  proved require identical(reader.disk, @store)
+
+  claim if records.is_sound(@store) { @is_listing(result.files, wanted) }
+
   var answer = Answer {}
-  records.each(edit reader, (id, bytes) => answer.consider(wanted, id, Record { bytes }))
+  var rows = records.rows(edit reader)
+  rows.rewind(edit reader)
+  spec var tested: [Int] = []
+  while rows.next(edit reader) is some(id) {
+    invariant rows.table == records
+    invariant if records.is_sound(@store) {
+      rows.ahead(@store) is some(rest)
+        and tested + rest == records.ids(@store)
+        and @are_matches(answer.files, wanted, tested)
+    }
+
+    spec before = answer.files
+    file = Record { bytes: rows.row() }
+    answer.consider(wanted, id, file)
+    proof if records.is_sound(@store) {
+      @one_more_is_tested(before, answer.files, wanted, tested, id, file)
+    }
+
+    spec tested = tested + [id]
+  }
+
   answer.blocks_read = reader.blocks_read
   answer
 }

@@ -39,7 +39,12 @@ fn expect_same(rows: Table, store: Disk, model: Map<Int, List<u8>>) {
   var reader = store.reader(), scanned = List<(Int, List<u8>)>(), picked = List<(Int, List<u8>)>()
   ids = model.keys().sorted()
   rows.each(edit reader, (id, row) => scanned.push((id, copy row)))
-  rows.each_of(edit reader, ids, (id, row) => picked.push((id, copy row)))
+  var picker = rows.rows(edit reader)
+  for id in ids {
+    picker.go_to(edit reader, id)
+    picked.push((id, copy picker.row()))
+  }
+
   expect scanned == ids.map(id => (id, model[id])) and picked == scanned
   for id in 0..4 { expect rows.get(edit reader, id) == model.get(id) }
   expect rows.size(edit reader) == model.size
