@@ -51,3 +51,25 @@ proof fn Volume.candidates_are_enough(self, wanted: Filter, chosen: plan.Plan, i
 
   same_members_sorted(@matching(wanted, ids), @matching(wanted, all), (a, b) => a < b)
 }
+
+proof fn Volume.each_match_is_listed_once(self, files: [Entry], wanted: Filter) {
+  spec all = records.ids(@store)
+
+  require records.is_sound(@store), @is_listing(files, wanted)
+
+  claim every entry in files {
+    all.has(entry.id) and @record_of(entry.id) is some(file) and wanted.accepts(file)
+  }
+
+  claim every id in all {
+    if @record_of(id) is some(file) {
+      files.count(entry => entry.id == id) == Int(wanted.accepts(file))
+    }
+  }
+
+  records.ids_rise(@store)
+  listed = files.map(entry => entry.id)
+  prove plan.are_rising(listed)
+  prove every entry in files { listed.has(entry.id) }
+  prove every id in all { files.count(entry => entry.id == id) == Int(listed.has(id)) }
+}

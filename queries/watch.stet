@@ -55,6 +55,12 @@ pub type Folders {
     every held in folder.anchors { is_filed(@by_anchor, held, name) }
   }
 
+pub spec fn Folders.has_only_changed(self, name: Str, before: Folders) -> Bool {
+  every other: Text {
+    other == name or identical(@by_name.get(other), before.by_name.get(other))
+  }
+}
+
 pub fn Folders.new() -> Folders { Folders {} }
 
 // Adds a folder at the end, or replaces one where it is, and returns its position.
@@ -62,9 +68,7 @@ pub fn Folders.put(edit self, name: Str, question: Query, wanted: Filter) -> Int
   claim @by_name.get(name) is some(folder)
     and identical(folder.question, question)
     and identical(folder.wanted, wanted)
-  claim every other: Text {
-    other == name or identical(@by_name.get(other), (old @by_name).get(other))
-  }
+  claim @has_only_changed(name, old self)
 
   if @by_name.get(name) is some(replaced) { release(edit @by_anchor, name, replaced.anchors) }
   anchors = choose_anchors(wanted, @by_anchor) else [any_file]
@@ -77,9 +81,7 @@ pub fn Folders.put(edit self, name: Str, question: Query, wanted: Filter) -> Int
 // The last folder moves into the gap.
 pub fn Folders.remove(edit self, name: Str) {
   claim not @by_name.has(name)
-  claim every other: Text {
-    other == name or identical(@by_name.get(other), (old @by_name).get(other))
-  }
+  claim @has_only_changed(name, old self)
 
   if @by_name.swap_remove(name) is some(removed) { release(edit @by_anchor, name, removed.anchors) }
 }
