@@ -41,15 +41,15 @@ pub fn Volume.image(self) -> List<u8> { @store.image() }
 // Opens a volume from an image. All of it is checked first, so a volume that opens is sound, even
 // if its checksum was forged.
 pub fn Volume.mount(take image: List<u8>) -> Volume fails Damaged {
+  claim if succeeds { result.is_consistent() }
+
   store = Disk.load(image)
   var checker = Audit(store)
-  for checked in [records, attribute_rows, folder_rows] { _ = checker.check_table(checked) }
+  _ = checker.check_table(records)
+  for checked in [attribute_rows, folder_rows] { _ = checker.check_table(checked) }
   content_sizes = checker.check_table(file_contents)
   attributes = load_schema(store)
-  index_sizes = List.filled_by(attributes.size(), id => {
-    attributes.at(Size(id)).index.map(held => checker.check_tree(held.tree))
-  })
-
+  index_sizes = check_indexes(edit checker, attributes)
   checker.finish()
   folders = load_folders(store, attributes)
   volume = Volume { store, schema: attributes, folders }
@@ -57,16 +57,47 @@ pub fn Volume.mount(take image: List<u8>) -> Volume fails Damaged {
   volume
 }
 
+// Returns how many entries each attribute's index has.
+fn check_indexes(edit checker: Audit, attributes: Schema) -> List<Int?> {
+  claim if succeeds { are_sound(attributes, attributes.size(), checker.store) }
+
+  var sizes = List<Int?>()
+  for id in 0..attributes.size() {
+    invariant are_sound(attributes, id, checker.store)
+
+    sizes.push(attributes.at(Size(id)).index.map(held => checker.check_tree(held.tree)))
+  }
+
+  sizes
+}
+
+// Whether the indexes of the first few attributes have sound trees.
+spec fn are_sound(attributes: Schema, count: Int, store: Disk) -> Bool {
+  every id in 0..min(count, attributes.size()) {
+    if attributes.at(Size(id)).index is some(held) { held.tree.is_sound(store) }
+  }
+}
+
 // Checks that each file has its contents, and that each index has its files and nothing else.
 fn Volume.check_files(self, content_sizes: [(Int, Int)], index_sizes: [Int?]) {
+  proved require records.is_sound(@store), are_sound(@schema, @schema.size(), @store)
+
+  claim if succeeds { @is_consistent() }
+
   var reader = @store.reader(), sizes = List<(Int, Int)>(), names = Set<Text>()
   var holders = List.filled(@schema.size(), 0)
-  records.each(edit reader, (id, stored) => {
-    file = Record { bytes: stored }
+  var rows = records.rows(edit reader)
+  rows.rewind(edit reader)
+  while rows.next(edit reader) is some(id) {
+    invariant rows.table == records
+      and rows.ahead(@store) is some(rest)
+      and every each in records.ids(@store) { rest.has(each) or @is_indexed(each) }
+
+    file = Record { bytes: rows.row() }
     if not @is_sound(id, file) or not names.add(file.name()) { fail Damaged { what: "file {id}" } }
     sizes.push((id, file.file_size()))
     for field in file.fields() { holders[field.attribute] += 1 }
-  })
+  }
 
   if sizes != content_sizes { fail Damaged { what: "the files' contents" } }
   for id, size in index_sizes {
@@ -75,6 +106,10 @@ fn Volume.check_files(self, content_sizes: [(Int, Int)], index_sizes: [Int?]) {
 }
 
 fn Volume.is_sound(self, id: Int, file: Record) -> Bool {
+  claim if result and are_sound(@schema, @schema.size(), @store) {
+    @schema.indexes(@store, id, file)
+  }
+
   if not 1 <= id <= @store.last_serial() or not file.is_well_formed() { return false }
   name = file.get(record.name_id) else return false
   size = file.get(record.size_id) else return false
@@ -82,7 +117,16 @@ fn Volume.is_sound(self, id: Int, file: Record) -> Bool {
   if name.is_empty() or Size.of(byte_count) is none { return false }
 
   var reader = @store.reader()
-  for Field { attribute, value } in file.fields() {
+  fields = file.fields()
+  for done, Field { attribute, value } in fields {
+    invariant every field in fields[..done] {
+      if are_sound(@schema, @schema.size(), @store)
+          and field.attribute < @schema.size()
+          and @schema.at(field.attribute).index is some(held) {
+        held.lists(@store, field.value, id)
+      }
+    }
+
     if attribute >= @schema.size() or values.decode(@schema.at(attribute).kind, value) is none {
       return false
     }

@@ -21,11 +21,14 @@ spec fn Volume.record_of(self, id: Int) -> Record? {
   if bytes.size <= 1 << 48 { Record { bytes } } else { none }
 }
 
+spec fn Volume.is_indexed(self, id: Int) -> Bool {
+  not (@record_of(id) is some(file) and not @schema.indexes(@store, id, file))
+}
+
 // Whether the table of records is sound, and every index lists each file that has its attribute.
+// `mount` is proved to check this. That edits keep it is only tested.
 spec fn Volume.is_consistent(self) -> Bool {
-  records.is_sound(@store) and every id in records.ids(@store) {
-    if @record_of(id) is some(file) { @schema.indexes(@store, id, file) }
-  }
+  records.is_sound(@store) and every id in records.ids(@store) { @is_indexed(id) }
 }
 
 spec fn Volume.matching(self, wanted: Filter, ids: [Int]) -> [Int] {

@@ -12,7 +12,7 @@ import ./tree { Tree }
 const max_level = 64
 
 // Each block has to belong to exactly one thing. A disk whose trees share one would damage itself.
-pub type Audit { store: read Disk, is_claimed: List<Bool> }
+pub type Audit { pub readonly store: read Disk, is_claimed: List<Bool> }
 
 pub fn Audit.new(store: read Disk) -> Audit {
   Audit { store, is_claimed: List.filled_by(store.block_count(), block => block == 0) }
@@ -54,6 +54,7 @@ fn Audit.check_node(edit self, block: Block, parent_level: Int?, low: Key, high:
     tree.is_sound_node(store, checked)
       and result == tree.entries_under(store, checked).size
       and are_between(tree.entries_under(store, checked), low, high)
+      and have_sound_numbers(tree.entries_under(store, checked))
   }
 
   claim if succeeds and parent_level is some(above) {
@@ -76,6 +77,7 @@ fn Audit.check_node(edit self, block: Block, parent_level: Int?, low: Key, high:
   for slot in 0..node.count() {
     invariant every done in 0..slot { is_checked_child(store, node, done, low, high) }
     invariant entries == tree.entries_in(store, node, 0, slot).size and entries >= slot
+    invariant have_sound_numbers(tree.entries_in(store, node, 0, slot))
 
     link = tree.link_at(node, slot)
     start = if slot == 0 { low } else { node.key(slot) }
@@ -116,6 +118,7 @@ fn is_sound(node: Page, parent_level: Int?, max_entry_size: Int) -> Bool {
   }
 
   claim if result and node.height() > 0 { node.cells().size >= 1 }
+  claim if result { have_sound_numbers(node.cells()) }
 
   if not node.is_well_formed() { return false }
   fits_its_place = if parent_level is some(above) {
@@ -140,9 +143,7 @@ fn is_sound_cell(cell: Cell, is_entry: Bool, max_entry_size: Int) -> Bool {
 
 // Returns each row's id and size, in order of id.
 pub fn Audit.check_table(edit self, checked: Table) -> List<(Int, Int)> {
-  claim if succeeds {
-    checked.heads.is_sound(@store) and checked.tails.is_sound(@store)
-  }
+  claim if succeeds { checked.is_sound(@store) }
 
   _ = @check_tree(checked.heads)
   _ = @check_tree(checked.tails)

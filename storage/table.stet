@@ -257,6 +257,13 @@ inline fn Rows.load(edit self, edit reader: Reader, head: Cell) {
 // Returns each row's id and size, or none unless the trees' entries are just the pieces of whole
 // rows.
 internal fn Table.row_sizes(self, edit reader: Reader) -> List<(Int, Int)>? {
+  spec store = old reader.disk
+  spec is_readable =
+    @heads.is_sound(store) and @heads.entries(store).all(head => head.key.number >= 0)
+  claim if is_readable and result is not none {
+    @heads.entries(store).all(head => head.key.label.is_empty())
+  }
+
   full = piece_size(reader.block_size())
   var heads = @heads.cursor(edit reader)
   var tails = @tails.cursor(edit reader)
@@ -264,6 +271,11 @@ internal fn Table.row_sizes(self, edit reader: Reader) -> List<(Int, Int)>? {
   heads.seek(edit reader, head_key(0))
   tails.seek(edit reader, head_key(0))
   while heads.next(edit reader) is some(head) {
+    invariant if is_readable {
+      heads.ahead(store) is some(ahead)
+        and every each in @heads.entries(store) { each.key.label.is_empty() or ahead.has(each) }
+    }
+
     if head.key.label.size > 0 or head.value.size > full { return none }
     label = u64(head.key.number).be_bytes()
     var last_size = head.value.size, number = 0

@@ -102,5 +102,8 @@ test "after every step, the folders and the notices are the plain version's" (se
     before = replace(edit members, plain.members())
     model.expect_notices(volume.take_notices(), before, members)
     model.expect_same_folders(volume, plain)
+
+    // The proofs about answers are for a consistent volume, and one that mounts is proved to be.
+    expect Volume.mount(volume.image()) succeeds
   }
 }

@@ -7,6 +7,10 @@ spec fn are_between(entries: [Cell], low: Key, high: Key?) -> Bool {
   }
 }
 
+spec fn have_sound_numbers(cells: [Cell]) -> Bool {
+  every cell in cells { Size.of(cell.key.number) is not none }
+}
+
 spec fn start_of(node: Page, slot: Int, low: Key) -> Key {
   if 1 <= slot < node.cells().size { node.cells()[slot].key } else { low }
 }
