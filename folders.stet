@@ -132,4 +132,8 @@ pub fn Volume.folders(self) -> List<(Text, Query)> {
 
 // Returns the notices since the last call, oldest first. They're kept in memory until they're
 // taken.
-pub fn Volume.take_notices(edit self) -> List<Notice> { @notices.take() }
+pub fn Volume.take_notices(edit self) -> List<Notice> {
+  claim result == old @notices and @notices.is_empty()
+
+  @notices.take()
+}

@@ -54,6 +54,11 @@ pub type Volume {
   claim every pub method except [save_folder, remove_folder, take_notices] {
     Volume.commit.calls.size <= 1 and (Volume.commit called or @notices == old @notices)
   }
+  claim every pub method except [save_folder, remove_folder, take_notices] {
+    every Volume.commit(_, id, before, after) returned _ {
+      @notices == old @notices + @folders.notices(id, before, after)
+    }
+  }
 
 // A file as it's stored.
 data Stored { id: Int, bytes: List<u8> }
