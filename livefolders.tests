@@ -24,6 +24,13 @@ test "part of a file can be read, as far as it goes" {
   volume = evidence()
   expect volume.read("costs", 4, 2) == "de".bytes and volume.read("costs", 4, 99) == "dear".bytes
   expect volume.read("costs", 99).is_empty()
+  for start in 0..=9 {
+    rest = "too dear".bytes[min(start, 8)..]
+    expect volume.read("costs", start) == rest
+    for limit in 0..=9 {
+      expect volume.read("costs", start, limit) == rest.first_items(limit)
+    }
+  }
 }
 
 test "a removed file's id isn't used again" {

@@ -121,11 +121,51 @@ test "thinning a tree gives most of its blocks back, and destroying it gives the
   blocks = store.block_count() - 1
 
   var thinned = copy store
-  for number in 0..4000 {
+  is_rising = each(true, false)
+  for step in 0..4000 {
+    number = if is_rising { step } else { 3999 - step }
     if number % 10 != 0 { expect tree.remove(edit thinned, Key { label: [], number }) }
   }
 
   expect count_free(edit thinned) >= blocks * 3 / 4
   tree.destroy(edit store)
   expect count_free(edit store) == blocks
+}
+
+// Labels are of every length that fits, so a branch has few children, and its keys differ in size.
+fn wide_key(number: Int) -> (List<u8>, Int) {
+  padding = number * 7919 % (max_entry_size(512) - 1)
+  (concat([u16(number).be_bytes(), List.filled(padding, u8(0))]), number)
+}
+
+// Removing a run takes whole children from a branch, even its first, and a later run refills the
+// gap.
+test "a deep tree stays sound as runs of keys come and go" (seed: u32) {
+  set_time_limit(120s)
+  var rng = random.new(seed), store = Disk(512), model = Model(), highest_level = 0
+  tree = Tree(edit store)
+  for put_chance in [1.0, 0.4, 0.7, 0.3, 0.6, 0.1] {
+    for _ in 0..25 {
+      (start, is_put) = (rng.below(2000), rng.chance(put_chance))
+      var numbers =
+        List.filled_by(rng.below(if rng.chance(0.5) { 300 } else { 30 }), n => start + n)
+      if rng.chance(0.5) { rng.shuffle(edit numbers) }
+      for pair in numbers.map(wide_key) {
+        if is_put {
+          tree.put(edit store, key_of(pair), [])
+          model[pair] = []
+        } else {
+          expect tree.remove(edit store, key_of(pair)) == (model.swap_remove(pair) is not none)
+        }
+      }
+
+      var checker = Audit(store)
+      expect checker.check_tree(tree) == model.size
+      highest_level = max(highest_level, Int(node_at(store, tree.root).level()))
+    }
+
+    expect_same(tree, store, model)
+  }
+
+  expect highest_level >= 3
 }

@@ -74,3 +74,22 @@ test "a plan that reads several indexes keeps every match, as indexes are droppe
   volume.drop_index(labels[rng.below(labels.size)])
   for (query, expected) in cases { expect volume.find(query).files == expected }
 }
+
+test "a query starts from the condition that has the fewest files" (seed: u32) {
+  set_time_limit(120s)
+  var rng = random.new(seed)
+  (volume, plain) = filled(edit rng)
+  for _ in 0..10 {
+    // An `or` of different values of one label has as many files as its sides have together.
+    conditions = labels.map(label => {
+      first = rng.below(value_count)
+      Query.any_of(
+        List.filled_by(1 + rng.below(3), n => Query.compare(label, :equal, :int(first + n)))
+      )
+    })
+
+    sizes = conditions.map(condition => plain.find(condition).size)
+    first_read = try labels.find(volume.find(:all_of(conditions)).indexes[0])
+    expect sizes[first_read] == sizes.min()
+  }
+}
