@@ -63,8 +63,6 @@ fn check_indexes(edit checker: Audit, attributes: Schema) -> List<Int?> {
 
   var sizes = List<Int?>()
   for id in 0..attributes.size() {
-    invariant are_sound(attributes, id, checker.store)
-
     sizes.push(attributes.at(Size(id)).index.map(held => checker.check_tree(held.tree)))
   }
 
@@ -91,7 +89,7 @@ fn Volume.check_files(self, content_sizes: [(Int, Int)], index_sizes: [Int?]) {
   while rows.next(edit reader) is some(id) {
     invariant rows.table == records
       and rows.ahead(@store) is some(rest)
-      and every each in records.ids(@store) { rest.has(each) or @is_indexed(each) }
+      and every each in records.ids(@store) { rest.has(each) or @is_in_indexes(each) }
 
     file = Record { bytes: rows.row() }
     if not @is_sound(id, file) or not names.add(file.name()) { fail Damaged { what: "file {id}" } }

@@ -50,10 +50,11 @@ pub type Volume {
   }
   // Only saving or removing a folder changes the folders.
   claim every pub method except [save_folder, remove_folder] { identical(@folders, old @folders) }
-  // Any other call gives just the notices of one change to one file, or none.
+  // Any other call makes at most one change to a file's record, and gives no notices without one.
   claim every pub method except [save_folder, remove_folder, take_notices] {
     Volume.commit.calls.size <= 1 and (Volume.commit called or @notices == old @notices)
   }
+  // With one, it gives just that change's notices.
   claim every pub method except [save_folder, remove_folder, take_notices] {
     every Volume.commit(_, id, before, after) returned _ {
       @notices == old @notices + @folders.notices(id, before, after)

@@ -16,19 +16,20 @@ pub data Answer {
   blocks_read: Size = 0,
 }
 
+// No list can be longer than 2^48, so a row that is could never be read.
 spec fn Volume.record_of(self, id: Int) -> Record? {
   bytes = try records.row(@store, id)
   if bytes.size <= 1 << 48 { Record { bytes } } else { none }
 }
 
-spec fn Volume.is_indexed(self, id: Int) -> Bool {
+spec fn Volume.is_in_indexes(self, id: Int) -> Bool {
   not (@record_of(id) is some(file) and not @schema.indexes(@store, id, file))
 }
 
 // Whether the table of records is sound, and every index lists each file that has its attribute.
 // `mount` is proved to check this. That edits keep it is only tested.
 spec fn Volume.is_consistent(self) -> Bool {
-  records.is_sound(@store) and every id in records.ids(@store) { @is_indexed(id) }
+  records.is_sound(@store) and every id in records.ids(@store) { @is_in_indexes(id) }
 }
 
 spec fn Volume.matching(self, wanted: Filter, ids: [Int]) -> [Int] {
@@ -104,22 +105,15 @@ fn Volume.search(self, wanted: Filter) -> Answer {
   var answer = Answer { indexes: used.map(attribute => @schema.at(attribute).name) }
   var rows = records.rows(edit reader)
   for done, id in ids {
-    invariant rows.table == records
     invariant if @is_consistent() {
       rows.is_sound(@store)
         and @are_matches(answer.files, wanted, ids[..done])
         and every earlier in ids[..done] { records.ids(@store).has(earlier) }
     }
 
-    spec before = answer.files
     rows.go_to(edit reader, id)
     file = Record { bytes: rows.row() }
     answer.consider(wanted, id, file)
-    proof if @is_consistent() {
-      @one_more_is_tested(before, answer.files, wanted, ids[..done], id, file)
-    }
-
-    prove ids[..done + 1] == ids[..done] + [id]
   }
 
   proof if @is_consistent() { @candidates_are_enough(wanted, chosen, ids) }
@@ -137,7 +131,6 @@ fn Volume.test_all(self, wanted: Filter, edit reader: Reader) -> Answer {
   rows.rewind(edit reader)
   spec var tested: [Int] = []
   while rows.next(edit reader) is some(id) {
-    invariant rows.table == records
     invariant if records.is_sound(@store) {
       rows.ahead(@store) is some(rest)
         and tested + rest == records.ids(@store)

@@ -19,10 +19,6 @@ pub proof fn prefixed_values_are_together(prefix: [u8], value: [u8]) {
   require not value.has(0xff)
 
   claim value.starts_with(prefix) == (not value.less(prefix) and value.less(prefix + [0xff]))
-
-  at = shared_size(value, prefix)
-  less_past(value, prefix, at)
-  less_past(value, prefix + [0xff], at)
 }
 
 pub proof fn text_has_no_0xff(text: [u8]) {
@@ -38,37 +34,14 @@ pub proof fn cut_stays_above(low: [u8], value: [u8], kept: Int, added: [u8]) {
   claim not (value[..min(kept, value.size)] + added).less(low[..min(kept, low.size)])
 
   at = shared_size(value, low)
-  less_past(value, low, at)
   less_past(value[..min(kept, value.size)] + added, low[..min(kept, low.size)], min(at, kept))
 }
 
-// It also stays below a higher one that has no more than `kept` bytes.
-pub proof fn cut_stays_below(value: [u8], high: [u8], kept: Int, added: [u8]) {
-  require high.size <= kept <= value.size, value.less(high)
-
-  claim (value[..kept] + added).less(high)
-
-  at = shared_size(value, high)
-  less_past(value, high, at)
-  less_past(value[..kept] + added, high, at)
-}
-
-// If the higher one is cut too, it needs an ending that's above whatever is added to the value.
+// It also stays below a higher one that's cut, if that has an ending above what's added to the
+// value.
 pub proof fn cut_stays_below_cut(value: [u8], high: [u8], kept: Int, added: [u8], ending: [u8]) {
   require 0 <= kept <= high.size, value.less(high), added.less(ending)
   require kept <= value.size or added.size == 0
 
   claim (value[..min(kept, value.size)] + added).less(high[..kept] + ending)
-
-  at = shared_size(value, high)
-  less_past(value, high, at)
-  less_past(value[..min(kept, value.size)] + added, high[..kept] + ending, min(at, kept))
-}
-
-pub proof fn longer_0xff_is_above(value: [u8], ending: [u8]) {
-  require value.size < ending.size, every byte in ending { byte == 0xff }
-
-  claim value.less(ending)
-
-  less_past(value, ending, shared_size(value, ending))
 }

@@ -159,12 +159,7 @@ proof fn labels_keep_their_bounds(values: Range, value: [u8], block_size: BlockS
   hash = label[cut..]
   prove label == value[..cut] + hash and hash.size <= hash_size
   byte_order.cut_stays_above(values.low, value, kept, hash)
-  if values.high is some(high) {
-    if high.size > kept {
-      byte_order.longer_0xff_is_above(hash, [0xff; hash_size + 1])
-      byte_order.cut_stays_below_cut(value, high, kept, hash, [0xff; hash_size + 1])
-    } else if value.size > kept {
-      byte_order.cut_stays_below(value, high, kept, hash)
-    }
+  if values.high is some(high) and high.size > kept {
+    byte_order.cut_stays_below_cut(value, high, kept, hash, [0xff; hash_size + 1])
   }
 }

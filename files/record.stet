@@ -60,7 +60,6 @@ pub fn Record.get(self, attribute: AttributeId) -> [u8]? {
 
   var at = 0
   while @field_at(edit at) is some(field) and field.attribute <= attribute {
-    invariant 0 <= at <= @bytes.size
     invariant value_in(fields_in(@bytes[at..]), attribute) == @value(attribute)
 
     if field.attribute == attribute { return field.value }
@@ -157,9 +156,7 @@ fn write_fields(fields: [Field]) -> List<u8> {
 
   var bytes = List<u8>()
   bytes.reserve(fields.sum(field => field.value.size + 2))
-  for done, field in fields {
-    invariant bytes == fields[..done].flat_map(field_bytes)
-
+  for field in fields {
     leb128.put(edit bytes, u64(field.attribute))
     leb128.put(edit bytes, u64(field.value.size))
     bytes.extend(field.value)

@@ -123,8 +123,6 @@ pub proof fn real_numbers_keep_their_order(a: F64, b: F64) {
 
 proof fn words_keep_their_order(a: u64, b: u64) {
   claim a.be_bytes().less(b.be_bytes()) == (a < b) and (a.be_bytes() == b.be_bytes()) == (a == b)
-
-  big_endian_order(a.be_bytes(), b.be_bytes())
 }
 
 pub proof fn stored_order(a: Value, b: Value, kind: Kind) {
@@ -163,12 +161,6 @@ pub proof fn stored_values_read_back(value: Value, kind: Kind) {
       and stored.size == 8
       and stored.load_be64(0) == real_bits(number)
   }
-
-  if value.as_kind(kind) is some(:int(number)) {
-    prove value.encode(kind) is some(stored)
-      and stored.size == 8
-      and stored.load_be64(0) == int_bits(number)
-  }
 }
 
 pub proof fn only_stored_values_are_read(kind: Kind, stored: [u8]) {
@@ -179,7 +171,6 @@ pub proof fn only_stored_values_are_read(kind: Kind, stored: [u8]) {
   if decode(kind, stored) is some(value) {
     if stored.size == 8 { prove stored.load_be64(0).be_bytes() == stored }
     if value is :int(number) { prove int_bits(number) == stored.load_be64(0) }
-    if value is :real(number) { prove real_bits(number) == stored.load_be64(0) }
-    prove value.stored() == stored by { cases kind }
+    prove value.stored() == stored
   }
 }

@@ -28,8 +28,6 @@ proof fn Volume.one_more_is_tested(
   require records.row(@store, id) == file.bytes
 
   claim @are_matches(after, wanted, ids + [id])
-
-  prove @record_of(id) == file
 }
 
 proof fn Volume.candidates_are_enough(self, wanted: Filter, chosen: plan.Plan, ids: [Int]) {
@@ -43,10 +41,6 @@ proof fn Volume.candidates_are_enough(self, wanted: Filter, chosen: plan.Plan, i
   records.ids_rise(@store)
   prove every id in @matching(wanted, all) { ids.has(id) } by {
     prove all.has(id) and Size.of(id) is not none
-    if @record_of(id) is some(file) {
-      prove wanted.accepts(file) and @schema.indexes(@store, id, file)
-      prove chosen.offers(@store, Size(id), file)
-    }
   }
 
   same_members_sorted(@matching(wanted, ids), @matching(wanted, all), (a, b) => a < b)

@@ -101,11 +101,8 @@ fn compile_comparison(
       }
     }
   } by {
-    prove attributes.stores_one(file, attribute, named.get(name))
     if named.get(name) is some(value) and given.as_kind(kind) is some(bound) {
       values.stored_order(value, bound, kind)
-      values.stored_order(bound, value, kind)
-      cases comparison
     }
   }
 
@@ -157,10 +154,6 @@ fn conjunction(parts: [Filter]) -> Filter {
 
   var ranges = Map<AttributeId, Range>(), others = List<Filter>()
   for done, part in parts {
-    invariant every file: Record {
-      meets(file, ranges, others) == parts[..done].all(each => each.accepts(file))
-    }
-
     conditions: List<Filter> = if part is :all_of(inner) { inner } else { [part] }
     for at, condition in conditions {
       invariant every file: Record {
@@ -198,7 +191,5 @@ proof fn parts_agree(compiled: [Filter], parts: [Query], attributes: Schema) {
           and compiled.any(part => part.accepts(file)) == parts.any(part => part.is_true_of(named))
       }
     }
-  } by {
-    prove every at in 0..parts.size { compiled[at].accepts(file) == parts[at].is_true_of(named) }
   }
 }

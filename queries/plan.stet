@@ -65,6 +65,7 @@ pub fn choose(wanted: Filter, attributes: Schema, edit reader: Reader) -> Plan? 
     :all_of(parts) => {
       var plans = List<Plan>()
       for part in parts {
+        // A match meets every part, so any one part's plan offers it.
         invariant every plan in plans { plan.covers(wanted, attributes, store) }
 
         plans.push(choose(part, attributes, edit reader) else continue)
@@ -182,14 +183,12 @@ fn keep_shared(edit ids: List<Int>, others: [Int]) {
   for next in 0..ids.size {
     invariant ids.size == old ids.size and 0 <= kept <= next and ids[next..] == (old ids)[next..]
     invariant ids[..kept] == (old ids)[..next].filter(id => others.has(id))
-    invariant 0 <= at <= others.size
     invariant every other in others[..at] {
       every id in (old ids)[next..] { other < id }
     }
 
     id = ids[next]
     while at < others.size and others[at] < id { at += 1 }
-    prove others.has(id) == (at < others.size and others[at] == id)
     if at < others.size and others[at] == id {
       ids[kept] = id
       kept += 1

@@ -72,7 +72,6 @@ pub fn Folders.put(edit self, name: Str, question: Query, wanted: Filter) -> Int
 
   if @by_name.get(name) is some(replaced) { release(edit @by_anchor, name, replaced.anchors) }
   anchors = choose_anchors(wanted, @by_anchor) else [any_file]
-  prove is_anchored(wanted, anchors)
   hold(edit @by_anchor, name, anchors)
   @by_name[name] = Folder { question, wanted, anchors }
   @by_name.position(name) else panic("it was just put there")
@@ -138,6 +137,8 @@ fn choose_anchors(wanted: Filter, by_anchor: NamesByAnchor) -> List<Anchor>? {
       choices = parts.filter_map(part => choose_anchors(part, by_anchor))
       anchors =
         try choices.min_by(choice => choice.sum(held => 1 + (by_anchor.get(held)?.size else 0)))
+
+      // A match meets every part, so any one part's anchors will do.
       prove any part in parts { is_anchored(part, anchors) }
     }
     :within(_, _) | :contains(_, _) | :none_of(_) => return none
@@ -174,14 +175,12 @@ fn Folders.concerned(self, before: Record?, after: Record?) -> List<Str> {
   spec unsorted = anchors
   anchors.sort()
   anchors.dedup()
-  prove every held in unsorted { anchors.has(held) }
   prove every name, folder in @by_name {
     if folder.lists(before) or folder.lists(after) {
       any held in anchors { is_filed(@by_anchor, held, name) }
     }
   } by {
     if (if folder.lists(before) { before } else { after }) is some(file) {
-      prove any held in folder.anchors { has_anchor(file, held) }
       if folder.anchors.first_where(held => has_anchor(file, held)) is some(held) {
         prove unsorted.has(held)
         prove anchors.has(held) and is_filed(@by_anchor, held, name)
@@ -260,10 +259,6 @@ pub fn Folders.notices(self, id: Int, before: Record?, after: Record?) -> List<N
 
     invariant every notice in found {
       every each in names[done..] { notice.folder < each }
-    }
-
-    invariant every later in 0..found.size {
-      every earlier in 0..later { found[earlier].folder < found[later].folder }
     }
 
     crossing = @by_name[name].crossing(before, after) else continue

@@ -184,7 +184,6 @@ pub fn insert(edit bytes: [u8], slot: Int, added: Cell) {
 
   size = added.size() - offset_size
   at = Page { bytes }.end(slot) - size
-  proof if before.is_whole() { starts_fall(bytes) }
   open_gap(edit bytes, slot, size)
   write_cell(edit bytes[at..at + size], added)
   proof if before.is_whole() {
@@ -203,9 +202,7 @@ inline fn open_gap(edit bytes: [u8], slot: Int, size: Int) {
   at = page.end(slot) - size
   proof if fits_gap(bytes, slot, size) { starts_fall(bytes) }
   bytes.copy_items(bottom, bottom - size, at + size - bottom)
-  spec moved = bytes
   bytes.copy_items(offset_at(slot), offset_at(slot + 1), offset_size * (count - slot))
-  spec copied = bytes
   shift_offsets(edit bytes[offset_at(slot + 1)..offset_at(count + 1)], -size)
   spec shifted = bytes
   bytes.store_le16(offset_at(slot), u16(at))
@@ -214,13 +211,9 @@ inline fn open_gap(edit bytes: [u8], slot: Int, size: Int) {
     prove every each in slot..count {
       start_of(bytes, each + 1) == start_of(old bytes, each) - size
     } by {
-      prove start_of(copied, each + 1) == start_of(old bytes, each)
       prove word_at(shifted[offset_at(slot + 1)..offset_at(count + 1)], 2 * (each - slot))
         == start_of(old bytes, each) - size
     }
-
-    prove every each in 0..slot { start_of(bytes, each) == start_of(old bytes, each) }
-    prove bytes[bottom - size..] == moved[bottom - size..]
   }
 }
 
@@ -237,7 +230,6 @@ inline fn write_cell(edit bytes: [u8], added: Cell) {
   bytes[number_at..number_at + width].copy_from(u64.wrap(number).le_bytes()[..width])
   bytes[number_at + width..].copy_from(added.value)
   prove word_at(bytes, 0) == 8 * label.size + width - 1
-  prove bytes[number_at..number_at + width] == u64.wrap(number).le_bytes()[..width]
 }
 
 pub fn push(edit bytes: [u8], added: Cell) {
@@ -280,9 +272,7 @@ pub fn remove(edit bytes: [u8], slot: Int) {
   proof if before.is_whole() { starts_fall(bytes) }
   bytes.copy_items(bottom, bottom + size, at - bottom)
   bytes[bottom..bottom + size].fill(0)
-  spec moved = bytes
   bytes.copy_items(offset_at(slot + 1), offset_at(slot), offset_size * (count - slot - 1))
-  spec copied = bytes
   shift_offsets(edit bytes[offset_at(slot)..offset_at(count - 1)], size)
   spec shifted = bytes
   bytes.store_le16(offset_at(count - 1), 0)
@@ -291,13 +281,11 @@ pub fn remove(edit bytes: [u8], slot: Int) {
     prove every each in slot..count - 1 {
       start_of(bytes, each) == start_of(old bytes, each + 1) + size
     } by {
-      prove start_of(copied, each) == start_of(old bytes, each + 1)
       prove word_at(shifted[offset_at(slot)..offset_at(count - 1)], 2 * (each - slot))
         == start_of(old bytes, each + 1) + size
     }
 
     prove every each in 0..slot { start_of(bytes, each) == start_of(old bytes, each) }
-    prove bytes[bottom..] == moved[bottom..]
     prove has_gap(old bytes, bytes, slot, size)
     cell_is_removed(old bytes, bytes, slot, size)
   }
@@ -311,12 +299,6 @@ fn shift_offsets(edit offsets: [u8], distance: Int) {
 
   step = u16.wrap(distance)
   for slot in 0..offsets.size / offset_size {
-    invariant every done in 0..slot {
-      word_at(offsets, 2 * done) == (word_at(old offsets, 2 * done) + distance).floor_mod(65_536)
-    }
-
-    invariant offsets[2 * slot..] == (old offsets)[2 * slot..]
-
     at = slot * offset_size
     offsets.store_le16(at, offsets.load_le16(at) +% step)
   }

@@ -201,10 +201,6 @@ pub fn Tree.get(self, edit reader: Reader, key: Key) -> [u8]? {
     node = read_child(edit reader, node, link_at(node, slot).block)
   }
 
-  prove if @is_sound(store) {
-    are_in_order(node.cells()) and entries_under(store, node) == node.cells()
-  }
-
   node.value(try slot_of(node, key))
 }
 
@@ -452,20 +448,16 @@ pub fn Cursor.seek(edit self, edit reader: Reader, key: Key) {
             + entries_after(store, @path[..depth])
     }
 
-    spec above = @path[..depth]
     @path[depth].slot = @path[depth].node.find_child(key)
     proof if was_held and is_sound_node(store, root) {
       child_is_right(store, @path[depth].node, key, @path[depth].slot)
     }
 
     @descend(edit reader, depth)
-    prove @path[..depth + 1][..depth] == above
     depth += 1
   }
 
-  spec above = @path[..depth]
   @path[depth].slot = @path[depth].node.find(key)
-  prove depth == @path.size - 1 and @path[..depth] == above
   proof if was_held and is_sound_node(store, root) {
     slot_is_right(store, @path[depth].node, key, @path[depth].slot)
   }

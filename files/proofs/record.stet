@@ -51,12 +51,8 @@ proof fn fields_read_back(fields: [Field], bytes: [u8]) {
   claim fields_in(bytes) == fields
 
   if fields.first() is some(field) {
-    size_at = leb128.encoding(field.attribute).size
     end = field_bytes(field).size
     prove bytes == field_bytes(field) + fields[1..].flat_map(field_bytes)
-    leb128.reads_back(bytes, u64(field.attribute))
-    leb128.reads_back(bytes[size_at..], u64(field.value.size))
-    prove fields_in(bytes) == [field] + fields_in(bytes[end..])
     fields_read_back(fields[1..], bytes[end..])
   }
 }

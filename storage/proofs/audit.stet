@@ -44,7 +44,6 @@ proof fn bounds_rise(store: Disk, node: Page, low: Key, high: Key?, first: Int, 
   claim if end_of(node, last, high) is some(end) { start_of(node, first, low).is_before(end) }
 
   entry = tree.entries_under(store, tree.child_at(store, node, last))[0]
-  prove is_checked_child(store, node, last, low, high)
   prove are_between([entry], start_of(node, last, low), end_of(node, last, high))
   if first < last { bounds_rise(store, node, low, high, first, last - 1) }
 }
@@ -98,6 +97,4 @@ proof fn checked_branch_is_sound(store: Disk, node: Page, low: Key, high: Key?) 
   } by {
     checked_child_is_placed(store, node, low, high, slot)
   }
-
-  unfold tree.is_sound_node(store, node)
 }

@@ -55,16 +55,13 @@ spec fn is_whole_at(bytes: [u8], slot: Int) -> Bool {
 proof fn number_is_loaded(bytes: [u8], start: Int, end: Int) {
   require 8 <= end <= bytes.size, 1 <= end - start <= 8
 
-  claim bytes.load_le64(end - 8) >> (64 - 8 * (end - start)) == number_in(bytes[start..end]) by {
-    loads_64(bytes, end - 8)
-    cases end - start
-  }
+  claim bytes.load_le64(end - 8) >> (64 - 8 * (end - start)) == number_in(bytes[start..end])
 }
 
 proof fn number_is_stored(number: u64, width: Int) {
   require width == (Int((number | 1).bit_width()) + 7) / 8
 
-  claim 1 <= width <= 8 and number_in(number.le_bytes()[..width]) == number by { cases width }
+  claim 1 <= width <= 8 and number_in(number.le_bytes()[..width]) == number
 }
 
 // In a whole page, a later cell is lower down than an earlier one.
@@ -86,8 +83,6 @@ proof fn moved_cell(before: [u8], slot: Int, after: [u8], new_slot: Int) {
 
   claim value_start(after, new_start) <= new_end
   claim cell_of(after, new_slot) == cell_of(before, slot)
-
-  prove word_at(after, new_start) == word_at(before, start)
 }
 
 spec fn fits_gap(bytes: [u8], slot: Int, size: Int) -> Bool {
@@ -151,8 +146,6 @@ proof fn cell_is_removed(wide: [u8], narrow: [u8], slot: Int, size: Int) {
   starts_fall(wide)
   prove every each in 0..slot {
     is_whole_at(narrow, each) and cell_of(narrow, each) == cell_of(wide, each)
-  } by {
-    moved_cell(wide, each, narrow, each)
   }
 
   prove every each in slot..count_of(narrow) {

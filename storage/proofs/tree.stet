@@ -80,11 +80,7 @@ proof fn entries_are_parted(store: Disk, node: Page, start: Int, end: Int, other
     entry.key.is_before(node.cells()[other].key) == (start < other)
   }
 
-  if start < end {
-    unfold is_sound_node(store, node)
-    prove is_in_its_slot(entries_under(store, child_at(store, node, start)), node, start)
-    entries_are_parted(store, node, start + 1, end, other)
-  }
+  if start < end { entries_are_parted(store, node, start + 1, end, other) }
 }
 
 // The child that `find_child` picks for a key has all of the lower entries to its left, and all of
@@ -105,7 +101,6 @@ proof fn child_is_right(store: Disk, node: Page, key: Key, slot: Int) {
   claim from_key(entries_under(store, node), key)
     == from_key(entries_under(store, child), key) + right
 
-  unfold is_sound_node(store, node)
   entries_join(store, node, 0, slot, count)
   if slot > 0 { entries_are_parted(store, node, 0, slot, slot) }
   if slot + 1 < count { entries_are_parted(store, node, slot + 1, count, slot + 1) }
@@ -128,7 +123,6 @@ proof fn slot_is_right(store: Disk, leaf: Page, key: Key, slot: Int) {
   prove every entry in cells[..slot] { entry.key.is_before(key) }
   prove every entry in cells[slot..] { not entry.key.is_before(key) }
   prove from_key(cells[..slot], key).is_empty() and from_key(cells[slot..], key) == cells[slot..]
-  prove entries_under(store, leaf) == cells[..slot] + cells[slot..]
 }
 
 proof fn sound_entries_are_in_order(store: Disk, node: Page, start: Int) {
@@ -142,19 +136,9 @@ proof fn sound_entries_are_in_order(store: Disk, node: Page, start: Int) {
   unfold is_sound_node(store, node)
   if node.height() > 0 and start < count {
     child = child_at(store, node, start)
-    (first, rest) = (entries_under(store, child), entries_in(store, node, start + 1, count))
     sound_entries_are_in_order(store, child, 0)
     sound_entries_are_in_order(store, node, start + 1)
-    if start + 1 < count {
-      entries_are_parted(store, node, start, start + 1, start + 1)
-      entries_are_parted(store, node, start + 1, count, start + 1)
-    }
-
-    prove every low in first {
-      every high in rest { low.key.is_before(high.key) }
-    }
-
-    prove are_in_order(first + rest)
+    if start + 1 < count { entries_are_parted(store, node, start + 1, count, start + 1) }
   }
 }
 
