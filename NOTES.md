@@ -4,7 +4,8 @@
 - **Are there ordinary folders too?** The spec only speaks of query folders, so a volume has one flat set of file names. A name may hold slashes, and a query on its start does the job of a directory.
 - **Do files enter a folder when it's saved?** We say yes. Saving, changing or removing a folder gives a notice for each file that it gains or loses, so the notices alone are enough to follow it.
 - **Does a rename give a notice if the file stays in the folder?** We say no, since nothing entered or left. A notice has the file's id, which a rename keeps.
-- **How small is "a small fraction"?** We hold an indexed query that matches about one file in a thousand to a tenth of the blocks that a full scan reads. A scan reads no contents, so the share of the whole volume falls as files get larger: with files of 400 bytes we hold it to 2%. Weighing three indexes takes some 30 blocks on any volume, so a small one can miss the tenth, whether it's new or worn. With blocks of 4,096 bytes, such a query read 12% of a scan at 36,000 files, and under 10% from 60,000.
+- **How small is "a small fraction"?** We hold an indexed query that matches about one file in a thousand to a tenth of the blocks that a full scan reads. A scan reads no contents, so the share of the whole volume falls as files get larger: with files of 400 bytes we hold it to 2%.
+- **Must a small volume meet that tenth too?** It can't always. Weighing three indexes takes some 30 blocks on any volume, and edits leave an index's blocks less full. With blocks of 4,096 bytes, "recent evidence against a motion" read 12% of a scan on a new volume of 36,000 files, and 10.5% on an edited one of 120,000. It stayed under the tenth from 60,000 files when new, and from 150,000 when edited.
 
 ## Rules that must always hold
 1. A folder lists exactly the files that a full scan would find.

@@ -66,16 +66,30 @@ Measured on one core with a million files of 400 bytes and five indexes, by `ste
 An edit skips the folders that ask for an exact value that the file doesn't have. A folder with no such value, such as `year >= 2024`, is tested on every edit.
 
 ## What's proved, and what's tested
-Proved:
-- No notice of an edit is false. Given the file's attributes before and after, each notice is for a folder whose filter changed its answer, in the direction that the notice says. That none is missed or repeated is only tested.
-- The byte ranges behind the comparisons hold exactly the stored values that they should, and joining two bounds on an attribute loses and adds none. Turning values into bytes, and queries into those ranges, is only tested.
+In short, reading a volume is proved, and most of writing to its trees is only tested. The proofs are about calls that return: they don't rule out a panic, and indexing and arithmetic are checked at run time.
 
-Tested, by making random edits to a volume and to a plain list of files (tests/model.tests):
-- Folders and queries list what the plain list does, whichever indexes are added or dropped on the way.
-- After each edit, the notices are exactly the differences between the old and new listings.
-- Files, indexes and folders survive an image.
+Call a volume *consistent* if the trees of its records and indexes are in order and rightly counted, and each index lists every file that has its attribute. A volume that `mount` accepts is proved to be consistent. **That a new volume is, and that edits keep it so, is only tested,** by mounting its image after every random edit.
 
-Also tested: the block counts of selective queries, refused calls, the B+ tree against a map, the query syntax, and forged images. No part of the storage is proved. Its indexing and arithmetic are checked at run time, and `mount` checks the structure of every block.
+Proved of a consistent volume:
+- `find`, `scan` and `list` give exactly the stored files that pass the query's filter, oldest first and under their own names. So `find` agrees with `scan`, whichever indexes there are. That adding or dropping an index leaves the files alone is only tested.
+- Saving, changing or removing a folder gives one notice for each file that it gains or loses, and no others.
+
+Proved of any volume:
+- A query's filter passes just the records whose values the query is true of, as `Query.is_true_of` in queries/query.stet defines it. That covers the order of texts, whole numbers, real numbers and flags. Reading a query from text, which queries are refused, and rebuilding folders on `mount` are only tested.
+- A change to a file's record gives one notice for each folder that it enters or leaves, in order of the folders' names, and no others. That includes the folders that an edit skips. No call makes two such changes, and only the calls on folders give any other notice. That each edit reports the right old and new records is only tested.
+- A call that's refused changes nothing. Which calls are refused, and why, is mostly only tested.
+- Of an `and`'s indexed conditions, a query starts from the one that it counted the fewest files for. That those counts reach the planner intact, and how many blocks a query reads, are only tested.
+- Choosing a plan and gathering its candidates always ends. That rests on a check at run time, which panics if a step down a tree doesn't reach the next level.
+
+Proved of the storage, a layer at a time:
+- A value reads back from its stored form, and a record gives back the value that was last set for each attribute.
+- A well-formed page holds the right cells after each insert, overwrite and removal.
+- Allocating, freeing or copying a block leaves the others alone, apart from the header. The image of a disk whose header is intact loads, with the same blocks.
+- In a sound tree, lookups, counts and cursors are right, and a table's whole rows are put together from their pieces. An index offers every file that it lists in a range, however long the value.
+
+Only tested: putting into and removing from trees, tables and indexes, with their splits and merges; that no block in use is handed out again; reading and writing files' contents; saving the attributes and folders; and that `mount` accepts every real image. So no proof goes all the way from a write to the next read.
+
+The tests make random edits to a volume and to a plain list of files (tests/model.tests), and compare their files, answers and notices as indexes come and go and images are mounted. Others cover plans that read several indexes, every kind of refused call, deep B+ trees against a map, the query syntax and forged images. The block counts of selective queries are checked on new volumes, and after heavy editing and removal (tests/selective.tests and test/scale.stet).
 
 ## Layout
-livefolders.stet and its parts (questions, folders, image) are the interface. storage/ has the blocks, trees and tables, files/ has values, records and indexes, and queries/ has the parser, the planner and the notices.
+livefolders.stet and its parts (questions, folders, image) are the interface. storage/ has the blocks, trees and tables, files/ has values, records and indexes, and queries/ has the parser, the planner and the notices. The longer lemmas are in the folders named proofs/.
