@@ -61,6 +61,27 @@ test "a selective query starts from its best index, and reads little" {
   expect volume.find(:has("year")).indexes.is_empty()
 }
 
+test "conditions on one attribute that are only selective together still read little" {
+  set_time_limit(120s)
+  volume = library(file_count)
+  cases: List<(Text, Text)> = [
+    (`side != 0 and side != 1`, "side"),
+    (`topic < 20 and side != 0 and side != 1`, "side"),
+    (`year >= 500 and (year < 501 or year < 3)`, "year"),
+    (`has year and not year < 999`, "year"),
+    (`not (year != 7 or not has year)`, "year"),
+    // Its sides overlap, so the `or` has fewer files than they add up to.
+    (`topic < 3 and (year < 1 or year < 2 or year <= 1)`, "year"),
+  ]
+
+  for (text, best) in cases {
+    found = volume.find(livefolders.parse(text))
+    scanned = volume.scan(livefolders.parse(text))
+    expect found.files == scanned.files and found.indexes.first() == best
+    expect found.blocks_read * 10 <= scanned.blocks_read
+  }
+}
+
 // A volume never shrinks, and a scan of a worn one may read more, so either could hide its wear. A
 // fairer measure is the same files, with the same indexes, on a volume that has just been filled.
 fn refilled(worn: Volume) -> Volume {
