@@ -1,6 +1,6 @@
 // A second index is only worth reading on a large volume, for a query that neither index narrows
 // much alone. The small random volumes of the other tests hardly ever get that far.
-import livefolders { Query, Value, Volume }
+import livefolders { Comparison, Query, Value, Volume }
 import random { Rng }
 import ./model { Model, PlainFile }
 
@@ -92,4 +92,40 @@ test "a query starts from the condition that has the fewest files" (seed: u32) {
     first_read = try labels.find(volume.find(:all_of(conditions)).indexes[0])
     expect sizes[first_read] == sizes.min()
   }
+}
+
+fn any_condition(label: Str, edit rng: Rng, depth: Int) -> Query {
+  if depth == 0 or rng.chance(0.25) {
+    if rng.chance(0.1) { return :has(label) }
+    return :compare(label, model.pick(edit rng, Comparison.all), :int(rng.below(value_count)))
+  }
+
+  parts = List.filled_by(1 + rng.below(3), _ => any_condition(label, edit rng, depth - 1))
+  model.pick(edit rng, [Query.all_of(parts), :any_of(parts), :none_of(parts)])
+}
+
+// It's false of the files that lack the label, so the label's index has all of its files.
+fn indexed_condition(label: Str, plain: Model, edit rng: Rng) -> Query {
+  loop {
+    condition = any_condition(label, edit rng, 3)
+    if plain.find(:all_of([:none_of([:has(label)]), condition])).is_empty() { return condition }
+  }
+}
+
+test "however a condition on one label is spelled, it's counted exactly and tests no other file" (
+  seed: u32,
+) {
+  set_time_limit(120s)
+  var rng = random.new(seed)
+  (volume, plain) = filled(edit rng)
+  conditions = labels.map(label => indexed_condition(label, plain, edit rng))
+  sizes = conditions.map(condition => plain.find(condition).size)
+  for at, condition in conditions {
+    found = volume.find(condition)
+    expect found.files == plain.find(condition) and found.files_tested == sizes[at]
+  }
+
+  found = volume.find(:all_of(conditions))
+  expect found.files == plain.find(:all_of(conditions))
+  expect sizes[try labels.find(try found.indexes.first())] == sizes.min()
 }
