@@ -6,7 +6,7 @@ pub data Range { low: List<u8> = [], high: List<u8>? = none }
 
 pub inline fn Range.has(self, value: [u8]) -> Bool { not value.less(@low) and @ends_after(value) }
 
-inline fn Range.ends_after(self, value: [u8]) -> Bool {
+pub inline fn Range.ends_after(self, value: [u8]) -> Bool {
   if @high is some(high) { value.less(high) } else { true }
 }
 
