@@ -10,6 +10,7 @@ import scan
 import ./files/index { Index }
 import ./files/problem
 import ./files/range
+import ./files/ranges { Ranges }
 import ./files/record { AttributeId, Change, Field, Record }
 import ./files/schema { Schema }
 import ./files/values
@@ -190,7 +191,7 @@ fn Volume.describe(self, file: Stored) -> File {
 fn Volume.lookup(self, name: Str) -> Stored? {
   names = @schema.at(record.name_id).index else panic("names are always indexed")
   var reader = @store.reader(), ids = List<Int>()
-  names.add_ids(edit reader, range.exactly(name), edit ids)
+  names.add_ids(edit reader, Ranges([range.exactly(name)]), edit ids)
   for id in ids {
     bytes = records.get(edit reader, id) else panic("an index only has files that exist")
     if Record { bytes }.get(record.name_id) == name.bytes { return Stored { id, bytes } }

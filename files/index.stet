@@ -4,10 +4,11 @@
 // isn't in the range, but it never misses one, and whoever asks has to test what it gets.
 import xxh
 import ../storage/disk { BlockSize, Disk, Reader }
-import ../storage/page { Key }
+import ../storage/page { Cell, Key }
 import ../storage/tree { Tree }
 import ./byte_order
 import ./range { Range }
+import ./ranges { Ranges }
 
 pub data Index { tree: Tree }
 
@@ -37,7 +38,7 @@ fn label_of(value: [u8], block_size: BlockSize) -> List<u8> {
 }
 
 // Returns a range that has the label of every value in this one.
-fn labels_of(values: Range, block_size: BlockSize) -> Range {
+fn label_range(values: Range, block_size: BlockSize) -> Range {
   claim every value: [u8] {
     if values.has(value) { result.has(filed_under(value, block_size)) }
   } by {
@@ -52,6 +53,15 @@ fn labels_of(values: Range, block_size: BlockSize) -> Range {
   }
 
   Range { low, high: values.high }
+}
+
+// Long values that start alike have the same range of labels, which is only here once.
+fn labels_of(values: Ranges, block_size: BlockSize) -> Ranges {
+  claim every value: [u8] {
+    if values.holds(value) { result.holds(filed_under(value, block_size)) }
+  }
+
+  Ranges(values.parts.map(part => label_range(part, block_size)))
 }
 
 // Makes an index of these values and files' ids, which come in order of id. Its leaves are full.
@@ -84,47 +94,70 @@ pub fn Index.has(self, edit reader: Reader, value: [u8], id: Int) -> Bool {
   @tree.get(edit reader, Key { label, number: id }) is not none
 }
 
-// Returns how many files `add_ids` would offer, and reads just two paths through the tree.
-pub fn Index.count(self, edit reader: Reader, values: Range) -> Int {
+// Returns how many files `add_ids` would offer, and reads just two paths for each range.
+pub fn Index.count(self, edit reader: Reader, values: Ranges) -> Int {
   spec entries = @tree.entries(old reader.disk)
-  claim if @tree.is_sound(reader.disk)
-      and entries.all(entry => entry.key.number >= 0)
-      and not values.is_empty() {
+  claim if @tree.is_sound(reader.disk) and entries.all(entry => entry.key.number >= 0) {
     labels = labels_of(values, reader.disk.block_size)
-    result == entries.count(entry => labels.has(entry.key.label))
+    result == entries.count(entry => labels.holds(entry.key.label))
   }
 
-  if values.is_empty() { return 0 }
-  labels = labels_of(values, reader.block_size())
-  prove values.has(values.low) and labels.has(filed_under(values.low, reader.disk.block_size))
-  end = if labels.high is some(high) {
-    @tree.rank(edit reader, Key { label: high, number: 0 })
-  } else {
-    @tree.size(edit reader)
+  var total = 0
+  parts = labels_of(values, reader.block_size()).parts
+  for done, labels in parts {
+    invariant if @tree.is_sound(reader.disk) and entries.all(entry => entry.key.number >= 0) {
+      total == count_in(entries, parts[..done])
+    }
+
+    start = @tree.rank(edit reader, Key { label: labels.low, number: 0 })
+    end = if labels.high is some(high) {
+      @tree.rank(edit reader, Key { label: high, number: 0 })
+    } else {
+      @tree.size(edit reader)
+    }
+
+    total += end - start
+    proof if entries.all(entry => entry.key.number >= 0) {
+      one_more_range_is_counted(entries, parts, done)
+    }
   }
 
-  end - @tree.rank(edit reader, Key { label: labels.low, number: 0 })
+  total
 }
 
-// Guesses how many of a range's files are in one block.
-pub fn Index.files_per_block(self, edit reader: Reader, values: Range) -> Int {
+// Guesses how many of the values' files are in one block.
+pub fn Index.files_per_block(self, edit reader: Reader, values: Ranges) -> Int {
   labels = labels_of(values, reader.block_size())
-  @tree.entries_per_leaf(edit reader, Key { label: labels.low, number: 0 })
+  @tree.entries_per_leaf(edit reader, Key { label: labels.parts.first()?.low else [], number: 0 })
 }
 
-// Adds the id of each file whose value may be in the range.
-pub fn Index.add_ids(self, edit reader: Reader, values: Range, edit ids: List<Int>) {
+// Adds the id of each file whose value may be among these.
+pub fn Index.add_ids(self, edit reader: Reader, values: Ranges, edit ids: List<Int>) {
   spec store = old reader.disk
   claim every value: [u8] {
     every id: Size {
-      if values.has(value) and @lists(store, value, id) { ids.has(id) }
+      if values.holds(value) and @lists(store, value, id) { ids.has(id) }
     }
   }
 
   claim terminates
 
-  if values.is_empty() { return }
-  labels = labels_of(values, reader.block_size())
+  for labels in labels_of(values, reader.block_size()).parts {
+    @add_labeled(edit reader, labels, edit ids)
+  }
+}
+
+fn Index.add_labeled(self, edit reader: Reader, labels: Range, edit ids: List<Int>) {
+  spec store = old reader.disk
+  claim every id in old ids { ids.has(id) }
+  claim every listed in @tree.entries(store) {
+    if @tree.is_sound(store) and listed.key.number >= 0 and labels.has(listed.key.label) {
+      ids.has(listed.key.number)
+    }
+  }
+
+  claim terminates
+
   var cursor = @tree.cursor(edit reader)
   cursor.seek(edit reader, Key { label: labels.low, number: 0 })
   proof @tree.is_in_order(store)
@@ -143,6 +176,31 @@ pub fn Index.add_ids(self, edit reader: Reader, values: Range, edit ids: List<In
     if labels.high is some(high) and not entry.key.label.less(high) { return }
     ids.push(entry.key.number)
   }
+}
+
+spec fn count_in(entries: [Cell], parts: [Range]) -> Int {
+  entries.count(entry => ranges.is_in_any(entry.key.label, parts))
+}
+
+spec fn count_from(entries: [Cell], label: [u8]?) -> Int {
+  if label is some(start) {
+    tree.from_key(entries, Key { label: start, number: 0 }).size
+  } else {
+    0
+  }
+}
+
+proof fn one_more_range_is_counted(entries: [Cell], parts: [Range], done: Int) {
+  require ranges.are_apart(parts),
+    0 <= done < parts.size,
+    entries.all(entry => entry.key.number >= 0)
+
+  claim count_in(entries, parts[..done + 1])
+    == count_in(entries, parts[..done])
+      + count_from(entries, parts[done].low)
+      - count_from(entries, parts[done].high)
+
+  if entries.size > 0 { one_more_range_is_counted(entries[1..], parts, done) }
 }
 
 proof fn labels_keep_their_bounds(values: Range, value: [u8], block_size: BlockSize) {

@@ -8,7 +8,8 @@ fn sample_values() -> List<List<u8>> {
   values
 }
 
-fn offered(index: Index, store: Disk, values: Range) -> List<Int> {
+fn offered(index: Index, store: Disk, parts: List<Range>) -> List<Int> {
+  values = Ranges(parts)
   var reader = store.reader(), ids = List<Int>()
   index.add_ids(edit reader, values, edit ids)
   expect index.count(edit reader, values) == ids.size
@@ -24,9 +25,9 @@ test "an index never misses a value, and offers no others except long ones near 
       for wanted in [
         Range { low },
         Range { low, high },
-        range.above(low).intersection(range.at_most(high)),
+        Range { low: range.above(low).low, high: range.at_most(high).high },
       ] {
-        ids = offered(index, store, wanted)
+        ids = offered(index, store, [wanted])
         for id, value in values {
           if wanted.has(value) {
             expect ids.has(id)
@@ -39,14 +40,25 @@ test "an index never misses a value, and offers no others except long ones near 
   }
 }
 
+test "a file is offered once, even if its long value is near several of the ranges" {
+  values = sample_values()
+  var store = Disk(512)
+  index = Index(edit store, List.filled_by(values.size, id => (values[id], id)))
+  for left_out, value in values {
+    ids = offered(index, store, [range.below(value), range.above(value)])
+    expect ids == Set.of(ids).keys()
+    for id in 0..values.size { expect id == left_out or ids.has(id) }
+  }
+}
+
 test "an exact value is found alone, however long it is, until it's removed" {
   values = sample_values()
   var store = Disk(512)
   index = Index(edit store, [])
   for id, value in values { index.add(edit store, value, id) }
   for id, value in values {
-    expect offered(index, store, range.exactly(value)) == [id]
+    expect offered(index, store, [range.exactly(value)]) == [id]
     expect index.remove(edit store, value, id)
-    expect offered(index, store, range.exactly(value)).is_empty()
+    expect offered(index, store, [range.exactly(value)]).is_empty()
   }
 }

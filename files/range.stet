@@ -81,13 +81,3 @@ pub fn Range.is_single(self) -> Bool {
     and high.starts_with(@low)
     and high[@low.size] == 0
 }
-
-pub fn Range.intersection(take self, other: Range) -> Range {
-  claim every value: [u8] {
-    result.has(value) == ((old self).has(value) and other.has(value))
-  }
-
-  if @low.less(other.low) { @low = other.low }
-  if other.high is some(high) and @ends_after(high) { @high = high }
-  self
-}

@@ -10,7 +10,7 @@ test "each range has just the values that its comparison allows" {
       expect at_least(bound).has(value) == (value >= bound)
       expect starting_with(bound).has(value) == value.starts_with(bound)
 
-      both = at_least(bound).intersection(at_most(value))
+      both = Range { low: bound.bytes, high: at_most(value).high }
       expect both.is_empty() == (value < bound) and both.is_single() == (value == bound)
     }
   }

@@ -1,26 +1,35 @@
 // A query that's been checked against a volume's attributes, in a form that tests stored records
 // without decoding them.
+//
+// A `not` is carried down to the conditions, and those of an `and` or an `or` that are on one
+// attribute are joined into one. So the planner sees which values a query really asks for.
 import ../files/problem { Problem }
 import ../files/range { Range }
+import ../files/ranges { Ranges }
 import ../files/record { AttributeId, Record }
 import ../files/schema { Schema }
 import ../files/values { Value }
 import ./query { Comparison, Query }
 
+// The cases that start with `not` take in the files that lack the attribute.
 pub type Filter =
-  | within(AttributeId, Range)
+  | within(AttributeId, Ranges)
+  | not_within(AttributeId, Ranges)
   | contains(AttributeId, List<u8>)
+  | not_contains(AttributeId, List<u8>)
   | all_of(List<Filter>)
   | any_of(List<Filter>)
-  | none_of(List<Filter>)
 
 pub spec fn Filter.accepts(self, file: Record) -> Bool {
   match self {
-    :within(attribute, allowed) => file.value(attribute) is some(value) and allowed.has(value)
+    :within(attribute, allowed) => file.value(attribute) is some(value) and allowed.holds(value)
+    :not_within(attribute, barred) =>
+      not (file.value(attribute) is some(value) and barred.holds(value))
     :contains(attribute, part) => file.value(attribute) is some(value) and value.contains(part)
+    :not_contains(attribute, part) =>
+      not (file.value(attribute) is some(value) and value.contains(part))
     :all_of(parts) => parts.all(part => part.accepts(file))
     :any_of(parts) => parts.any(part => part.accepts(file))
-    :none_of(parts) => not parts.any(part => part.accepts(file))
   }
 }
 
@@ -39,10 +48,26 @@ pub fn Filter.matches(self, file: Record) -> Bool {
 
   match self {
     :within(attribute, allowed) => file.get(attribute) is some(value) and allowed.has(value)
+    :not_within(attribute, barred) => not (file.get(attribute) is some(value) and barred.has(value))
     :contains(attribute, part) => file.get(attribute) is some(value) and value.contains(part)
+    :not_contains(attribute, part) =>
+      not (file.get(attribute) is some(value) and value.contains(part))
     :all_of(parts) => parts.all(part => part.matches(file))
     :any_of(parts) => parts.any(part => part.matches(file))
-    :none_of(parts) => not parts.any(part => part.matches(file))
+  }
+}
+
+fn Filter.opposite(self) -> Filter {
+  claim every file: Record { result.accepts(file) != @accepts(file) }
+  claim terminates
+
+  match self {
+    :within(attribute, allowed) => :not_within(attribute, allowed)
+    :not_within(attribute, barred) => :within(attribute, barred)
+    :contains(attribute, part) => :not_contains(attribute, part)
+    :not_contains(attribute, part) => :contains(attribute, part)
+    :all_of(parts) => :any_of(parts.map(part => part.opposite()))
+    :any_of(parts) => :all_of(parts.map(part => part.opposite()))
   }
 }
 
@@ -52,7 +77,7 @@ pub fn difference(first: Filter, second: Filter) -> Filter {
     result.accepts(file) == (first.accepts(file) and not second.accepts(file))
   }
 
-  :all_of([first, :none_of([second])])
+  conjunction([first, second.opposite()])
 }
 
 pub fn Filter.new(question: Query, attributes: Schema) -> Filter fails Problem {
@@ -70,14 +95,14 @@ fn compile(question: Query, attributes: Schema) -> Filter {
     :compare(name, comparison, value) => compile_comparison(name, comparison, value, attributes)
     :starts_with(name, prefix) => compile_prefix(name, prefix, attributes)
     :contains(name, part) => :contains(text_attribute(attributes, name), part.bytes)
-    :has(name) => :within(attributes.id_of(name), Range {})
+    :has(name) => :within(attributes.id_of(name), Ranges([Range {}]))
     :all_of(parts) | :any_of(parts) | :none_of(parts) => {
       compiled = parts.map(part => compile(part, attributes))
       proof parts_agree(compiled, parts, attributes)
       match question {
         :all_of(_) => conjunction(compiled)
-        :any_of(_) => :any_of(compiled)
-        else => :none_of(compiled)
+        :any_of(_) => rejection(compiled).opposite()
+        else => rejection(compiled)
       }
     }
   }
@@ -112,7 +137,7 @@ fn compile_comparison(
 fn compile_prefix(name: Text, prefix: Text, attributes: Schema) -> Filter {
   claim if succeeds { result.means(:starts_with(name, prefix), attributes) }
 
-  :within(text_attribute(attributes, name), range.starting_with(prefix))
+  :within(text_attribute(attributes, name), Ranges([range.starting_with(prefix)]))
 }
 
 fn compare(attribute: AttributeId, comparison: Comparison, value: [u8]) -> Filter {
@@ -128,15 +153,16 @@ fn compare(attribute: AttributeId, comparison: Comparison, value: [u8]) -> Filte
       })
   }
 
-  match comparison {
-    :equal => :within(attribute, range.exactly(value))
-    :less => :within(attribute, range.below(value))
-    :at_most => :within(attribute, range.at_most(value))
-    :greater => :within(attribute, range.above(value))
-    :at_least => :within(attribute, range.at_least(value))
-    :not_equal =>
-      :any_of([:within(attribute, range.below(value)), :within(attribute, range.above(value))])
+  allowed: List<Range> = match comparison {
+    :equal => [range.exactly(value)]
+    :less => [range.below(value)]
+    :at_most => [range.at_most(value)]
+    :greater => [range.above(value)]
+    :at_least => [range.at_least(value)]
+    :not_equal => [range.below(value), range.above(value)]
   }
+
+  :within(attribute, Ranges(allowed))
 }
 
 fn text_attribute(attributes: Schema, name: Str) -> AttributeId {
@@ -146,38 +172,69 @@ fn text_attribute(attributes: Schema, name: Str) -> AttributeId {
   attribute
 }
 
-// Joins the bounds on each attribute, since two wide ranges can make one that's selective.
+// Matches the files that none of the parts does.
+fn rejection(parts: [Filter]) -> Filter {
+  claim every file: Record {
+    result.accepts(file) != parts.any(part => part.accepts(file))
+  }
+
+  conjunction(parts.map(part => part.opposite()))
+}
+
+// What some conditions on one attribute ask for together: a value that isn't barred, or no value
+// unless one is required.
+data Demands { is_required: Bool = false, barred: List<Range> = [] }
+
+spec fn Demands.allow(self, given: [u8]?) -> Bool {
+  if given is some(value) { not ranges.is_in_any(value, @barred) } else { not @is_required }
+}
+
+fn Demands.filter(self, attribute: AttributeId) -> Filter {
+  claim every file: Record { result.accepts(file) == @allow(file.value(attribute)) }
+
+  if @is_required {
+    :within(attribute, ranges.outside(@barred))
+  } else {
+    :not_within(attribute, Ranges(@barred))
+  }
+}
+
+// Joins the conditions on each attribute, since wide ones can be selective together.
 fn conjunction(parts: [Filter]) -> Filter {
   claim every file: Record {
     result.accepts(file) == parts.all(part => part.accepts(file))
   }
 
-  var ranges = Map<AttributeId, Range>(), others = List<Filter>()
+  var demands = Map<AttributeId, Demands>(), others = List<Filter>()
   for done, part in parts {
     conditions: List<Filter> = if part is :all_of(inner) { inner } else { [part] }
     for at, condition in conditions {
       invariant every file: Record {
-        meets(file, ranges, others)
+        meets(file, demands, others)
           == (parts[..done].all(each => each.accepts(file))
             and conditions[..at].all(each => each.accepts(file)))
       }
 
-      if condition is :within(attribute, allowed) {
-        edit joined = ranges.get_or_insert(attribute, Range {})
-        joined = joined.intersection(allowed)
-      } else {
-        others.push(condition)
+      match condition {
+        :within(attribute, allowed) => {
+          edit joined = demands.get_or_insert(attribute, Demands {})
+          joined.is_required = true
+          joined.barred.extend(ranges.outside(allowed.parts).parts)
+        }
+        :not_within(attribute, barred) =>
+          demands.get_or_insert(attribute, Demands {}).barred.extend(barred.parts)
+        else => others.push(condition)
       }
     }
   }
 
-  :all_of(ranges.map((attribute, allowed) => Filter.within(attribute, allowed)) + others)
+  var all = demands.map((attribute, joined) => joined.filter(attribute)) + others
+  if all.size == 1 { all.remove(0) } else { :all_of(all) }
 }
 
-spec fn meets(file: Record, ranges: Map<AttributeId, Range>, others: [Filter]) -> Bool {
-  others.all(other => other.accepts(file)) and every attribute, allowed in ranges {
-    file.value(attribute) is some(value) and allowed.has(value)
-  }
+spec fn meets(file: Record, demands: Map<AttributeId, Demands>, others: [Filter]) -> Bool {
+  others.all(other => other.accepts(file))
+    and every attribute, joined in demands { joined.allow(file.value(attribute)) }
 }
 
 proof fn parts_agree(compiled: [Filter], parts: [Query], attributes: Schema) {

@@ -5,6 +5,7 @@
 import sorted/numbers
 import ../files/index { Index }
 import ../files/range { Range }
+import ../files/ranges { Ranges }
 import ../files/record { AttributeId, Record }
 import ../files/schema { Schema }
 import ../storage/disk { Disk, Reader }
@@ -15,13 +16,14 @@ import ./filter { Filter }
 pub type Plan { source: Source, pub readonly files: Int }
 
 // An intersection's parts are in order, most selective first.
-type Source = lookup(AttributeId, Index, Range) | union(List<Plan>) | intersection(List<Plan>)
+type Source = lookup(AttributeId, Index, Ranges) | union(List<Plan>) | intersection(List<Plan>)
 
 // Whether the file has to be among its candidates, whichever parts are worth reading.
 pub spec fn Plan.offers(self, store: Disk, id: Int, file: Record) -> Bool {
   match @source {
-    :lookup(attribute, found, allowed) =>
-      file.value(attribute) is some(value) and allowed.has(value) and found.lists(store, value, id)
+    :lookup(attribute, found, allowed) => file.value(attribute) is some(value)
+      and allowed.holds(value)
+      and found.lists(store, value, id)
     :union(parts) => parts.any(part => part.offers(store, id, file))
     :intersection(parts) => parts.all(part => part.offers(store, id, file))
   }
@@ -61,7 +63,7 @@ pub fn choose(wanted: Filter, attributes: Schema, edit reader: Reader) -> Plan? 
 
   match wanted {
     :within(attribute, allowed) => look_up(attribute, allowed, attributes, edit reader)
-    :contains(attribute, _) => look_up(attribute, Range {}, attributes, edit reader)
+    :contains(attribute, _) => look_up(attribute, Ranges([Range {}]), attributes, edit reader)
     :all_of(parts) => {
       var plans = List<Plan>()
       for part in parts {
@@ -87,14 +89,14 @@ pub fn choose(wanted: Filter, attributes: Schema, edit reader: Reader) -> Plan? 
       files = plans.sum(plan => plan.files)
       Plan { source: :union(plans), files }
     }
-    // A file with no attributes at all may match, and no index has it.
-    :none_of(_) => none
+    // A file that lacks the attribute matches, and isn't in its index.
+    :not_within(_, _) | :not_contains(_, _) => none
   }
 }
 
 fn look_up(
   attribute: AttributeId,
-  allowed: Range,
+  allowed: Ranges,
   attributes: Schema,
   edit reader: Reader,
 ) -> Plan? {

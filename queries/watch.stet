@@ -126,8 +126,8 @@ fn choose_anchors(wanted: Filter, by_anchor: NamesByAnchor) -> List<Anchor>? {
 
   var anchors = List<Anchor>()
   match wanted {
-    :within(attribute, allowed) if allowed.is_single() =>
-      anchors.push(anchor(attribute, allowed.low))
+    :within(attribute, allowed) if allowed.parts.all(part => part.is_single()) =>
+      anchors = allowed.parts.map(part => anchor(attribute, part.low))
     :any_of(parts) => for done, part in parts {
       invariant every each in parts[..done] { is_anchored(each, anchors) }
 
@@ -141,7 +141,7 @@ fn choose_anchors(wanted: Filter, by_anchor: NamesByAnchor) -> List<Anchor>? {
       // A match meets every part, so any one part's anchors will do.
       prove any part in parts { is_anchored(part, anchors) }
     }
-    :within(_, _) | :contains(_, _) | :none_of(_) => return none
+    :within(_, _) | :not_within(_, _) | :contains(_, _) | :not_contains(_, _) => return none
   }
 
   anchors

@@ -1,7 +1,10 @@
 import ../files/range
+import ../files/ranges { Ranges }
 import ../files/record { Change }
 
-fn equals(attribute: AttributeId, value: Str) -> Filter { :within(attribute, range.exactly(value)) }
+fn equals(attribute: AttributeId, value: Str) -> Filter {
+  :within(attribute, Ranges([range.exactly(value)]))
+}
 
 test "an edit tests few of many folders, and removing them leaves nothing behind" {
   var folders = Folders()
