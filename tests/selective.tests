@@ -82,6 +82,20 @@ test "conditions on one attribute that are only selective together still read li
   }
 }
 
+test "a selective query that names many files still reads little" {
+  set_time_limit(120s)
+  volume = library(file_count)
+  picked =
+    Query.any_of(List.filled_by(6, n => Query.compare("name", :equal, :text("card {n * 1000}"))))
+  struck_out = List.filled_by(200, n => Query.compare("name", :not_equal, :text("card {n * 30}")))
+  for query in [picked, :all_of(struck_out + [equal("topic", 7)])] {
+    found = volume.find(query)
+    scanned = volume.scan(query)
+    expect found.files == scanned.files and found.files.size > 0
+    expect found.blocks_read * 10 <= scanned.blocks_read
+  }
+}
+
 // A volume never shrinks, and a scan of a worn one may read more, so either could hide its wear. A
 // fairer measure is the same files, with the same indexes, on a volume that has just been filled.
 fn refilled(worn: Volume) -> Volume {
