@@ -96,6 +96,50 @@ test "a selective query that names many files still reads little" {
   }
 }
 
+const list_sizes = [1, 3, 10, 30, 100, 300, 1000, 3000]
+
+test "however many values a query lists, it reads their index twice at most" {
+  set_time_limit(120s)
+  var volume = library(file_count), rng = random.new(3)
+  volume.declare("serial", :int)
+  for n in 0..file_count {
+    volume.set("card {n}", "serial", :int(rng.below(file_count)))
+  }
+
+  unindexed = volume.block_count()
+  volume.add_index("serial")
+  index_blocks = volume.block_count() - unindexed
+
+  for size in list_sizes {
+    listed = List.filled_by(size, _ => equal("serial", rng.below(file_count)))
+    for query in [Query.any_of(listed), :all_of([:has("serial"), :none_of(listed)])] {
+      found = volume.find(query)
+      scanned = volume.scan(query)
+      expect found.files == scanned.files
+      expect found.blocks_read <= 2 * index_blocks + scanned.blocks_read + 1
+    }
+  }
+}
+
+test "however many files are struck out of a selective query, it reads little more" {
+  set_time_limit(120s)
+  volume = library(file_count)
+  var rng = random.new(4)
+  for size in list_sizes {
+    for _ in 0..10 {
+      selective = equal("topic", rng.below(1000))
+      var parts = List.filled_by(
+        size,
+        _ => Query.compare("name", :not_equal, :text("card {rng.below(file_count)}")),
+      )
+      parts.insert(rng.below(size + 1), selective)
+      found = volume.find(:all_of(parts))
+      expect found.files == volume.scan(:all_of(parts)).files and found.indexes[0] == "topic"
+      expect found.blocks_read <= 3 * volume.find(selective).blocks_read
+    }
+  }
+}
+
 // A volume never shrinks, and a scan of a worn one may read more, so either could hide its wear. A
 // fairer measure is the same files, with the same indexes, on a volume that has just been filled.
 fn refilled(worn: Volume) -> Volume {
