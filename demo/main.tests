@@ -10,7 +10,7 @@ test "the folder follows the edits, and the index makes it cheap" {
     "With no index: cost overruns",
     "  read 86 of 173 blocks",
     "With an index of topics: cost overruns",
-    "  read 10 of 193 blocks",
+    "  read 8 of 193 blocks",
     "Update an old card",
     "  waste storage entered",
     "Rename it",
@@ -18,6 +18,6 @@ test "the folder follows the edits, and the index makes it cheap" {
     "Remove another",
     "  cost overruns left",
     "From the blocks alone: waste storage, revised",
-    "  read 10 of 193 blocks",
+    "  read 8 of 193 blocks",
   ]
 }

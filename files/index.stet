@@ -94,24 +94,27 @@ pub fn Index.has(self, edit reader: Reader, value: [u8], id: Int) -> Bool {
   @tree.get(edit reader, Key { label, number: id }) is not none
 }
 
-// Returns how many files `add_ids` would offer, and reads just two paths for each range.
-pub fn Index.count(self, edit reader: Reader, values: Ranges) -> Int {
+// Returns how many files `add_ids` would offer, or none as soon as that's seen to be over the
+// limit. It only reads the blocks where the ranges start and end.
+pub fn Index.count(self, edit reader: Reader, values: Ranges, limit: Int? = none) -> Int? {
   spec entries = @tree.entries(old reader.disk)
   claim if @tree.is_sound(reader.disk) and entries.all(entry => entry.key.number >= 0) {
-    labels = labels_of(values, reader.disk.block_size)
-    result == entries.count(entry => labels.holds(entry.key.label))
+    files = count_in(entries, labels_of(values, reader.disk.block_size).parts)
+    if result is some(total) { total == files } else { limit is some(most) and files > most }
   }
 
+  var cursor = @tree.cursor(edit reader)
   var total = 0
   parts = labels_of(values, reader.block_size()).parts
   for done, labels in parts {
+    invariant cursor.is_in(@tree, reader.disk)
     invariant if @tree.is_sound(reader.disk) and entries.all(entry => entry.key.number >= 0) {
       total == count_in(entries, parts[..done])
     }
 
-    start = @tree.rank(edit reader, Key { label: labels.low, number: 0 })
+    start = cursor.rank(edit reader, Key { label: labels.low, number: 0 })
     end = if labels.high is some(high) {
-      @tree.rank(edit reader, Key { label: high, number: 0 })
+      cursor.rank(edit reader, Key { label: high, number: 0 })
     } else {
       @tree.size(edit reader)
     }
@@ -120,6 +123,8 @@ pub fn Index.count(self, edit reader: Reader, values: Ranges) -> Int {
     proof if entries.all(entry => entry.key.number >= 0) {
       one_more_range_is_counted(entries, parts, done)
     }
+
+    if limit is some(most) and total > most { return none }
   }
 
   total
@@ -142,39 +147,60 @@ pub fn Index.add_ids(self, edit reader: Reader, values: Ranges, edit ids: List<I
 
   claim terminates
 
-  for labels in labels_of(values, reader.block_size()).parts {
-    @add_labeled(edit reader, labels, edit ids)
+  parts = labels_of(values, reader.block_size()).parts
+  first = parts.first() else return
+  var cursor = @tree.cursor(edit reader)
+  cursor.seek(edit reader, Key { label: first.low, number: 0 })
+  var next = cursor.next(edit reader)
+  proof @tree.is_in_order(store)
+  for done, labels in parts {
+    invariant cursor.is_in(@tree, store)
+      and cursor.ahead(store) is some(ahead)
+      and (next is not none or ahead.is_empty())
+    invariant if @tree.is_sound(store) {
+      is_gathering(@tree.entries(store), parts, done, ids, pending(next, cursor.ahead(store)))
+    }
+
+    // The cursor only moves forward, so that it reads no block twice.
+    if next is some(entry) and entry.key.label.less(labels.low) {
+      cursor.seek(edit reader, Key { label: labels.low, number: 0 })
+      next = cursor.next(edit reader)
+    }
+
+    while next is some(entry) and labels.ends_after(entry.key.label) {
+      decreases pending(next, cursor.ahead(store)).size
+      invariant cursor.is_in(@tree, store)
+        and cursor.ahead(store) is some(ahead)
+        and (next is not none or ahead.is_empty())
+      invariant if @tree.is_sound(store) {
+        is_gathering(@tree.entries(store), parts, done, ids, pending(next, cursor.ahead(store)))
+      }
+
+      ids.push(entry.key.number)
+      next = cursor.next(edit reader)
+    }
   }
 }
 
-fn Index.add_labeled(self, edit reader: Reader, labels: Range, edit ids: List<Int>) {
-  spec store = old reader.disk
-  claim every id in old ids { ids.has(id) }
-  claim every listed in @tree.entries(store) {
-    if @tree.is_sound(store) and listed.key.number >= 0 and labels.has(listed.key.label) {
-      ids.has(listed.key.number)
-    }
-  }
+spec fn pending(next: Cell?, ahead: [Cell]?) -> [Cell] {
+  if next is some(entry) { [entry] + (ahead else []) } else { [] }
+}
 
-  claim terminates
-
-  var cursor = @tree.cursor(edit reader)
-  cursor.seek(edit reader, Key { label: labels.low, number: 0 })
-  proof @tree.is_in_order(store)
-  while cursor.next(edit reader) is some(entry) {
-    spec ahead = cursor.ahead(store) else []
-
-    decreases ahead.size
-    invariant cursor.ahead(store) is not none
-    invariant if @tree.is_sound(store) { tree.are_in_order(ahead) }
-    invariant every listed in @tree.entries(store) {
-      if @tree.is_sound(store) and listed.key.number >= 0 and labels.has(listed.key.label) {
-        ids.has(listed.key.number) or ahead.has(listed)
+// Whether each entry that's in a range has given its id, or is still to come for one that isn't
+// done.
+spec fn is_gathering(
+  entries: [Cell],
+  parts: [Range],
+  done: Int,
+  ids: [Int],
+  to_come: [Cell],
+) -> Bool {
+  tree.are_in_order(to_come) and every at in 0..parts.size {
+    every entry in entries {
+      if entry.key.number >= 0 and parts[at].has(entry.key.label) {
+        ids.has(entry.key.number) or (at >= done and to_come.has(entry))
       }
     }
-
-    if labels.high is some(high) and not entry.key.label.less(high) { return }
-    ids.push(entry.key.number)
   }
 }
 

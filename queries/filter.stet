@@ -229,6 +229,10 @@ fn conjunction(parts: [Filter]) -> Filter {
   }
 
   var all = demands.map((attribute, joined) => joined.filter(attribute)) + others
+
+  // The planner counts them in this order, and can give up on a long list once it has a better
+  // plan.
+  all.sort_by(condition => if condition is :within(_, allowed) { allowed.parts.size } else { 1 })
   if all.size == 1 { all.remove(0) } else { :all_of(all) }
 }
 

@@ -47,8 +47,14 @@ pub spec fn Plan.is_among(self, ids: [Int], store: Disk) -> Bool {
   }
 }
 
-// Returns none if the indexes can't find every match.
-pub fn choose(wanted: Filter, attributes: Schema, edit reader: Reader) -> Plan? {
+// Returns none if the indexes can't find every match. If there's a `rival`, which is how many files
+// another plan has, it may also give up on a plan that has more.
+pub fn choose(
+  wanted: Filter,
+  attributes: Schema,
+  edit reader: Reader,
+  rival: Int? = none,
+) -> Plan? {
   spec store = old reader.disk
   claim if result is some(chosen) { chosen.covers(wanted, attributes, store) }
 
@@ -62,15 +68,18 @@ pub fn choose(wanted: Filter, attributes: Schema, edit reader: Reader) -> Plan? 
   claim terminates
 
   match wanted {
-    :within(attribute, allowed) => look_up(attribute, allowed, attributes, edit reader)
-    :contains(attribute, _) => look_up(attribute, Ranges([Range {}]), attributes, edit reader)
+    :within(attribute, allowed) => look_up(attribute, allowed, attributes, edit reader, rival)
+    :contains(attribute, _) =>
+      look_up(attribute, Ranges([Range {}]), attributes, edit reader, rival)
     :all_of(parts) => {
-      var plans = List<Plan>()
+      var plans = List<Plan>(), fewest: Int? = none
       for part in parts {
         // A match meets every part, so any one part's plan offers it.
         invariant every plan in plans { plan.covers(wanted, attributes, store) }
 
-        plans.push(choose(part, attributes, edit reader) else continue)
+        chosen = choose(part, attributes, edit reader, fewest) else continue
+        fewest = min(fewest else chosen.files, chosen.files)
+        plans.push(chosen)
       }
 
       plans.sort_by(plan => plan.files)
@@ -99,9 +108,16 @@ fn look_up(
   allowed: Ranges,
   attributes: Schema,
   edit reader: Reader,
+  rival: Int?,
 ) -> Plan? {
   found = try attributes.at(attribute).index
-  Plan { source: :lookup(attribute, found, allowed), files: found.count(edit reader, allowed) }
+
+  // Each range may cost a block to count, so with this many it's cheaper to test the rival's files.
+  limit = if rival is some(files) and allowed.parts.size > files { rival } else { none }
+  Plan {
+    source: :lookup(attribute, found, allowed),
+    files: try found.count(edit reader, allowed, limit),
+  }
 }
 
 // Returns the ids of the candidates among the records, in order and with no repeats. Each index

@@ -131,35 +131,6 @@ pub fn Tree.size(self, edit reader: Reader) -> Int {
   entries_before(node, node.count())
 }
 
-// Returns how many entries are before the key, and reads one block on each level.
-pub fn Tree.rank(self, edit reader: Reader, key: Key) -> Int {
-  spec store = old reader.disk
-  claim if @is_sound(store) {
-    result == @entries(store).size - from_key(@entries(store), key).size
-  }
-
-  var node = read_node(edit reader, @root), before = 0
-  while not node.is_leaf() {
-    decreases node.height()
-    invariant if @is_sound(store) {
-      is_sound_node(store, node)
-        and @entries(store).size - from_key(@entries(store), key).size
-          == before
-            + entries_under(store, node).size
-            - from_key(entries_under(store, node), key).size
-    }
-
-    slot = node.find_child(key)
-    proof if @is_sound(store) { child_is_right(store, node, key, slot) }
-    before += entries_before(node, slot)
-    node = read_child(edit reader, node, link_at(node, slot).block)
-  }
-
-  slot = node.find(key)
-  proof if @is_sound(store) { slot_is_right(store, node, key, slot) }
-  before + slot
-}
-
 // Guesses how many entries a leaf holds, from those around the key. It's at least 1.
 pub fn Tree.entries_per_leaf(self, edit reader: Reader, key: Key) -> Int {
   var node = read_node(edit reader, @root)
@@ -461,6 +432,48 @@ pub fn Cursor.seek(edit self, edit reader: Reader, key: Key) {
   proof if was_held and is_sound_node(store, root) {
     slot_is_right(store, @path[depth].node, key, @path[depth].slot)
   }
+}
+
+// Returns how many entries are before the key. It then has no position until the next `seek`.
+pub fn Cursor.rank(edit self, edit reader: Reader, key: Key) -> Int {
+  spec store = old reader.disk
+  claim every walked: Tree {
+    if (old self).is_in(walked, store) {
+      @is_in(walked, store)
+        and (not walked.is_sound(store)
+          or result == walked.entries(store).size - from_key(walked.entries(store), key).size)
+    }
+  }
+
+  spec (root, was_held) = (@path[0].node, holds_blocks(@path, store))
+  var depth = 0, before = 0
+  while not @path[depth].node.is_leaf() {
+    decreases root.height() - depth
+    invariant 0 <= depth < @path.size
+      and @path[0].block == old @path[0].block
+      and @path[0].node == root
+    invariant if was_held { holds_blocks(@path, store) }
+    invariant if was_held and is_sound_node(store, root) {
+      is_sound_node(store, @path[depth].node)
+        and count_before(store, root, key) == before + count_before(store, @path[depth].node, key)
+    }
+
+    @path[depth].slot = @path[depth].node.find_child(key)
+    proof if was_held and is_sound_node(store, root) {
+      child_is_right(store, @path[depth].node, key, @path[depth].slot)
+    }
+
+    before += entries_before(@path[depth].node, @path[depth].slot)
+    @descend(edit reader, depth)
+    depth += 1
+  }
+
+  slot = @path[depth].node.find(key)
+  proof if was_held and is_sound_node(store, root) {
+    slot_is_right(store, @path[depth].node, key, slot)
+  }
+
+  before + slot
 }
 
 // Steps to the start of the child that the branch at this depth is at, and reads it unless it's

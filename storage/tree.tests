@@ -19,7 +19,7 @@ fn expect_same(tree: Tree, store: Disk, model: Model) {
     jumper.seek(edit reader, entry.key)
     expect cursor.next(edit reader) == entry and jumper.next(edit reader) == entry
     expect tree.get(edit reader, entry.key) == entry.value
-    expect tree.rank(edit reader, entry.key) == rank
+    expect jumper.rank(edit reader, entry.key) == rank
   }
 
   expect cursor.next(edit reader) is none
@@ -48,7 +48,8 @@ test "a tree holds what a map would, in order" (seed: u32) {
   var reader = store.reader()
   pair = random_key(edit rng)
   expect (tree.get(edit reader, key_of(pair)) is not none) == model.has(pair)
-  expect tree.rank(edit reader, key_of(pair)) == model.count((other, _) => other < pair)
+  var cursor = tree.cursor(edit reader)
+  expect cursor.rank(edit reader, key_of(pair)) == model.count((other, _) => other < pair)
 }
 
 // Such a cell takes 7 bytes, so 7,200 of them would just fill 100 leaves.

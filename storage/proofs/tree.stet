@@ -34,6 +34,10 @@ internal spec fn entries_under(store: Disk, node: Page) -> [Cell] {
   entries_in(store, node, 0, node.cells().size)
 }
 
+spec fn count_before(store: Disk, node: Page, key: Key) -> Int {
+  entries_under(store, node).size - from_key(entries_under(store, node), key).size
+}
+
 // A leaf's keys rise. A branch's children are sound, its links count their entries, and each of its
 // keys but the first is above the entries to its left and not above the rest.
 internal spec fn is_sound_node(store: Disk, node: Page) -> Bool {
