@@ -142,8 +142,7 @@ test "however many files are struck out of a selective query, it reads little mo
 
 // A volume never shrinks, and a scan of a worn one may read more, so either could hide its wear. A
 // fairer measure is the same files, with the same indexes, on a volume that has just been filled.
-fn refilled(worn: Volume) -> Volume {
-  var fresh = library(0)
+fn refilled(worn: Volume, take fresh: Volume) -> Volume {
   for entry in worn.scan(:all_of([])).files {
     file = worn.file(entry.name) else panic("it was just found")
     fresh.create(file.name, "", file.attributes.map((key, value) => (key[..], value)))
@@ -190,7 +189,7 @@ test "a selective query still reads little after heavy editing and removal" {
   set_time_limit(120s)
   wear = each(Wear.all)
   volume = worn_library(wear)
-  fresh = refilled(volume)
+  fresh = refilled(volume, library(0))
   expect volume.file_count() == file_count
 
   // Blocks are merged when they fall below a third full.
@@ -210,4 +209,21 @@ test "a selective query still reads little after heavy editing and removal" {
       expect found.blocks_read * 2 <= fresh.find(query).blocks_read * 3
     }
   }
+}
+
+test "files that shrink give their blocks back, and are cheap to scan" {
+  var volume = Volume()
+  volume.declare("notes", :text)
+  long = "x".repeat(900)
+  for n in 0..1000 { volume.create("card {n}", long, [("notes", :text(long))]) }
+  blocks = volume.block_count()
+  for n in 0..1000 {
+    volume.unset("card {n}", "notes")
+    volume.write("card {n}", "")
+  }
+
+  expect volume.scan(:all_of([])).blocks_read
+    <= 3 * refilled(volume, Volume()).scan(:all_of([])).blocks_read
+  for n in 0..500 { volume.create("new {n}", long, [("notes", :text(long))]) }
+  expect volume.block_count() == blocks
 }
