@@ -133,6 +133,39 @@ test "thinning a tree gives most of its blocks back, and destroying it gives the
   expect count_free(edit store) == blocks
 }
 
+fn blocks_in_use(store: Disk) -> Int {
+  var spent = copy store
+  store.block_count() - count_free(edit spent)
+}
+
+test "however its entries grow, shrink and go, a tree takes at most thrice a new one's blocks" (
+  seed: u32,
+) {
+  var rng = random.new(seed), store = Disk(512), model = Model()
+  tree = Tree(edit store)
+  for _ in 0..6 {
+    longest = [0, 10, 40, max_entry_size(512)][rng.below(4)]
+    remove_chance = [0.0, 0.3, 0.9][rng.below(3)]
+    var numbers = List.filled_by(400, number => number)
+    if rng.chance(0.5) { rng.shuffle(edit numbers) } else if rng.chance(0.5) { numbers.reverse() }
+    for number in numbers {
+      pair = (List<u8>(), number)
+      if rng.chance(remove_chance) {
+        expect tree.remove(edit store, key_of(pair)) == (model.swap_remove(pair) is not none)
+      } else {
+        model[pair] = rng.bytes(Size(rng.between(0, longest)))
+        tree.put(edit store, key_of(pair), model[pair])
+      }
+    }
+
+    expect_same(tree, store, model)
+    var fresh = Disk(512)
+    refilled = Tree(edit fresh)
+    for pair in model.keys().sorted() { refilled.put(edit fresh, key_of(pair), model[pair]) }
+    expect blocks_in_use(store) <= 3 * fresh.block_count()
+  }
+}
+
 // Labels are of every length that fits, so a branch has few children, and its keys differ in size.
 fn wide_key(number: Int) -> (List<u8>, Int) {
   padding = number * 7919 % (max_entry_size(512) - 1)
