@@ -116,7 +116,7 @@ pub fn Index.count(self, edit reader: Reader, values: Ranges, limit: Int? = none
     end = if labels.high is some(high) {
       cursor.rank(edit reader, Key { label: high, number: 0 })
     } else {
-      @tree.size(edit reader)
+      cursor.tree_size()
     }
 
     total += end - start

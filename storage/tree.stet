@@ -434,6 +434,17 @@ pub fn Cursor.seek(edit self, edit reader: Reader, key: Key) {
   }
 }
 
+// Returns how many entries its tree has, and reads nothing.
+pub fn Cursor.tree_size(self) -> Int {
+  claim every store: Disk {
+    every walked: Tree {
+      if @is_in(walked, store) and walked.is_sound(store) { result == walked.entries(store).size }
+    }
+  }
+
+  entries_before(@path[0].node, @path[0].node.count())
+}
+
 // Returns how many entries are before the key. It then has no position until the next `seek`.
 pub fn Cursor.rank(edit self, edit reader: Reader, key: Key) -> Int {
   spec store = old reader.disk

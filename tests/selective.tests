@@ -100,12 +100,13 @@ const list_sizes = [1, 3, 10, 30, 100, 300, 1000, 3000]
 
 test "however many values a query lists, it reads their index twice at most" {
   set_time_limit(120s)
-  var volume = library(file_count), rng = random.new(3)
+  var volume = Volume(512), rng = random.new(3)
   volume.declare("serial", :int)
   for n in 0..file_count {
-    volume.set("card {n}", "serial", :int(rng.below(file_count)))
+    volume.create("card {n}", "", [("serial", :int(rng.below(file_count)))])
   }
 
+  // No block is free, so the volume grows by the whole index.
   unindexed = volume.block_count()
   volume.add_index("serial")
   index_blocks = volume.block_count() - unindexed
