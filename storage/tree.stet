@@ -191,7 +191,7 @@ pub fn Tree.put(self, edit store: Disk, key: Key, value: [u8]) {
   require key.label.size + value.size <= max_entry_size(store.block_size)
 
   (_, overflow) = put_under(edit store, @root, Cell { key, value })
-  split = overflow else return
+  split = overflow else return @shorten(edit store)
 
   // The root's left half moves out, and the root becomes the parent of both halves.
   left = store.allocate()
@@ -215,7 +215,12 @@ fn put_under(edit store: Disk, block: Block, entry: Cell) -> (Bool, Split?) {
   // allow(may-not-terminate): each call is one level nearer the leaves.
   (is_new, overflow) = put_under(edit store, link_at(node_at(store, block), slot).block, entry)
   add_entries(edit store, block, slot, Int(is_new))
-  split = overflow else return (is_new, none)
+  split = overflow else {
+    // The new value may be shorter than the one that it replaced.
+    if not is_new { merge_if_sparse(edit store, block, slot) }
+    return (is_new, none)
+  }
+
   add_entries(edit store, block, slot, -split.link.entries)
   added = Cell { key: split.key(), value: split.link.bytes() }
   (is_new, insert_or_split(edit store, block, slot + 1, added))
@@ -289,13 +294,17 @@ fn fill(edit node: [u8], level: u16, cells: [Cell]) {
 // Returns whether the key was there.
 pub fn Tree.remove(self, edit store: Disk, key: Key) -> Bool {
   if not remove_under(edit store, @root, key) { return false }
+  @shorten(edit store)
+  true
+}
+
+// A root with only one child is replaced by it.
+fn Tree.shorten(self, edit store: Disk) {
   while not node_at(store, @root).is_leaf() and node_at(store, @root).count() == 1 {
     only_child = link_at(node_at(store, @root), 0).block
     store.copy_block(only_child, @root)
     store.free(only_child)
   }
-
-  true
 }
 
 fn remove_under(edit store: Disk, block: Block, key: Key) -> Bool {
@@ -315,11 +324,18 @@ fn remove_under(edit store: Disk, block: Block, key: Key) -> Bool {
   if node_at(store, child).count() == 0 {
     page.remove(edit store.block(block), slot)
     store.free(child)
-  } else if node_at(store, child).used() < store.block_size / 3 {
-    _ = try_merge(edit store, block, slot) or try_merge(edit store, block, slot + 1)
+  } else {
+    merge_if_sparse(edit store, block, slot)
   }
 
   true
+}
+
+// Merges the child at `slot` with a neighbor, if it's under a third full and either has room.
+fn merge_if_sparse(edit store: Disk, parent: Block, slot: Int) {
+  child = link_at(node_at(store, parent), slot).block
+  if node_at(store, child).used() >= store.block_size / 3 { return }
+  _ = try_merge(edit store, parent, slot) or try_merge(edit store, parent, slot + 1)
 }
 
 // Moves the cells of the child at `slot` into the child before it, if both exist and there's room.
