@@ -55,6 +55,12 @@ pub type Volume {
   claim every pub method except [save_folder, remove_folder, take_notices] {
     Volume.commit.calls.size <= 1 and (Volume.commit called or @notices == old @notices)
   }
+  // No record is written or removed but by that change.
+  claim every pub method {
+    Table.put(records).calls.size + Table.remove(records).calls.size <= 1
+      and (Volume.commit called
+        or (Table.put(records) never called and Table.remove(records) never called))
+  }
   // With one, it gives just that change's notices.
   claim every pub method except [save_folder, remove_folder, take_notices] {
     every Volume.commit(_, id, before, after) returned _ {
@@ -215,6 +221,11 @@ fn Volume.change(edit self, file: Stored, changes: [Change]) {
 // Every change to a record comes through here. A file that doesn't exist has none.
 fn Volume.commit(edit self, id: Int, before: Record?, after: Record?) {
   claim @notices == old @notices + @folders.notices(id, before, after)
+  claim if after is some(kept) {
+    Table.put(records, _, id, kept.bytes) called
+  } else {
+    Table.remove(records, _, id) called
+  }
 
   if after is some(kept) {
     records.put(edit @store, id, kept.bytes)

@@ -30,6 +30,13 @@ pub spec fn Index.lists(self, store: Disk, value: [u8], id: Int) -> Bool {
   }
 }
 
+// How many of its entries are filed under these values, if its tree is sound.
+pub spec fn Index.files_with(self, store: Disk, values: Ranges) -> Int? {
+  entries = @tree.entries(store)
+  if not @tree.is_sound(store) or entries.any(entry => entry.key.number < 0) { return none }
+  count_in(entries, labels_of(values, store.block_size).parts)
+}
+
 fn label_of(value: [u8], block_size: BlockSize) -> List<u8> {
   claim result == filed_under(value, block_size)
 
@@ -98,8 +105,7 @@ pub fn Index.has(self, edit reader: Reader, value: [u8], id: Int) -> Bool {
 // limit. It only reads the blocks where the ranges start and end.
 pub fn Index.count(self, edit reader: Reader, values: Ranges, limit: Int? = none) -> Int? {
   spec entries = @tree.entries(old reader.disk)
-  claim if @tree.is_sound(reader.disk) and entries.all(entry => entry.key.number >= 0) {
-    files = count_in(entries, labels_of(values, reader.disk.block_size).parts)
+  claim if @files_with(reader.disk, values) is some(files) {
     if result is some(total) { total == files } else { limit is some(most) and files > most }
   }
 

@@ -47,6 +47,22 @@ pub spec fn Plan.is_among(self, ids: [Int], store: Disk) -> Bool {
   }
 }
 
+// How many files a condition on one attribute has in that attribute's index.
+spec fn indexed_files(condition: Filter, attributes: Schema, store: Disk) -> Int? {
+  :within(attribute, allowed) = condition else return none
+  if attribute >= attributes.size() { return none }
+  (try attributes.at(attribute).index).files_with(store, allowed)
+}
+
+// The attribute of the index that it starts from.
+spec fn Plan.first_index(self) -> AttributeId? {
+  match @source {
+    :lookup(attribute, _, _) => attribute
+    :union(_) => none
+    :intersection(parts) => if parts.size > 0 { parts[0].first_index() } else { none }
+  }
+}
+
 // Returns none if the indexes can't find every match. If there's a `rival`, which is how many files
 // another plan has, it may also give up on a plan that has more.
 pub fn choose(
@@ -58,7 +74,24 @@ pub fn choose(
   spec store = old reader.disk
   claim if result is some(chosen) { chosen.covers(wanted, attributes, store) }
 
-  // It starts from the condition with the fewest files.
+  // A condition is counted rightly, and is only given up if it has more files than its rival.
+  claim if indexed_files(wanted, attributes, store) is some(files) {
+    if result is some(chosen) {
+      chosen.files == files
+    } else {
+      rival is some(fewer) and fewer < files
+    }
+  }
+
+  // No indexed condition of an `and` has fewer files than the part that comes first.
+  claim if wanted is :all_of(parts) {
+    every part in parts {
+      if indexed_files(part, attributes, store) is some(files) {
+        result is some(chosen) and chosen.source is :intersection(_) and chosen.files <= files
+      }
+    }
+  }
+
   claim if result is some(chosen) and chosen.source is :intersection(parts) {
     parts.size > 0
       and chosen.files == parts[0].files
@@ -73,9 +106,18 @@ pub fn choose(
       look_up(attribute, Ranges([Range {}]), attributes, edit reader, rival)
     :all_of(parts) => {
       var plans = List<Plan>(), fewest: Int? = none
-      for part in parts {
+      for done, part in parts {
         // A match meets every part, so any one part's plan offers it.
         invariant every plan in plans { plan.covers(wanted, attributes, store) }
+        invariant if fewest is some(files) {
+          any plan in plans { plan.files == files }
+        }
+
+        invariant every earlier in parts[..done] {
+          if indexed_files(earlier, attributes, store) is some(files) {
+            fewest is some(best) and best <= files
+          }
+        }
 
         chosen = choose(part, attributes, edit reader, fewest) else continue
         fewest = min(fewest else chosen.files, chosen.files)
@@ -131,6 +173,8 @@ pub fn Plan.candidates(
   spec store = old reader.disk
   claim @is_among(result, store)
   claim are_rising(result)
+  claim (old used).is_prefix_of(used)
+  claim if (old used).is_empty() and @first_index() is some(attribute) { used.first() == attribute }
   claim terminates
 
   var ids = List<Int>()
