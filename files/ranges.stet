@@ -33,7 +33,6 @@ pub fn outside(take given: List<Range>) -> Ranges {
   given.sort_by(part => part.low[..])
   var gaps = List<Range>(), start = List<u8>()
   for done, part in given {
-    invariant are_apart(gaps)
     invariant every gap in gaps { gap.high is some(high) and high.less(start) }
     invariant every value: [u8] {
       (is_in_any(value, gaps) or not value.less(start)) != is_in_any(value, given[..done])

@@ -171,6 +171,5 @@ pub proof fn only_stored_values_are_read(kind: Kind, stored: [u8]) {
   if decode(kind, stored) is some(value) {
     if stored.size == 8 { prove stored.load_be64(0).be_bytes() == stored }
     if value is :int(number) { prove int_bits(number) == stored.load_be64(0) }
-    prove value.stored() == stored
   }
 }

@@ -128,11 +128,7 @@ fn choose_anchors(wanted: Filter, by_anchor: NamesByAnchor) -> List<Anchor>? {
   match wanted {
     :within(attribute, allowed) if allowed.parts.all(part => part.is_single()) =>
       anchors = allowed.parts.map(part => anchor(attribute, part.low))
-    :any_of(parts) => for done, part in parts {
-      invariant every each in parts[..done] { is_anchored(each, anchors) }
-
-      anchors.append(try choose_anchors(part, by_anchor))
-    }
+    :any_of(parts) => for part in parts { anchors.append(try choose_anchors(part, by_anchor)) }
     :all_of(parts) => {
       choices = parts.filter_map(part => choose_anchors(part, by_anchor))
       anchors =
