@@ -49,16 +49,16 @@ A call that's refused fails with a `Problem`, and changes nothing.
 
 The comparisons are `=`, `!=`, `<`, `<=`, `>` and `>=`. `not` binds tightest, then `and`, then `or`. A condition on an attribute that a file lacks is false, so `year != 2020` leaves out a file with no year, and `not year = 2020` takes it in. To put someone else's text in a query, build the `Query` itself, as in `:all_of([:compare("topic", :equal, :text(typed)), :has("year")])`.
 
-A query counts each indexed condition's files, starts from the one with the fewest, and reads other indexes where that's likely to save blocks. It scans if no index rules anything out, as with a bare `not`, or an `or` with a side that has no index.
+A query's conditions on one attribute count as one, however they're joined, as in `side != "for" and side != "against"`. It counts each indexed condition's files, starts from the one with the fewest, and reads other indexes where that's likely to save blocks. A list of values costs up to about three blocks for each. It scans if no index rules anything out, as with a bare `not`, or an `or` with a side that has no index. A query that matches much of the volume may read somewhat more than a scan.
 
 ## Speed
 Measured on one core with a million files of 400 bytes and five indexes, by `stet build test/scale.stet -o tmp/scale && tmp/scale 1000000`. The volume has 149,606 blocks, and a full scan reads 20,096 of them in about 50 ms.
 
 | Job | Files found | Blocks read | Time |
 |-|-:|-:|-:|
-| `topic = "motion 7" and side = "against" and year >= 2024` | 329 | 1,345 | 6 ms |
-| `strength >= 0.999` | 1,028 | 1,111 | 2 ms |
-| `name = "evidence/card 77.txt"` | 1 | 17 | 0.02 ms |
+| `topic = "motion 7" and side = "against" and year >= 2024` | 329 | 1,341 | 6 ms |
+| `strength >= 0.999` | 1,028 | 1,110 | 2 ms |
+| `name = "evidence/card 77.txt"` | 1 | 13 | 0.02 ms |
 | Create a file | | | 5 µs |
 | Set an attribute, with 1,000 folders | | | 20 µs |
 | Save and mount the volume, which checks all of it | | | 6 s |
@@ -71,14 +71,14 @@ In short, reading a volume is proved, and most of writing to its trees is only t
 Call a volume *consistent* if the trees of its records and indexes are in order and rightly counted, and each index lists every file that has its attribute. A volume that `mount` accepts is proved to be consistent. **That a new volume is, and that edits keep it so, is only tested,** by mounting its image after every random edit.
 
 Proved of a consistent volume:
-- `find`, `scan` and `list` give exactly the stored files that pass the query's filter, oldest first and under their own names. So `find` agrees with `scan`, whichever indexes there are. That adding or dropping an index leaves the files alone is only tested.
+- `find`, `scan` and `list` give exactly the stored files that pass the query's filter, in order of id and under their own names. So `find` agrees with `scan`, whichever indexes there are. That ids rise with each new file, and that adding or dropping an index leaves the files alone, are only tested.
 - Saving, changing or removing a folder gives one notice for each file that it gains or loses, and no others.
 
 Proved of any volume:
 - A query's filter passes just the records whose values the query is true of, as `Query.is_true_of` in queries/query.stet defines it. That covers the order of texts, whole numbers, real numbers and flags. Reading a query from text, which queries are refused, and rebuilding folders on `mount` are only tested.
-- A change to a file's record gives one notice for each folder that it enters or leaves, in order of the folders' names, and no others. That includes the folders that an edit skips. No call makes two such changes, and only the calls on folders give any other notice. That each edit reports the right old and new records is only tested.
+- A change to a file's record gives one notice for each folder that it enters or leaves, in order of the folders' names, and no others. That includes the folders that an edit skips. No call makes two such changes or stores a record without one, and only the calls on folders give any other notice. That each edit starts from the file's old record, and builds the new one that was asked for, is only tested.
 - A call that's refused changes nothing. Which calls are refused, and why, is mostly only tested.
-- Of an `and`'s indexed conditions, a query starts from the one that it counted the fewest files for. That those counts reach the planner intact, and how many blocks a query reads, are only tested.
+- The plan for an `and` starts from a part with no more files than any of its conditions on one attribute has in that attribute's index, if that index is sound. That a query follows its plan and doesn't scan, that its conditions on one attribute are joined, the counts for an `or` of several attributes, and how many blocks it reads, are only tested.
 - Choosing a plan and gathering its candidates always ends. That rests on a check at run time, which panics if a step down a tree doesn't reach the next level.
 
 Proved of the storage, a layer at a time:
@@ -89,7 +89,7 @@ Proved of the storage, a layer at a time:
 
 Only tested: putting into and removing from trees, tables and indexes, with their splits and merges; that no block in use is handed out again; reading and writing files' contents; saving the attributes and folders; and that `mount` accepts every real image. So no proof goes all the way from a write to the next read.
 
-The tests make random edits to a volume and to a plain list of files (tests/model.tests), and compare their files, answers and notices as indexes come and go and images are mounted. Others cover plans that read several indexes, every kind of refused call, deep B+ trees against a map, the query syntax and forged images. The block counts of selective queries are checked on new volumes, and after heavy editing and removal (tests/selective.tests and test/scale.stet).
+The tests make random edits to a volume and to a plain list of files (tests/model.tests), and compare their files, answers and notices as indexes come and go and images are mounted. Others cover plans that read several indexes, every kind of refused call, deep B+ trees against a map, the query syntax and forged images. The block counts of selective queries are checked on new volumes, with long lists of values, and after heavy editing, shrinking and removal (tests/selective.tests and test/scale.stet).
 
 ## Layout
 livefolders.stet and its parts (questions, folders, image) are the interface. storage/ has the blocks, trees and tables, files/ has values, records and indexes, and queries/ has the parser, the planner and the notices. The longer lemmas are in the folders named proofs/.
