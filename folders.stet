@@ -48,8 +48,9 @@ pub fn Volume.save_folder(edit self, name: Str, question: Query) fails Problem {
 
   if name.is_empty() { fail Problem.empty_name }
   wanted = Filter(question, @schema)
+  ranked = Ranking(question, @schema)
   @notices.append(@moves(name, @folders.by_name.get(name)?.wanted, wanted))
-  @store_folder(@folders.put(name, question, wanted))
+  @store_folder(@folders.put(name, question, wanted, ranked))
 }
 
 // Removes a folder, with a notice that each of its files has left. The files themselves stay.
@@ -115,14 +116,15 @@ spec fn is_only_in(file: Record, first: Filter?, second: Filter?) -> Bool {
   (first else nothing()).accepts(file) and not (second else nothing()).accepts(file)
 }
 
-// Returns the files that are in a folder now.
+// Returns the files that are in a folder now, in its order.
 pub fn Volume.list(self, folder: Str) -> Answer fails Problem {
   claim fails == not @folders.by_name.has(folder)
   claim if succeeds and @is_consistent() {
     @is_listing(result.files, @folders.by_name[folder].wanted)
   }
 
-  @search((@folders.by_name.get(folder) else fail Problem.no_such_folder(folder)).wanted)
+  found = @folders.by_name.get(folder) else fail Problem.no_such_folder(folder)
+  @answer(found.wanted, found.ranked)
 }
 
 // Returns each folder's name and query, in order of name.

@@ -158,7 +158,8 @@ fn load_folders(store: Disk, attributes: Schema) -> Folders {
   folder_rows.each(edit reader, (id, encoded) => {
     row = bytes.try_decode<FolderRow>(encoded) else fail Damaged { what: "a folder" }
     wanted = Filter(row.question, attributes) catch _ { fail Damaged { what: "a folder's query" } }
-    if id != folders.by_name.size or folders.put(row.name, row.question, wanted) != id {
+    ranked = Ranking(row.question, attributes) catch _ { fail Damaged { what: "a folder's query" } }
+    if id != folders.by_name.size or folders.put(row.name, row.question, wanted, ranked) != id {
       fail Damaged { what: "the list of folders" }
     }
   })

@@ -3,7 +3,7 @@
 
 pub module
 
-part questions, folders, image, proofs/questions
+part questions, ranked, folders, image, proofs/questions
 
 import bytes { Bytes }
 import scan
@@ -11,12 +11,13 @@ import ./files/index { Index }
 import ./files/problem
 import ./files/range
 import ./files/ranges { Ranges }
-import ./files/record { AttributeId, Change, Field, Record }
+import ./files/record { AttributeId, Change, Field, Record, Stored }
 import ./files/schema { Schema }
 import ./files/values
 import ./queries/filter { Filter }
 import ./queries/plan
 import ./queries/query
+import ./queries/ranking { Ranking, SortKey }
 import ./queries/syntax
 import ./queries/watch { Folders }
 import ./storage/audit { Audit }
@@ -28,6 +29,7 @@ pub type BlockSize = disk.BlockSize
 pub type Kind = values.Kind
 pub type Value = values.Value
 pub type Comparison = query.Comparison
+pub type Direction = query.Direction
 pub type Query = query.Query
 pub type Crossing = watch.Crossing
 pub type Notice = watch.Notice
@@ -67,11 +69,6 @@ pub type Volume {
       @notices == old @notices + @folders.notices(id, before, after)
     }
   }
-
-// A file as it's stored.
-data Stored { id: Int, bytes: List<u8> }
-
-fn Stored.record(self) -> Record { Record { bytes: @bytes } }
 
 fn name_change(name: Str) -> Change { Change { attribute: record.name_id, value: copy name.bytes } }
 

@@ -7,8 +7,9 @@ pub fn parse(text: Str) -> Query fails ParseError { syntax.parse(text) }
 
 pub data Entry { id: Int, name: Text }
 
-// The files that match, oldest first, and what it took to find them. `indexes` are those that gave
-// candidates, starting with the first to be read. It's empty after a full scan.
+// The files that match, in the query's order or else oldest first, and what it took to find them.
+// `indexes` are those that gave candidates, starting with the first to be read. It's empty after a
+// full scan.
 pub data Answer {
   files: List<Entry> = [],
   indexes: List<Text> = [],
@@ -72,7 +73,7 @@ pub fn Volume.find(self, question: Query) -> Answer fails Problem {
     @is_listing(result.files, Filter(question, @schema)) and @is_answer(result.files, question)
   }
 
-  @search(Filter(question, @schema))
+  @answer(Filter(question, @schema), Ranking(question, @schema))
 }
 
 // Answers a query by testing every file, with no index.
@@ -81,8 +82,11 @@ pub fn Volume.scan(self, question: Query) -> Answer fails Problem {
     @is_listing(result.files, Filter(question, @schema)) and @is_answer(result.files, question)
   }
 
+  wanted = Filter(question, @schema)
+  ranked = Ranking(question, @schema)
+  if not ranked.is_plain() { return @scan_ranked(wanted, ranked) }
   var reader = @store.reader()
-  @test_all(Filter(question, @schema), edit reader)
+  @test_all(wanted, edit reader)
 }
 
 // Whichever indexes there are, they give the answer of a scan, which reads none.
@@ -92,6 +96,10 @@ pub proof fn indexes_change_no_answer(volume: Volume, question: Query) {
   claim if volume.find(question) returns found and volume.scan(question) returns scanned {
     found.files == scanned.files
   }
+}
+
+fn Volume.answer(self, wanted: Filter, ranked: Ranking) -> Answer {
+  if ranked.is_plain() { @search(wanted) } else { @search_ranked(wanted, ranked) }
 }
 
 fn Volume.search(self, wanted: Filter) -> Answer {

@@ -14,6 +14,8 @@ pub type Problem =
   | wrong_kind(Text, Kind)
   | built_in(Text)
   | too_deep
+  | ordered_twice(Text)
+  | nested_ranking
 
 Problem is Shown {
   fn text(self) -> Text {
@@ -27,6 +29,8 @@ Problem is Shown {
       :wrong_kind(name, kind) => "the attribute {name} takes {kind.name} values"
       :built_in(name) => "the attribute {name} is kept by the volume itself"
       :too_deep => "a query can't be nested more than {max_query_depth} levels deep"
+      :ordered_twice(name) => "an order can't name the attribute {name} twice"
+      :nested_ranking => "an order has to follow the whole condition"
     }
   }
 }

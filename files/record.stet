@@ -14,6 +14,11 @@ pub const size_id: AttributeId = 1
 
 pub data Record { bytes: [u8] }
 
+// A file as it's stored.
+pub data Stored { id: Int, bytes: List<u8> }
+
+pub fn Stored.record(self) -> Record { Record { bytes: @bytes } }
+
 pub data Field { attribute: AttributeId, value: [u8] }
 
 // Sets an attribute to a value in its stored form, or takes it off if there's none.

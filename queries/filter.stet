@@ -80,10 +80,12 @@ pub fn difference(first: Filter, second: Filter) -> Filter {
   conjunction([first, second.opposite()])
 }
 
+// An order makes no difference to which files match.
 pub fn Filter.new(question: Query, attributes: Schema) -> Filter fails Problem {
   claim if succeeds { result.means(question, attributes) }
 
-  compile(question, attributes) catch TooDeep(_) { fail Problem.too_deep }
+  condition = if question is :ranked(inner, _) { inner } else { question }
+  compile(condition, attributes) catch TooDeep(_) { fail Problem.too_deep }
 }
 
 fn compile(question: Query, attributes: Schema) -> Filter {
@@ -105,6 +107,7 @@ fn compile(question: Query, attributes: Schema) -> Filter {
         else => rejection(compiled)
       }
     }
+    :ranked(_, _) => fail Problem.nested_ranking
   }
 }
 

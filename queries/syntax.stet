@@ -3,7 +3,7 @@ import scan { ParseError, Scanner }
 import ../files/problem
 import ../files/schema
 import ../files/values { Value }
-import ./query { Comparison, Query }
+import ./query { Comparison, Direction, Query }
 
 // An operator comes before any that it starts with.
 const operators: List<(Text, Comparison)> = [
@@ -21,12 +21,29 @@ const quote_or_backslash = ascii_set("\"\\")
 
 pub fn parse(text: Str) -> Query fails ParseError {
   var input = scan.new(text)
-  parsed = parse_any_of(edit input) catch TooDeep(_) {
+  condition = parse_any_of(edit input) catch TooDeep(_) {
     fail input.error("the query is nested too deeply")
   }
 
+  order = parse_order(edit input)
   input.expect_end()
-  parsed
+  if order.is_empty() { condition } else { :ranked(condition, order) }
+}
+
+// Its words are only looked for where no attribute could stand, so they needn't be reserved.
+fn parse_order(edit input: Scanner) -> List<(Text, Direction)> {
+  if not eat_keyword(edit input, "order") { return [] }
+  if not eat_keyword(edit input, "by") { fail input.error("expected by") }
+  var order: List<(Text, Direction)> = [parse_sort_key(edit input)]
+  while input.eat_token(",") { order.push(parse_sort_key(edit input)) }
+  order
+}
+
+fn parse_sort_key(edit input: Scanner) -> (Text, Direction) {
+  attribute = parse_attribute(edit input)
+  if eat_keyword(edit input, "desc") { return (attribute, :descending) }
+  _ = eat_keyword(edit input, "asc")
+  (attribute, :ascending)
 }
 
 fn parse_any_of(edit input: Scanner) -> Query {

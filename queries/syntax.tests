@@ -17,6 +17,12 @@ test "not binds tightest, then and, then or" {
   expect parse("not (has a or has b) and has c") == :all_of([:none_of([:any_of([a, b])]), c])
 }
 
+test "an order follows the whole condition, and its words can name attributes" {
+  either = Query.any_of([:has("order"), :has("by")])
+  expect parse("has order or has by order by desc desc,asc , by asc")
+    == :ranked(either, [("desc", :descending), ("asc", :ascending), ("by", :ascending)])
+}
+
 test "a mistake is reported where it is" {
   (text, column) = each(
     ("", 1),
@@ -28,6 +34,13 @@ test "a mistake is reported where it is" {
     ("year = 1 and or", 14),
     ("year = 1 year = 2", 10),
     ("(year = 1", 10),
+    ("order by year", 7),
+    ("has a order year", 13),
+    ("has a order by", 15),
+    ("has a order by a,", 18),
+    ("has a order by a desc asc", 23),
+    ("(has a order by a)", 8),
+    ("has a order by a and has b", 18),
     (`side = "pro`, 12),
     (`side = "a\n"`, 10),
   )

@@ -9,6 +9,7 @@ import xxh
 import ../files/record { AttributeId, Record }
 import ./filter { Filter }
 import ./query { Query }
+import ./ranking { Ranking }
 
 pub type Crossing = entered | left
 
@@ -37,7 +38,12 @@ spec fn is_anchored(wanted: Filter, anchors: [Anchor]) -> Bool {
   }
 }
 
-pub type Folder { pub readonly question: Query, pub readonly wanted: Filter, anchors: List<Anchor> }
+pub type Folder {
+  pub readonly question: Query,
+  pub readonly wanted: Filter,
+  pub readonly ranked: Ranking,
+  anchors: List<Anchor>,
+}
   claim is_anchored(@wanted, @anchors)
 
 type NamesByAnchor = Map<Anchor, Set<Text>>
@@ -64,16 +70,23 @@ pub spec fn Folders.has_only_changed(self, name: Str, before: Folders) -> Bool {
 pub fn Folders.new() -> Folders { Folders {} }
 
 // Adds a folder at the end, or replaces one where it is, and returns its position.
-pub fn Folders.put(edit self, name: Str, question: Query, wanted: Filter) -> Int {
+pub fn Folders.put(
+  edit self,
+  name: Str,
+  question: Query,
+  wanted: Filter,
+  ranked: Ranking = Ranking {},
+) -> Int {
   claim @by_name.get(name) is some(folder)
     and identical(folder.question, question)
     and identical(folder.wanted, wanted)
+    and identical(folder.ranked, ranked)
   claim @has_only_changed(name, old self)
 
   if @by_name.get(name) is some(replaced) { release(edit @by_anchor, name, replaced.anchors) }
   anchors = choose_anchors(wanted, @by_anchor) else [any_file]
   hold(edit @by_anchor, name, anchors)
-  @by_name[name] = Folder { question, wanted, anchors }
+  @by_name[name] = Folder { question, wanted, ranked, anchors }
   @by_name.position(name) else panic("it was just put there")
 }
 

@@ -22,6 +22,18 @@ test "a volume carries on from its image, with its files, indexes and folders" (
   }
 }
 
+// It was written before a query could be ranked, so it mustn't be made again.
+const unranked_image: [u8] = embed "unranked.image"
+
+test "an image from before ranked folders still mounts, and gives notices" {
+  var volume = Volume.mount(unranked_image)
+  recent = livefolders.parse(`side = "against" and (year >= 2024 or not has year)`)
+  expect volume.folders() == [("recent", recent)] and volume.read("b") == "second".bytes
+  volume.set("c", "side", :text("against"))
+  expect volume.take_notices().map(notice => (notice.name, notice.crossing)) == [("c", :entered)]
+  expect volume.list("recent").files.map(entry => entry.name) == ["b", "c"]
+}
+
 test "any size of block works" {
   var volume = Volume(each(512, 1000, 32_768))
   for n in 0..40 { volume.create("{n}", List.filled(n * 500, u8(n))) }

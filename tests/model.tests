@@ -1,5 +1,5 @@
 // A plain version of a volume, written from the spec, and random edits and queries to compare on.
-import livefolders { Comparison, Entry, Kind, Notice, Query, Value, Volume }
+import livefolders { Comparison, Direction, Entry, Kind, Notice, Query, Value, Volume }
 import random { Rng }
 
 pub data PlainFile { id: Int, name: Text, contents: List<u8>, attributes: Map<Text, Value> }
@@ -26,6 +26,7 @@ fn PlainFile.matches(self, query: Query) -> Bool {
     :all_of(parts) => parts.all(part => @matches(part))
     :any_of(parts) => parts.any(part => @matches(part))
     :none_of(parts) => parts.all(part => not @matches(part))
+    :ranked(condition, _) => @matches(condition)
   }
 }
 
@@ -49,7 +50,21 @@ fn holds(value: Value, comparison: Comparison, bound: Value) -> Bool {
 }
 
 pub fn Model.find(self, query: Query) -> List<Entry> {
-  @files.filter(file => file.matches(query)).map(file => Entry { id: file.id, name: file.name })
+  var found = @files.filter(file => file.matches(query))
+  if query is :ranked(_, order) {
+    // Each sort keeps the order of ties, so the last attribute goes first.
+    for (attribute, direction) in reverse order {
+      found.sort_with((a, b) => goes_first(a.get(attribute), b.get(attribute), direction))
+    }
+  }
+
+  found.map(file => Entry { id: file.id, name: file.name })
+}
+
+fn goes_first(value: read Value?, other: read Value?, direction: Direction) -> Bool {
+  mine = value else return false
+  theirs = other else return true
+  holds(mine, if direction == :ascending { :less } else { :greater }, theirs)
 }
 
 const declared: List<(Text, Kind)> = [
@@ -109,6 +124,13 @@ pub fn random_query(edit rng: Rng, depth: Int = 3) -> Query {
     3 | 4 | 5 => :compare(attribute, :equal, random_value(edit rng, attribute))
     else => :compare(attribute, pick(edit rng, Comparison.all), random_value(edit rng, attribute))
   }
+}
+
+pub fn random_ranked(edit rng: Rng) -> Query {
+  var attributes = copy attribute_names
+  rng.shuffle(edit attributes)
+  order = attributes[..rng.below(4)].map(attribute => (attribute, pick(edit rng, Direction.all)))
+  :ranked(random_query(edit rng, rng.below(3)), order)
 }
 
 // Makes the same edit to both. More files are made than removed.
@@ -211,7 +233,12 @@ pub fn change_a_folder(edit volume: Volume, edit model: Model, edit rng: Rng) {
     volume.remove_folder(name)
     model.folders.swap_remove(name)
   } else {
-    model.folders[name] = random_query(edit rng)
+    model.folders[name] = if rng.chance(0.5) {
+      random_ranked(edit rng)
+    } else {
+      random_query(edit rng)
+    }
+
     volume.save_folder(name, model.folders[name])
   }
 }

@@ -58,3 +58,11 @@ test "a query can be 64 levels deep, and no more" {
   expect Volume.mount(volume.image()).folders() == [("deep", nested(64))]
   expect volume.scan(nested(65)) fails :too_deep
 }
+
+test "a ranked query's condition can be just as deep" {
+  var volume = model.empty_volume()
+  deepest = Query.ranked(nested(64), [("year", :ascending)])
+  volume.save_folder("deep", deepest)
+  expect Volume.mount(volume.image()).folders() == [("deep", deepest)]
+  expect volume.scan(:ranked(nested(65), [])) fails :too_deep
+}

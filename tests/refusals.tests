@@ -45,6 +45,7 @@ fn bad_query(edit rng: Rng) -> (Query, Problem) {
     (:starts_with("size", "1"), :wrong_kind("size", :int)),
     (:contains("cited", ""), :wrong_kind("cited", :flag)),
     (too_deep, :too_deep),
+    (:all_of([:ranked(:has("year"), [])]), :nested_ranking),
   ]
 
   var (query, problem) = model.pick(edit rng, choices)
@@ -55,6 +56,22 @@ fn bad_query(edit rng: Rng) -> (Query, Problem) {
   }
 
   (query, problem)
+}
+
+fn bad_ranking(edit rng: Rng) -> (Query, Problem) {
+  (mistaken, problem) = bad_query(edit rng)
+  sound = model.random_query(edit rng)
+  choices: List<(Query, Problem)> = [
+    (:ranked(mistaken, [("year", :ascending)]), problem),
+    (:ranked(sound, [("year", :ascending), ("yeer", :ascending)]), :no_such_attribute("yeer")),
+    (
+      :ranked(sound, [("size", :ascending), ("year", :ascending), ("size", :descending)]),
+      :ordered_twice("size"),
+    ),
+    (:ranked(model.random_ranked(edit rng), []), :nested_ranking),
+  ]
+
+  model.pick(edit rng, choices)
 }
 
 // No file, folder or attribute is ever given this name.
@@ -111,7 +128,7 @@ fn refuse_an_attribute(edit volume: Volume, edit rng: Rng) {
 }
 
 fn refuse_a_folder(edit volume: Volume, edit rng: Rng) {
-  (query, problem) = bad_query(edit rng)
+  (query, problem) = if rng.chance(0.5) { bad_query(edit rng) } else { bad_ranking(edit rng) }
   name = model.pick(edit rng, model.folder_names)
   match rng.below(6) {
     0 | 1 => expect volume.save_folder(name, query) fails problem
