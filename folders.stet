@@ -5,7 +5,7 @@ part of livefolders
 spec fn nothing() -> Filter { :any_of([]) }
 
 spec fn Volume.filter_of(self, folder: Str) -> Filter {
-  if @folders.by_name.get(folder) is some(found) { found.wanted } else { nothing() }
+  if @folders.by_name.get(folder) is some(found) { found.selection.wanted } else { nothing() }
 }
 
 // Whether these are the notices of a folder's change from one filter to another: one for each file
@@ -47,10 +47,22 @@ pub fn Volume.save_folder(edit self, name: Str, question: Query) fails Problem {
   claim @folders.has_only_changed(name, old @folders)
 
   if name.is_empty() { fail Problem.empty_name }
-  wanted = Filter(question, @schema)
-  ranked = Ranking(question, @schema)
-  @notices.append(@moves(name, @folders.by_name.get(name)?.wanted, wanted))
-  @store_folder(@folders.put(name, question, wanted, ranked))
+  selection = Selection(question, @schema)
+  @notices.append(@moves(name, @folders.by_name.get(name)?.selection, selection))
+  position = @folders.put(name, question, selection)
+  @restock(position)
+  @store_folder(position)
+}
+
+// Runs the query of a folder with a limit, if too few of its first files are known.
+fn Volume.restock(edit self, position: Int) {
+  folder = @folders.by_name.value_at(position)
+  Selection { wanted, order, limit } = folder.selection
+  if limit is not some(most) or folder.leaders.is_stocked(most) { return }
+  var reader = @store.reader(), effort = Effort {}
+  capacity = shortlist.capacity(most)
+  files = @first_matches(wanted, order, capacity, edit reader, edit effort)
+  @folders.set_leaders(position, Shortlist { is_whole: capacity != files.size, files })
 }
 
 // Removes a folder, with a notice that each of its files has left. The files themselves stay.
@@ -60,7 +72,7 @@ pub fn Volume.remove_folder(edit self, name: Str) fails Problem {
   claim if succeeds and (old self).is_consistent() { @has_told(name, old self) }
 
   position = @folders.by_name.position(name) else fail Problem.no_such_folder(name)
-  @notices.append(@moves(name, @folders.by_name.value_at(position).wanted, none))
+  @notices.append(@moves(name, @folders.by_name.value_at(position).selection, none))
 
   // The last folder moves into the gap, on the disk as in memory.
   @folders.remove(name)
@@ -68,63 +80,44 @@ pub fn Volume.remove_folder(edit self, name: Str) fails Problem {
   if position < @folders.by_name.size { @store_folder(position) }
 }
 
-// Returns the notices of a folder's change. It has no filter before it's saved or after it's
+// Returns the notices of a folder's change. It has no selection before it's saved or after it's
 // removed.
-fn Volume.moves(self, folder: Str, was: read Filter?, now: read Filter?) -> List<Notice> {
-  claim if @is_consistent() {
-    @tells_of(result, folder, was else nothing(), now else nothing())
-  }
-
-  left = @announce(folder, :left, was, now)
-  entered = @announce(folder, :entered, now, was)
+fn Volume.moves(self, folder: Str, was: read Selection?, now: read Selection?) -> List<Notice> {
+  left = @only_in(was, now).map(entry => notice_of(folder, :left, entry))
+  entered = @only_in(now, was).map(entry => notice_of(folder, :entered, entry))
   left + entered
 }
 
-// Returns a notice for each file that's in the first filter and not the second.
-fn Volume.announce(
-  self,
-  folder: Str,
-  crossing: Crossing,
-  first: read Filter?,
-  second: read Filter?,
-) -> List<Notice> {
-  claim if @is_consistent() {
-    every notice in result {
-      notice.folder == folder
-        and notice.crossing == crossing
-        and records.ids(@store).has(notice.id)
-        and @record_of(notice.id) is some(file)
-        and file.value(record.name_id) == notice.name.bytes
-        and is_only_in(file, first, second)
-    }
-  }
-
-  claim every id in records.ids(@store) {
-    if @is_consistent() and @record_of(id) is some(file) {
-      result.count(notice => notice.id == id) == Int(is_only_in(file, first, second))
-    }
-  }
-
-  inside = first else return []
-  wanted = if second is some(outside) { filter.difference(inside, outside) } else { inside }
-  found = @search(wanted).files
-  proof if @is_consistent() { @each_match_is_listed_once(found, wanted) }
-  found.map(entry => Notice { folder, crossing, id: entry.id, name: entry.name })
+fn notice_of(folder: Str, crossing: Crossing, entry: Entry) -> Notice {
+  Notice { folder, crossing, id: entry.id, name: entry.name }
 }
 
-spec fn is_only_in(file: Record, first: Filter?, second: Filter?) -> Bool {
-  (first else nothing()).accepts(file) and not (second else nothing()).accepts(file)
+// Returns the files that are in the first selection and not the second, oldest first.
+fn Volume.only_in(self, first: read Selection?, second: read Selection?) -> List<Entry> {
+  inside = first else return []
+  outside = second else return @members(inside)
+  if inside.limit is none and outside.limit is none {
+    return @search(filter.difference(inside.wanted, outside.wanted)).files
+  }
+
+  others = Set.of(@members(outside).map(entry => entry.id))
+  @members(inside).filter(entry => not others.has(entry.id))
+}
+
+// Returns a selection's files, oldest first.
+fn Volume.members(self, selection: Selection) -> List<Entry> {
+  if selection.limit is none { return @search(selection.wanted).files }
+  @search_ranked(selection).files.sorted_by(entry => entry.id)
 }
 
 // Returns the files that are in a folder now, in its order.
 pub fn Volume.list(self, folder: Str) -> Answer fails Problem {
   claim fails == not @folders.by_name.has(folder)
   claim if succeeds and @is_consistent() {
-    @is_listing(result.files, @folders.by_name[folder].wanted)
+    @is_listing(result.files, @folders.by_name[folder].selection.wanted)
   }
 
-  found = @folders.by_name.get(folder) else fail Problem.no_such_folder(folder)
-  @answer(found.wanted, found.ranked)
+  @answer((@folders.by_name.get(folder) else fail Problem.no_such_folder(folder)).selection)
 }
 
 // Returns each folder's name and query, in order of name.

@@ -52,8 +52,9 @@ pub fn Volume.mount(take image: List<u8>) -> Volume fails Damaged {
   index_sizes = check_indexes(edit checker, attributes)
   checker.finish()
   folders = load_folders(store, attributes)
-  volume = Volume { store, schema: attributes, folders }
+  var volume = Volume { store, schema: attributes, folders }
   volume.check_files(content_sizes, index_sizes)
+  for position in 0..volume.folders.by_name.size { volume.restock(position) }
   volume
 }
 
@@ -157,9 +158,11 @@ fn load_folders(store: Disk, attributes: Schema) -> Folders {
   var reader = store.reader(), folders = Folders()
   folder_rows.each(edit reader, (id, encoded) => {
     row = bytes.try_decode<FolderRow>(encoded) else fail Damaged { what: "a folder" }
-    wanted = Filter(row.question, attributes) catch _ { fail Damaged { what: "a folder's query" } }
-    ranked = Ranking(row.question, attributes) catch _ { fail Damaged { what: "a folder's query" } }
-    if id != folders.by_name.size or folders.put(row.name, row.question, wanted, ranked) != id {
+    selection = Selection(row.question, attributes) catch _ {
+      fail Damaged { what: "a folder's query" }
+    }
+
+    if id != folders.by_name.size or folders.put(row.name, row.question, selection) != id {
       fail Damaged { what: "the list of folders" }
     }
   })

@@ -17,9 +17,10 @@ import ./files/values
 import ./queries/filter { Filter }
 import ./queries/plan
 import ./queries/query
-import ./queries/ranking { Ranking, SortKey }
+import ./queries/ranking { Limit, Selection, SortKey }
+import ./queries/shortlist { Shortlist }
 import ./queries/syntax
-import ./queries/watch { Folders }
+import ./queries/watch { Effects, Folders }
 import ./storage/audit { Audit }
 import ./storage/disk { Disk, Reader }
 import ./storage/table { Table }
@@ -66,7 +67,7 @@ pub type Volume {
   // With one, it gives just that change's notices.
   claim every pub method except [save_folder, remove_folder, take_notices] {
     every Volume.commit(_, id, before, after) returned _ {
-      @notices == old @notices + @folders.notices(id, before, after)
+      @notices == old @notices + (old @folders).effects(id, before, after).notices
     }
   }
 
@@ -217,7 +218,7 @@ fn Volume.change(edit self, file: Stored, changes: [Change]) {
 
 // Every change to a record comes through here. A file that doesn't exist has none.
 fn Volume.commit(edit self, id: Int, before: Record?, after: Record?) {
-  claim @notices == old @notices + @folders.notices(id, before, after)
+  claim @notices == old @notices + (old @folders).effects(id, before, after).notices
   claim if after is some(kept) {
     Table.put(records, _, id, kept.bytes) called
   } else {
@@ -239,5 +240,10 @@ fn Volume.commit(edit self, id: Int, before: Record?, after: Record?) {
     if new_value is some(value) { held.add(edit @store, value, id) }
   })
 
-  @notices.append(@folders.notices(id, before, after))
+  Effects { notices, limited } = @folders.effects(id, before, after)
+  @notices.append(notices)
+  for position in limited {
+    @folders.follow(position, id, before, after)
+    @restock(position)
+  }
 }

@@ -73,7 +73,7 @@ pub fn Volume.find(self, question: Query) -> Answer fails Problem {
     @is_listing(result.files, Filter(question, @schema)) and @is_answer(result.files, question)
   }
 
-  @answer(Filter(question, @schema), Ranking(question, @schema))
+  @answer(Selection(question, @schema))
 }
 
 // Answers a query by testing every file, with no index.
@@ -82,11 +82,10 @@ pub fn Volume.scan(self, question: Query) -> Answer fails Problem {
     @is_listing(result.files, Filter(question, @schema)) and @is_answer(result.files, question)
   }
 
-  wanted = Filter(question, @schema)
-  ranked = Ranking(question, @schema)
-  if not ranked.is_plain() { return @scan_ranked(wanted, ranked) }
+  selection = Selection(question, @schema)
+  if not selection.is_plain() { return @scan_ranked(selection) }
   var reader = @store.reader()
-  @test_all(wanted, edit reader)
+  @test_all(selection.wanted, edit reader)
 }
 
 // Whichever indexes there are, they give the answer of a scan, which reads none.
@@ -98,8 +97,8 @@ pub proof fn indexes_change_no_answer(volume: Volume, question: Query) {
   }
 }
 
-fn Volume.answer(self, wanted: Filter, ranked: Ranking) -> Answer {
-  if ranked.is_plain() { @search(wanted) } else { @search_ranked(wanted, ranked) }
+fn Volume.answer(self, selection: Selection) -> Answer {
+  if selection.is_plain() { @search(selection.wanted) } else { @search_ranked(selection) }
 }
 
 fn Volume.search(self, wanted: Filter) -> Answer {

@@ -1,19 +1,21 @@
-// Answering a query that has an order.
+// Answering a query that has an order or a limit.
 part of livefolders
 
 // What a search has cost so far, apart from the blocks that its reader counts.
 data Effort { indexes: List<AttributeId> = [], files_tested: Int = 0 }
 
-fn Volume.search_ranked(self, wanted: Filter, ranked: Ranking) -> Answer {
+fn Volume.search_ranked(self, selection: Selection) -> Answer {
+  Selection { wanted, order, limit } = selection
   var reader = @store.reader(), effort = Effort {}
-  matches = @gather(wanted, edit reader, edit effort)
-  @report(ranking.sorted(matches, ranked.order), reader, effort)
+  files = @first_matches(wanted, order, limit, edit reader, edit effort)
+  @report(files, reader, effort)
 }
 
-fn Volume.scan_ranked(self, wanted: Filter, ranked: Ranking) -> Answer {
+fn Volume.scan_ranked(self, selection: Selection) -> Answer {
+  Selection { wanted, order, limit } = selection
   var reader = @store.reader(), effort = Effort {}
   matches = @gather_by_scan(wanted, edit reader, edit effort)
-  @report(ranking.sorted(matches, ranked.order), reader, effort)
+  @report(ranking.first_of(matches, order, limit), reader, effort)
 }
 
 fn Volume.report(self, files: [Stored], reader: Reader, effort: Effort) -> Answer {
@@ -23,6 +25,17 @@ fn Volume.report(self, files: [Stored], reader: Reader, effort: Effort) -> Answe
     files_tested: effort.files_tested,
     blocks_read: reader.blocks_read,
   }
+}
+
+fn Volume.first_matches(
+  self,
+  wanted: Filter,
+  order: [SortKey],
+  limit: Limit?,
+  edit reader: Reader,
+  edit effort: Effort,
+) -> List<Stored> {
+  ranking.first_of(@gather(wanted, edit reader, edit effort), order, limit)
 }
 
 // Returns the matches, oldest first. Unlike `search`, it keeps their records, to sort them by.

@@ -15,6 +15,7 @@ pub type Problem =
   | built_in(Text)
   | too_deep
   | ordered_twice(Text)
+  | bad_limit(Int)
   | nested_ranking
 
 Problem is Shown {
@@ -30,7 +31,8 @@ Problem is Shown {
       :built_in(name) => "the attribute {name} is kept by the volume itself"
       :too_deep => "a query can't be nested more than {max_query_depth} levels deep"
       :ordered_twice(name) => "an order can't name the attribute {name} twice"
-      :nested_ranking => "an order has to follow the whole condition"
+      :bad_limit(given) => "a limit has to be 1 or more, and not {given}"
+      :nested_ranking => "an order or a limit has to follow the whole condition"
     }
   }
 }

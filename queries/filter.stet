@@ -80,12 +80,10 @@ pub fn difference(first: Filter, second: Filter) -> Filter {
   conjunction([first, second.opposite()])
 }
 
-// An order makes no difference to which files match.
 pub fn Filter.new(question: Query, attributes: Schema) -> Filter fails Problem {
   claim if succeeds { result.means(question, attributes) }
 
-  condition = if question is :ranked(inner, _) { inner } else { question }
-  compile(condition, attributes) catch TooDeep(_) { fail Problem.too_deep }
+  compile(question, attributes) catch TooDeep(_) { fail Problem.too_deep }
 }
 
 fn compile(question: Query, attributes: Schema) -> Filter {
@@ -107,7 +105,7 @@ fn compile(question: Query, attributes: Schema) -> Filter {
         else => rejection(compiled)
       }
     }
-    :ranked(_, _) => fail Problem.nested_ranking
+    :ranked(_, _, _) => fail Problem.nested_ranking
   }
 }
 

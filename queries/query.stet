@@ -8,7 +8,7 @@ pub type Direction = ascending | descending
 // The first four name an attribute, and are false of a file that doesn't have it. Texts are
 // compared byte by byte. `all_of([])` is true of every file.
 //
-// `ranked` gives a whole condition an order, and can't be inside another query.
+// `ranked` gives a whole condition an order, a limit or both, and can't be inside another query.
 pub type Query =
   | compare(Text, Comparison, Value)
   | starts_with(Text, Text)
@@ -17,7 +17,7 @@ pub type Query =
   | all_of(List<Query>)
   | any_of(List<Query>)
   | none_of(List<Query>)
-  | ranked(Query, List<(Text, Direction)>)
+  | ranked(Query, List<(Text, Direction)>, Int?)
 
 pub spec fn Comparison.holds(self, value: Value, bound: Value) -> Bool {
   match self {
@@ -42,6 +42,6 @@ pub spec fn Query.is_true_of(self, file: Map<Text, Value>) -> Bool {
     :all_of(parts) => parts.all(part => part.is_true_of(file))
     :any_of(parts) => parts.any(part => part.is_true_of(file))
     :none_of(parts) => not parts.any(part => part.is_true_of(file))
-    :ranked(condition, _) => condition.is_true_of(file)
+    :ranked(condition, _, _) => condition.is_true_of(file)
   }
 }

@@ -1,16 +1,21 @@
-// A query's order, once it's been checked against a volume's attributes. Like a filter, it compares
-// stored records without decoding them.
+// A whole query that's been checked against a volume's attributes: its condition, order and limit.
+// Like a filter, an order compares stored records without decoding them.
 import ../files/problem { Problem }
 import ../files/record { AttributeId, Record, Stored }
 import ../files/schema { Schema }
+import ./filter { Filter }
 import ./query { Direction, Query }
 
 pub data SortKey { attribute: AttributeId, direction: Direction }
 
-pub data Ranking { order: List<SortKey> = [] }
+pub type Limit = Int where it >= 1
 
-pub fn Ranking.new(question: Query, attributes: Schema) -> Ranking fails Problem {
-  :ranked(_, named) = question else return Ranking {}
+pub data Selection { wanted: Filter, order: List<SortKey> = [], limit: Limit? = none }
+
+pub fn Selection.new(question: Query, attributes: Schema) -> Selection fails Problem {
+  :ranked(condition, named, most) = question
+    else return Selection { wanted: Filter(question, attributes) }
+  wanted = Filter(condition, attributes)
   var order = List<SortKey>()
   for (name, direction) in named {
     attribute = attributes.id_of(name)
@@ -18,11 +23,12 @@ pub fn Ranking.new(question: Query, attributes: Schema) -> Ranking fails Problem
     order.push(SortKey { attribute, direction })
   }
 
-  Ranking { order }
+  limit = most.map(given => Limit.of(given) else fail Problem.bad_limit(given))
+  Selection { wanted, order, limit }
 }
 
 // Whether it asks for every match, oldest first.
-pub fn Ranking.is_plain(self) -> Bool { @order.is_empty() }
+pub fn Selection.is_plain(self) -> Bool { @order.is_empty() and @limit is none }
 
 // Whether the first value comes before the second. A missing one is last in either direction.
 fn SortKey.is_ahead(self, value: [u8]?, other: [u8]?) -> Bool {
@@ -41,7 +47,9 @@ pub fn is_before(order: [SortKey], file: Stored, other: Stored) -> Bool {
   file.id < other.id
 }
 
-pub fn sorted(take files: List<Stored>, order: [SortKey]) -> List<Stored> {
+// Puts the files in order, and cuts them off at the limit.
+pub fn first_of(take files: List<Stored>, order: [SortKey], limit: Limit?) -> List<Stored> {
   files.sort_with((file, other) => is_before(order, file, other))
+  if limit is some(most) { files.truncate(most) }
   files
 }

@@ -26,11 +26,13 @@ pub fn parse(text: Str) -> Query fails ParseError {
   }
 
   order = parse_order(edit input)
+  limit = parse_limit(edit input)
   input.expect_end()
-  if order.is_empty() { condition } else { :ranked(condition, order) }
+  if order.is_empty() and limit is none { condition } else { :ranked(condition, order, limit) }
 }
 
-// Its words are only looked for where no attribute could stand, so they needn't be reserved.
+// The words of an order or a limit are only looked for where no attribute could stand, so they
+// needn't be reserved.
 fn parse_order(edit input: Scanner) -> List<(Text, Direction)> {
   if not eat_keyword(edit input, "order") { return [] }
   if not eat_keyword(edit input, "by") { fail input.error("expected by") }
@@ -44,6 +46,14 @@ fn parse_sort_key(edit input: Scanner) -> (Text, Direction) {
   if eat_keyword(edit input, "desc") { return (attribute, :descending) }
   _ = eat_keyword(edit input, "asc")
   (attribute, :ascending)
+}
+
+fn parse_limit(edit input: Scanner) -> Int? {
+  if not eat_keyword(edit input, "limit") { return none }
+  _ = input.skip_to_token()
+  start = input.offset()
+  input.eat_while(number_chars).to_int()
+    else fail input.error_at(start, "expected a whole number that fits in 64 bits")
 }
 
 fn parse_any_of(edit input: Scanner) -> Query {

@@ -17,10 +17,12 @@ test "not binds tightest, then and, then or" {
   expect parse("not (has a or has b) and has c") == :all_of([:none_of([:any_of([a, b])]), c])
 }
 
-test "an order follows the whole condition, and its words can name attributes" {
+test "an order and a limit follow the whole condition, and their words can name attributes" {
   either = Query.any_of([:has("order"), :has("by")])
   expect parse("has order or has by order by desc desc,asc , by asc")
-    == :ranked(either, [("desc", :descending), ("asc", :ascending), ("by", :ascending)])
+    == :ranked(either, [("desc", :descending), ("asc", :ascending), ("by", :ascending)], none)
+  expect parse("has order or has by limit 3") == :ranked(either, [], 3)
+  expect parse("has a order by limit limit 1") == :ranked(:has("a"), [("limit", :ascending)], 1)
 }
 
 test "a mistake is reported where it is" {
@@ -41,6 +43,11 @@ test "a mistake is reported where it is" {
     ("has a order by a desc asc", 23),
     ("(has a order by a)", 8),
     ("has a order by a and has b", 18),
+    ("has a limit", 12),
+    ("has a limit 2.0", 13),
+    ("has a limit 1e3", 13),
+    ("has a limit 9223372036854775808", 13),
+    ("has a limit 1 limit 2", 15),
     (`side = "pro`, 12),
     (`side = "a\n"`, 10),
   )

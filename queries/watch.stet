@@ -1,15 +1,16 @@
 // The saved folders, and which of them an edit moves a file into or out of.
 //
-// Nothing stores a folder's members, so there's no list that could go stale. An edit tests the
-// file's old and new records with the same filter that lists the folder.
+// An edit tests the file's old and new records with the same filter that lists the folder. Only a
+// folder with a limit needs more than that, and keeps a shortlist of its first files.
 //
 // It doesn't test every folder. One that asks for `topic = "nuclear"` is anchored to that value,
 // and is only tested for a file that had it or has it.
 import xxh
-import ../files/record { AttributeId, Record }
+import ../files/record { AttributeId, Record, Stored }
 import ./filter { Filter }
 import ./query { Query }
-import ./ranking { Ranking }
+import ./ranking { Selection }
+import ./shortlist { Shortlist }
 
 pub type Crossing = entered | left
 
@@ -40,11 +41,11 @@ spec fn is_anchored(wanted: Filter, anchors: [Anchor]) -> Bool {
 
 pub type Folder {
   pub readonly question: Query,
-  pub readonly wanted: Filter,
-  pub readonly ranked: Ranking,
+  pub readonly selection: Selection,
+  pub readonly leaders: Shortlist = Shortlist {},
   anchors: List<Anchor>,
 }
-  claim is_anchored(@wanted, @anchors)
+  claim is_anchored(@selection.wanted, @anchors)
 
 type NamesByAnchor = Map<Anchor, Set<Text>>
 
@@ -69,24 +70,18 @@ pub spec fn Folders.has_only_changed(self, name: Str, before: Folders) -> Bool {
 
 pub fn Folders.new() -> Folders { Folders {} }
 
-// Adds a folder at the end, or replaces one where it is, and returns its position.
-pub fn Folders.put(
-  edit self,
-  name: Str,
-  question: Query,
-  wanted: Filter,
-  ranked: Ranking = Ranking {},
-) -> Int {
+// Adds a folder at the end, or replaces one where it is, and returns its position. If it has a
+// limit, it has to be given its leaders before the next edit.
+pub fn Folders.put(edit self, name: Str, question: Query, selection: Selection) -> Int {
   claim @by_name.get(name) is some(folder)
     and identical(folder.question, question)
-    and identical(folder.wanted, wanted)
-    and identical(folder.ranked, ranked)
+    and identical(folder.selection, selection)
   claim @has_only_changed(name, old self)
 
   if @by_name.get(name) is some(replaced) { release(edit @by_anchor, name, replaced.anchors) }
-  anchors = choose_anchors(wanted, @by_anchor) else [any_file]
+  anchors = choose_anchors(selection.wanted, @by_anchor) else [any_file]
   hold(edit @by_anchor, name, anchors)
-  @by_name[name] = Folder { question, wanted, ranked, anchors }
+  @by_name[name] = Folder { question, selection, anchors }
   @by_name.position(name) else panic("it was just put there")
 }
 
@@ -96,6 +91,18 @@ pub fn Folders.remove(edit self, name: Str) {
   claim @has_only_changed(name, old self)
 
   if @by_name.swap_remove(name) is some(removed) { release(edit @by_anchor, name, removed.anchors) }
+}
+
+pub fn Folders.set_leaders(edit self, position: Int, take leaders: Shortlist) {
+  @by_name.value_at(position).leaders = leaders
+}
+
+// Brings the leaders of a folder with a limit up to date with one edit of one file.
+pub fn Folders.follow(edit self, position: Int, id: Int, before: Record?, after: Record?) {
+  edit folder = @by_name.value_at(position)
+  limit = folder.selection.limit else panic("only a folder with a limit has leaders")
+  (was, now) = (folder.entrant(id, before), folder.entrant(id, after))
+  folder.leaders.follow(folder.selection.order, limit, was, now)
 }
 
 fn hold(edit by_anchor: NamesByAnchor, name: Str, anchors: [Anchor]) {
@@ -220,9 +227,13 @@ fn Folders.concerned(self, before: Record?, after: Record?) -> List<Str> {
 }
 
 // A file that doesn't exist has no record, and is in no folder.
-spec fn Folder.lists(self, file: Record?) -> Bool { file is some(found) and @wanted.accepts(found) }
+spec fn Folder.lists(self, file: Record?) -> Bool {
+  file is some(found) and @selection.wanted.accepts(found)
+}
 
-fn Folder.matches(self, file: Record?) -> Bool { file is some(found) and @wanted.matches(found) }
+fn Folder.matches(self, file: Record?) -> Bool {
+  file is some(found) and @selection.wanted.matches(found)
+}
 
 fn Folder.crossing(self, before: Record?, after: Record?) -> Crossing? {
   claim (result == :entered) == (not @lists(before) and @lists(after))
@@ -232,48 +243,38 @@ fn Folder.crossing(self, before: Record?, after: Record?) -> Crossing? {
   if was_in == @matches(after) { none } else if was_in { :left } else { :entered }
 }
 
-// Returns the notices for one edit of one file, in order of their folders' names.
-pub fn Folders.notices(self, id: Int, before: Record?, after: Record?) -> List<Notice> {
-  // Nobody is told of a move that didn't happen.
-  claim every notice in result {
-    notice.id == id
-      and @by_name.get(notice.folder) is some(folder)
-      and folder.lists(before) == (notice.crossing == :left)
-      and folder.lists(after) == (notice.crossing == :entered)
-      and (if notice.crossing == :left { before } else { after }) is some(file)
-      and notice.name == file.name()
-  }
+// Returns the file if it meets the folder's condition.
+fn Folder.entrant(self, id: Int, file: Record?) -> Stored? {
+  if @matches(file) { Stored { id, bytes: (try file).bytes } } else { none }
+}
 
-  // No move goes untold.
-  claim every name, folder in @by_name {
-    if folder.lists(before) != folder.lists(after) {
-      any notice in result { notice.folder == name }
-    }
-  }
+// The notices for one edit of one file, in order of their folders' names, and the positions of the
+// folders with a limit that have to follow it.
+pub data Effects { notices: List<Notice> = [], limited: List<Int> = [] }
 
-  // The folders' names only rise, so none is told twice.
-  claim every later in 0..result.size {
-    every earlier in 0..later { result[earlier].folder < result[later].folder }
-  }
-
-  var found = List<Notice>()
+pub fn Folders.effects(self, id: Int, before: Record?, after: Record?) -> Effects {
+  var found = Effects {}
   if @by_name.is_empty() { return found }
-  names = @concerned(before, after)
-  for done, name in names {
-    invariant every each in names[..done] {
-      if @by_name.get(each) is some(folder) and folder.lists(before) != folder.lists(after) {
-        any notice in found { notice.folder == each }
-      }
+  for name in @concerned(before, after) {
+    position = @by_name.position(name) else panic("only saved folders have anchors")
+    folder = @by_name.value_at(position)
+    if folder.selection.limit is some(limit) {
+      (was, now) = (folder.entrant(id, before), folder.entrant(id, after))
+      if was is none and now is none { continue }
+      found.limited.push(position)
+      moves = folder.leaders.moves(folder.selection.order, limit, was, now)
+      if moves.left is some(file) { found.notices.push(notice_of(name, :left, file)) }
+      if moves.entered is some(file) { found.notices.push(notice_of(name, :entered, file)) }
+    } else if folder.crossing(before, after) is some(crossing) {
+      file =
+        (if crossing == :left { before } else { after }) else panic("it's listed, so it exists")
+      found.notices.push(Notice { folder: name, crossing, id, name: file.name() })
     }
-
-    invariant every notice in found {
-      every each in names[done..] { notice.folder < each }
-    }
-
-    crossing = @by_name[name].crossing(before, after) else continue
-    file = (if crossing == :left { before } else { after }) else panic("it's listed, so it exists")
-    found.push(Notice { folder: name, crossing, id, name: file.name() })
   }
 
   found
+}
+
+fn notice_of(folder: Str, crossing: Crossing, file: Stored) -> Notice {
+  Notice { folder, crossing, id: file.id, name: file.record().name() }
 }

@@ -9,7 +9,8 @@ fn equals(attribute: AttributeId, value: Str) -> Filter {
 test "an edit tests few of many folders, and removing them leaves nothing behind" {
   var folders = Folders()
   for n in 0..100 {
-    _ = folders.put("{n}", :all_of([]), :all_of([equals(2, "against"), equals(3, "motion {n}")]))
+    wanted = Filter.all_of([equals(2, "against"), equals(3, "motion {n}")])
+    _ = folders.put("{n}", :all_of([]), Selection { wanted })
   }
 
   bytes = Record { bytes: [] }.changed([
@@ -18,7 +19,7 @@ test "an edit tests few of many folders, and removing them leaves nothing behind
   ])
 
   expect folders.concerned(none, Record { bytes }) == ["0", "7"]
-  _ = folders.put("7", :all_of([]), equals(3, "motion 8"))
+  _ = folders.put("7", :all_of([]), Selection { wanted: equals(3, "motion 8") })
   expect folders.concerned(Record { bytes }, none) == ["0"]
   for n in 0..100 { folders.remove("{n}") }
   expect folders.by_anchor.is_empty()

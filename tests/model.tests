@@ -26,7 +26,7 @@ fn PlainFile.matches(self, query: Query) -> Bool {
     :all_of(parts) => parts.all(part => @matches(part))
     :any_of(parts) => parts.any(part => @matches(part))
     :none_of(parts) => parts.all(part => not @matches(part))
-    :ranked(condition, _) => @matches(condition)
+    :ranked(condition, _, _) => @matches(condition)
   }
 }
 
@@ -51,11 +51,13 @@ fn holds(value: Value, comparison: Comparison, bound: Value) -> Bool {
 
 pub fn Model.find(self, query: Query) -> List<Entry> {
   var found = @files.filter(file => file.matches(query))
-  if query is :ranked(_, order) {
+  if query is :ranked(_, order, limit) {
     // Each sort keeps the order of ties, so the last attribute goes first.
     for (attribute, direction) in reverse order {
       found.sort_with((a, b) => goes_first(a.get(attribute), b.get(attribute), direction))
     }
+
+    if limit is some(most) { found.truncate(most) }
   }
 
   found.map(file => Entry { id: file.id, name: file.name })
@@ -130,7 +132,8 @@ pub fn random_ranked(edit rng: Rng) -> Query {
   var attributes = copy attribute_names
   rng.shuffle(edit attributes)
   order = attributes[..rng.below(4)].map(attribute => (attribute, pick(edit rng, Direction.all)))
-  :ranked(random_query(edit rng, rng.below(3)), order)
+  limits: List<Int?> = [none, 1, 1, 2, 3, 10, Int.max_value()]
+  :ranked(random_query(edit rng, rng.below(3)), order, pick(edit rng, limits))
 }
 
 // Makes the same edit to both. More files are made than removed.
@@ -256,10 +259,9 @@ pub fn Model.members(self) -> Members {
 }
 
 // Expects one notice for each difference between two listings of all the folders, and no others.
-// They're the notices of one call, so they come in order of their folders' names.
+// They're the notices of one call, so they come in order of their folders' names. Within a folder,
+// those that leave come first, and then those that enter, each oldest first.
 pub fn expect_notices(notices: [Notice], before: Members, after: Members) {
-  expect notices.map(notice => notice.folder).is_sorted()
-
   var expected = List<Notice>()
   for (folder, id), name in before {
     if not after.has((folder, id)) { expected.push(Notice { folder, crossing: :left, id, name }) }
@@ -271,8 +273,8 @@ pub fn expect_notices(notices: [Notice], before: Members, after: Members) {
     }
   }
 
-  expect notices.sorted_by(notice => (notice.folder[..], notice.id))
-    == expected.sorted_by(notice => (notice.folder[..], notice.id))
+  expect notices
+    == expected.sorted_by(notice => (notice.folder[..], notice.crossing == :entered, notice.id))
 }
 
 pub fn expect_same_folders(volume: Volume, model: Model) {

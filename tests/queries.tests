@@ -61,8 +61,8 @@ test "a query can be 64 levels deep, and no more" {
 
 test "a ranked query's condition can be just as deep" {
   var volume = model.empty_volume()
-  deepest = Query.ranked(nested(64), [("year", :ascending)])
+  deepest = Query.ranked(nested(64), [("year", :ascending)], 1)
   volume.save_folder("deep", deepest)
   expect Volume.mount(volume.image()).folders() == [("deep", deepest)]
-  expect volume.scan(:ranked(nested(65), [])) fails :too_deep
+  expect volume.scan(:ranked(nested(65), [], 1)) fails :too_deep
 }

@@ -1,4 +1,4 @@
-import livefolders { Answer, Value, Volume }
+import livefolders { Answer, ParseError, Value, Volume }
 import random
 import ./model { Model }
 
@@ -30,6 +30,9 @@ test "matches come in order, with missing values last and ties oldest first" {
     ("order by strength desc", "a c b d"),
     ("order by strength", "b a c d"),
     ("order by strength desc, year desc", "c a b d"),
+    ("order by strength desc, year desc limit 2", "c a"),
+    ("limit 3", "a b c"),
+    ("order by name desc limit 9", "d c b a"),
   )
 
   var volume = cards()
@@ -38,6 +41,136 @@ test "matches come in order, with missing values last and ties oldest first" {
   for attribute in ["strength", "year", "side", "size"] {
     volume.add_index(attribute)
     expect names(volume.find(query)) == expected
+  }
+}
+
+fn save(edit volume: Volume, folder: Str, text: Str) {
+  volume.save_folder(folder, livefolders.parse(text))
+}
+
+fn told(edit volume: Volume) -> Text {
+  volume.take_notices().map(notice => "{notice.name} {notice.crossing.name}").join(", ")
+}
+
+const top_two = "{against} order by strength desc limit 2"
+
+fn cards_with_top() -> Volume {
+  var volume = cards()
+  save(edit volume, "top", top_two)
+  expect told(edit volume) == "a entered, c entered"
+  volume
+}
+
+test "a stronger card pushes another out, and moving inside the folder gives no notice" {
+  var volume = cards_with_top()
+  volume.set("b", "strength", :real(0.95))
+  expect told(edit volume) == "c left, b entered" and names(volume.list("top")) == "b a"
+  volume.set("a", "strength", :real(0.99))
+  expect told(edit volume) == "" and names(volume.list("top")) == "a b"
+  volume.set("d", "strength", :real(0.1))
+  expect told(edit volume) == ""
+  volume.set("b", "strength", :real(0.5))
+  expect told(edit volume) == "b left, c entered" and names(volume.list("top")) == "a c"
+}
+
+test "a card that goes lets the next one in" {
+  var volume = cards_with_top()
+  volume.remove("a")
+  expect told(edit volume) == "a left, b entered" and names(volume.list("top")) == "c b"
+  volume.unset("c", "strength")
+  expect told(edit volume) == "" and names(volume.list("top")) == "b c"
+  volume.set("c", "side", :text("for"))
+  expect told(edit volume) == "c left, d entered" and names(volume.list("top")) == "b d"
+}
+
+test "the older card wins a tie, and a changed folder tells only of what it loses and gains" {
+  var volume = cards_with_top()
+  volume.set("b", "strength", :real(0.9))
+  expect told(edit volume) == "c left, b entered"
+  save(edit volume, "top", "{against} order by strength desc limit 3")
+  expect told(edit volume) == "c entered"
+  save(edit volume, "top", "{against} order by year desc limit 2")
+  expect told(edit volume) == "a left, c left, d entered" and names(volume.list("top")) == "d b"
+  volume.remove_folder("top")
+  expect told(edit volume) == "b left, d left"
+}
+
+test "a file leaves under the name that it had in the folder" {
+  var volume = cards()
+  save(edit volume, "first", "has side order by name limit 2")
+  expect told(edit volume) == "a entered, b entered" and names(volume.list("first")) == "a b"
+  volume.rename("a", "z")
+  expect told(edit volume) == "a left, c entered"
+  volume.rename("e", "aa")
+  expect told(edit volume) == "c left, aa entered" and names(volume.list("first")) == "aa b"
+}
+
+test "a file that's pushed out or let in is told of under its latest name" {
+  var volume = cards_with_top()
+  volume.rename("c", "see")
+  volume.rename("b", "bee")
+  volume.set("d", "strength", :real(1.0))
+  volume.remove("a")
+  volume.remove("d")
+  expect told(edit volume) == "see left, d entered, a left, see entered, d left, bee entered"
+}
+
+test "a ranked folder carries on from an image" {
+  var volume = cards_with_top()
+  save(edit volume, "all", against)
+  volume = Volume.mount(volume.image())
+  expect told(edit volume) == ""
+  expect volume.folders()
+    == [("all", livefolders.parse(against)), ("top", livefolders.parse(top_two))]
+  add_card(edit volume, "f", "against", 2026, 1.0)
+  expect volume.take_notices().map(notice => "{notice.name} {notice.crossing.name} {notice.folder}")
+    == ["f entered all", "c left top", "f entered top"]
+  expect names(volume.list("top")) == "f a"
+}
+
+test "a mistaken order or limit is refused, and leaves the folder as it was" {
+  var volume = cards_with_top()
+  expect save(edit volume, "top", "{against} limit 0") fails :bad_limit(0)
+  expect save(edit volume, "top", "{against} order by colour") fails :no_such_attribute("colour")
+  expect save(edit volume, "top", "{against} order by year, year desc") fails :ordered_twice("year")
+  for text in [
+    "{against} limit 2.5",
+    "{against} limit 2 order by year",
+    "({against} limit 2) and has year",
+  ] {
+    expect save(edit volume, "top", text) fails ParseError { .. }
+  }
+
+  expect told(edit volume) == "" and names(volume.list("top")) == "a c"
+}
+
+test "an attribute can be called limit" {
+  var volume = cards()
+  volume.declare("limit", :int)
+  volume.set("b", "limit", :int(5))
+  expect names(volume.find(livefolders.parse("has limit order by limit desc limit 1"))) == "b"
+}
+
+// Edits that are spread at random seldom use up a folder's spare files, so these keep at its first.
+test "the notices follow a folder whose files are taken from it one after another" (seed: u32) {
+  var rng = random.new(seed), volume = model.empty_volume(), plain = Model {}
+  for _ in 0..90 { model.edit_at_random(edit volume, edit plain, edit rng) }
+  for name in ["a", "b"] {
+    plain.folders[name] = model.random_ranked(edit rng)
+    volume.save_folder(name, plain.folders[name])
+  }
+
+  _ = volume.take_notices()
+  while volume.list("a").files.first() is some(first) {
+    before = plain.members()
+    if rng.chance(0.2) {
+      model.edit_at_random(edit volume, edit plain, edit rng)
+    } else {
+      volume.remove(first.name)
+      plain.files.retain(file => file.id != first.id)
+    }
+
+    model.expect_notices(volume.take_notices(), before, plain.members())
   }
 }
 

@@ -45,7 +45,7 @@ fn bad_query(edit rng: Rng) -> (Query, Problem) {
     (:starts_with("size", "1"), :wrong_kind("size", :int)),
     (:contains("cited", ""), :wrong_kind("cited", :flag)),
     (too_deep, :too_deep),
-    (:all_of([:ranked(:has("year"), [])]), :nested_ranking),
+    (:all_of([:ranked(:has("year"), [], 1)]), :nested_ranking),
   ]
 
   var (query, problem) = model.pick(edit rng, choices)
@@ -62,13 +62,15 @@ fn bad_ranking(edit rng: Rng) -> (Query, Problem) {
   (mistaken, problem) = bad_query(edit rng)
   sound = model.random_query(edit rng)
   choices: List<(Query, Problem)> = [
-    (:ranked(mistaken, [("year", :ascending)]), problem),
-    (:ranked(sound, [("year", :ascending), ("yeer", :ascending)]), :no_such_attribute("yeer")),
+    (:ranked(mistaken, [("year", :ascending)], 1), problem),
+    (:ranked(sound, [("year", :ascending), ("yeer", :ascending)], 1), :no_such_attribute("yeer")),
     (
-      :ranked(sound, [("size", :ascending), ("year", :ascending), ("size", :descending)]),
+      :ranked(sound, [("size", :ascending), ("year", :ascending), ("size", :descending)], none),
       :ordered_twice("size"),
     ),
-    (:ranked(model.random_ranked(edit rng), []), :nested_ranking),
+    (:ranked(model.random_ranked(edit rng), [], 1), :nested_ranking),
+    (:ranked(sound, [], 0), :bad_limit(0)),
+    (:ranked(sound, [("year", :ascending)], -1), :bad_limit(-1)),
   ]
 
   model.pick(edit rng, choices)
