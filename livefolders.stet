@@ -15,7 +15,7 @@ import ./files/record { AttributeId, Change, Field, Record, Stored }
 import ./files/schema { Schema }
 import ./files/values
 import ./queries/filter { Filter }
-import ./queries/plan
+import ./queries/plan { Stream }
 import ./queries/query
 import ./queries/ranking { Limit, Selection, SortKey }
 import ./queries/shortlist { Shortlist }

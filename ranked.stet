@@ -14,7 +14,7 @@ fn Volume.search_ranked(self, selection: Selection) -> Answer {
 fn Volume.scan_ranked(self, selection: Selection) -> Answer {
   Selection { wanted, order, limit } = selection
   var reader = @store.reader(), effort = Effort {}
-  matches = @gather_by_scan(wanted, edit reader, edit effort)
+  matches = @oldest_by_scan(wanted, none, edit reader, edit effort)
   @report(ranking.first_of(matches, order, limit), reader, effort)
 }
 
@@ -35,35 +35,54 @@ fn Volume.first_matches(
   edit reader: Reader,
   edit effort: Effort,
 ) -> List<Stored> {
-  ranking.first_of(@gather(wanted, edit reader, edit effort), order, limit)
-}
-
-// Returns the matches, oldest first. Unlike `search`, it keeps their records, to sort them by.
-fn Volume.gather(self, wanted: Filter, edit reader: Reader, edit effort: Effort) -> List<Stored> {
-  planned = plan.choose(wanted, @schema, edit reader)
-  if planned is not some(chosen) or chosen.files >= records.size(edit reader) {
-    return @gather_by_scan(wanted, edit reader, edit effort)
+  if order.is_empty() {
+    return @oldest_matches(wanted, limit, edit reader, edit effort)
   }
 
-  var found = List<Stored>(), rows = records.rows(edit reader)
-  for id in chosen.candidates(records, edit reader, edit effort.indexes) {
+  ranking.first_of(@oldest_matches(wanted, none, edit reader, edit effort), order, limit)
+}
+
+// Unlike `search`, it keeps the files' records, to sort them by, and stops at the limit.
+fn Volume.oldest_matches(
+  self,
+  wanted: Filter,
+  limit: Limit?,
+  edit reader: Reader,
+  edit effort: Effort,
+) -> List<Stored> {
+  planned = plan.choose(wanted, @schema, edit reader)
+  if planned is not some(chosen) or chosen.files >= records.size(edit reader) {
+    return @oldest_by_scan(wanted, limit, edit reader, edit effort)
+  }
+
+  // With no limit, the plan can weigh up which of its indexes are worth reading in full.
+  var stream: Stream = if limit is none {
+    :listed(chosen.candidates(records, edit reader, edit effort.indexes))
+  } else {
+    chosen.stream(records, edit reader, edit effort.indexes)
+  }
+
+  var found = List<Stored>(), rows = records.rows(edit reader), start = 0
+  while limit != found.size and stream.first_from(edit reader, start) is some(id) {
     rows.go_to(edit reader, id)
     effort.files_tested += 1
     if wanted.matches(Record { bytes: rows.row() }) { found.push(Stored { id, bytes: rows.row() }) }
+    start = id + 1
   }
 
   found
 }
 
-fn Volume.gather_by_scan(
+fn Volume.oldest_by_scan(
   self,
   wanted: Filter,
+  limit: Limit?,
   edit reader: Reader,
   edit effort: Effort,
 ) -> List<Stored> {
   var found = List<Stored>(), rows = records.rows(edit reader)
   rows.rewind(edit reader)
-  while rows.next(edit reader) is some(id) {
+  while limit != found.size and rows.next(edit reader) is some(id) {
     effort.files_tested += 1
     if wanted.matches(Record { bytes: rows.row() }) { found.push(Stored { id, bytes: rows.row() }) }
   }

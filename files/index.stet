@@ -5,7 +5,7 @@
 import xxh
 import ../storage/disk { BlockSize, Disk, Reader }
 import ../storage/page { Cell, Key }
-import ../storage/tree { Tree }
+import ../storage/tree { Cursor, Tree }
 import ./byte_order
 import ./range { Range }
 import ./ranges { Ranges }
@@ -186,6 +186,22 @@ pub fn Index.add_ids(self, edit reader: Reader, values: Ranges, edit ids: List<I
       next = cursor.next(edit reader)
     }
   }
+}
+
+// The entries for one value, which are in order of id, so the oldest can be had without the rest.
+pub type Run { cursor: Cursor, label: List<u8> }
+
+pub fn Index.run(self, edit reader: Reader, value: [u8]) -> Run {
+  from reader
+
+  Run { cursor: @tree.cursor(edit reader), label: label_of(value, reader.block_size()) }
+}
+
+// Returns its lowest id that isn't below `start`. It reads no block twice if the starts rise.
+pub fn Run.first_from(edit self, edit reader: Reader, start: Int) -> Int? {
+  @cursor.seek(edit reader, Key { label: @label, number: start })
+  entry = try @cursor.next(edit reader)
+  if entry.key.label == @label { entry.key.number } else { none }
 }
 
 spec fn pending(next: Cell?, ahead: [Cell]?) -> [Cell] {

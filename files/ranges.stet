@@ -58,3 +58,6 @@ pub inline fn Ranges.has(self, value: [u8]) -> Bool {
   after = @parts.partition_point(part => not value.less(part.low))
   after > 0 and @parts[after - 1].ends_after(value)
 }
+
+// Whether it has just one value, which is where its first part starts.
+pub fn Ranges.is_single(self) -> Bool { @parts.size == 1 and @parts[0].is_single() }

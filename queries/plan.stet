@@ -3,7 +3,7 @@
 // A plan only gathers candidates, and each is then tested against the whole filter. So the one
 // thing that a plan mustn't do is leave out a file that matches.
 import sorted/numbers
-import ../files/index { Index }
+import ../files/index { Index, Run }
 import ../files/range { Range }
 import ../files/ranges { Ranges }
 import ../files/record { AttributeId, Record }
@@ -203,6 +203,50 @@ pub fn Plan.candidates(
   if not ids.is_sorted() { numbers.sort_ints(edit ids) }
   ids.dedup()
   ids
+}
+
+// A plan's candidates, for a search that takes them oldest first and may not need them all.
+pub type Stream = listed(List<Int>) | shared_by(List<Run>)
+
+// If it only asks for exact values, their indexes are read side by side, and no further than
+// they're needed. Any other plan has to read all of its candidates to know which is oldest.
+pub fn Plan.stream(
+  self,
+  records: Table,
+  edit reader: Reader,
+  edit used: List<AttributeId>,
+) -> Stream {
+  from reader
+
+  parts: List<Plan> = if @source is :intersection(inner) { inner } else { [self] }
+  if not parts.all(part => part.source is :lookup(_, _, allowed) and allowed.is_single()) {
+    return :listed(@candidates(records, edit reader, edit used))
+  }
+
+  var runs = List<Run>()
+  for part in parts {
+    :lookup(attribute, found, allowed) = part.source else panic("each part is a lookup")
+    used.push_unique(attribute)
+    runs.push(found.run(edit reader, allowed.parts[0].low))
+  }
+
+  :shared_by(runs)
+}
+
+// Returns the first candidate whose id isn't below `start`.
+pub fn Stream.first_from(edit self, edit reader: Reader, start: Int) -> Int? {
+  match edit self {
+    :listed(ids) => ids.get(ids.partition_point(id => id < start))
+    :shared_by(runs) => {
+      // Each run skips to where the one before it has got, until they all stay at one id.
+      var id = start
+      loop {
+        tried = id
+        for edit run in runs { id = try run.first_from(edit reader, id) }
+        if id == tried { return id }
+      }
+    }
+  }
 }
 
 // With no more candidates than this, weighing another index takes about as many reads as they do.

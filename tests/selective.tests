@@ -228,3 +228,16 @@ test "files that shrink give their blocks back, and are cheap to scan" {
   for n in 0..500 { volume.create("new {n}", long, [("notes", :text(long))]) }
   expect volume.block_count() == blocks
 }
+
+test "a limit with no order reads little, even if the only matches are the newest files" {
+  set_time_limit(120s)
+  var volume = library(file_count)
+  for number in file_count / 2..file_count { volume.set("card {number}", "year", :int(2026)) }
+  for text in ["side = 1", "year = 2026", "side = 1 and year = 2026", "not side = 1"] {
+    query = livefolders.parse("{text} limit 5")
+    found = volume.find(query)
+    scanned = volume.scan(query)
+    expect found.files == scanned.files and found.files.size == 5
+    expect found.blocks_read * 10 <= scanned.blocks_read and scanned.files_tested == file_count
+  }
+}
