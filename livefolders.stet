@@ -14,8 +14,9 @@ import ./files/ranges { Ranges }
 import ./files/record { AttributeId, Change, Field, Record, Stored }
 import ./files/schema { Schema }
 import ./files/values
+import ./queries/bands
 import ./queries/filter { Filter }
-import ./queries/plan { Stream }
+import ./queries/plan { Plan, Stream }
 import ./queries/query
 import ./queries/ranking { Limit, Selection, SortKey }
 import ./queries/shortlist { Shortlist }

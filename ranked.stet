@@ -27,6 +27,8 @@ fn Volume.report(self, files: [Stored], reader: Reader, effort: Effort) -> Answe
   }
 }
 
+// Returns the first matches in order. Where it's likely to save blocks, it splits them into bands
+// by the first key, and only searches a band if those before it fall short of the limit.
 fn Volume.first_matches(
   self,
   wanted: Filter,
@@ -34,23 +36,50 @@ fn Volume.first_matches(
   limit: Limit?,
   edit reader: Reader,
   edit effort: Effort,
+  margin: F64 = bands.first_margin,
 ) -> List<Stored> {
-  if order.is_empty() {
-    return @oldest_matches(wanted, limit, edit reader, edit effort)
+  planned = plan.choose(wanted, @schema, edit reader)
+  key = order.first() else return @oldest_matches(wanted, planned, limit, edit reader, edit effort)
+  if limit is not some(most)
+      or bands.choose(wanted, planned, key, F64(most) * margin, @schema, records, edit reader)
+        is not some(split) {
+    return ranking.first_of(
+      @oldest_matches(wanted, planned, none, edit reader, edit effort),
+      order,
+      limit,
+    )
   }
 
-  ranking.first_of(@oldest_matches(wanted, none, edit reader, edit effort), order, limit)
+  ahead = plan.choose(split.ahead, @schema, edit reader)
+  var found = ranking.first_of(
+    @oldest_matches(split.ahead, ahead, none, edit reader, edit effort),
+    order,
+    most,
+  )
+
+  // allow(may-not-terminate): each call reads blocks, and bands are only chosen until enough are.
+  if Limit.of(most - found.size) is some(more) {
+    found.append(@first_matches(split.level, order[1..], more, edit reader, edit effort))
+  }
+
+  if Limit.of(most - found.size) is some(more) {
+    found.append(
+      @first_matches(split.behind, order, more, edit reader, edit effort, margin * bands.growth)
+    )
+  }
+
+  found
 }
 
 // Unlike `search`, it keeps the files' records, to sort them by, and stops at the limit.
 fn Volume.oldest_matches(
   self,
   wanted: Filter,
+  planned: read Plan?,
   limit: Limit?,
   edit reader: Reader,
   edit effort: Effort,
 ) -> List<Stored> {
-  planned = plan.choose(wanted, @schema, edit reader)
   if planned is not some(chosen) or chosen.files >= records.size(edit reader) {
     return @oldest_by_scan(wanted, limit, edit reader, edit effort)
   }

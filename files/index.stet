@@ -118,13 +118,7 @@ pub fn Index.count(self, edit reader: Reader, values: Ranges, limit: Int? = none
       total == count_in(entries, parts[..done])
     }
 
-    start = cursor.rank(edit reader, Key { label: labels.low, number: 0 })
-    end = if labels.high is some(high) {
-      cursor.rank(edit reader, Key { label: high, number: 0 })
-    } else {
-      cursor.tree_size()
-    }
-
+    (start, end) = ranks_of(labels, edit cursor, edit reader)
     total += end - start
     proof if entries.all(entry => entry.key.number >= 0) {
       one_more_range_is_counted(entries, parts, done)
@@ -134,6 +128,38 @@ pub fn Index.count(self, edit reader: Reader, values: Ranges, limit: Int? = none
   }
 
   total
+}
+
+// Returns how many entries are before the range's start, and before its end.
+inline fn ranks_of(labels: Range, edit cursor: Cursor, edit reader: Reader) -> (Int, Int) {
+  start = cursor.rank(edit reader, Key { label: labels.low, number: 0 })
+  high = labels.high else return (start, cursor.tree_size())
+  (start, cursor.rank(edit reader, Key { label: high, number: 0 }))
+}
+
+// Returns the value that comes after `skipped` of these values' files, counting from the lowest or
+// the highest, or none if there aren't that many. Only the start of a long value is known.
+pub fn Index.value_at(
+  self,
+  edit reader: Reader,
+  values: Ranges,
+  skipped: Int,
+  is_from_top: Bool,
+) -> List<u8>? {
+  var cursor = @tree.cursor(edit reader), left = skipped
+  var parts = copy labels_of(values, reader.block_size()).parts
+  if is_from_top { parts.reverse() }
+  for labels in parts {
+    (start, end) = ranks_of(labels, edit cursor, edit reader)
+    if left < end - start {
+      key = @tree.key_at(edit reader, if is_from_top { end - 1 - left } else { start + left })
+      return key.label.first_items(kept_size(reader.block_size()))
+    }
+
+    left -= end - start
+  }
+
+  none
 }
 
 // Guesses how many of the values' files are in one block.

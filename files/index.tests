@@ -62,3 +62,18 @@ test "an exact value is found alone, however long it is, until it's removed" {
     expect offered(index, store, [range.exactly(value)]).is_empty()
   }
 }
+
+test "the value at each place among some ranges is found from either end" {
+  var store = Disk(512)
+  index = Index(edit store, List.filled_by(3000, id => ([u8(id / 20)].list(), id)))
+  values = Ranges([range.below([30]), range.at_least([100])])
+  expected = List.filled_by(3000, id => u8(id / 20)).filter(value => value < 30 or value >= 100)
+  var reader = store.reader()
+  for skipped, value in expected {
+    expect index.value_at(edit reader, values, skipped, is_from_top: false) == [value]
+    expect index.value_at(edit reader, values, expected.size - 1 - skipped, is_from_top: true)
+      == [value]
+  }
+
+  expect index.value_at(edit reader, values, expected.size, each(false, true)) is none
+}

@@ -80,6 +80,16 @@ pub fn difference(first: Filter, second: Filter) -> Filter {
   conjunction([first, second.opposite()])
 }
 
+// Returns its condition on one attribute, if it has one that every match meets.
+pub fn Filter.condition_on(self, attribute: AttributeId) -> read Filter? {
+  if self is :all_of(parts) { return parts.first_where(part => part.is_on(attribute)) }
+  if @is_on(attribute) { self } else { none }
+}
+
+fn Filter.is_on(self, attribute: AttributeId) -> Bool {
+  self is :within(tested, _) | :not_within(tested, _) and tested == attribute
+}
+
 pub fn Filter.new(question: Query, attributes: Schema) -> Filter fails Problem {
   claim if succeeds { result.means(question, attributes) }
 
@@ -201,7 +211,7 @@ fn Demands.filter(self, attribute: AttributeId) -> Filter {
 }
 
 // Joins the conditions on each attribute, since wide ones can be selective together.
-fn conjunction(parts: [Filter]) -> Filter {
+pub fn conjunction(parts: [Filter]) -> Filter {
   claim every file: Record {
     result.accepts(file) == parts.all(part => part.accepts(file))
   }

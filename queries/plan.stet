@@ -265,7 +265,15 @@ fn Plan.is_worth_reading(self, candidates: Int, records: Table, edit reader: Rea
 }
 
 // How many of the blocks some files that are chosen at random are likely to be in.
-fn blocks_hit(files: F64, blocks: F64) -> F64 { blocks * (1.0 - (-files / blocks).exp()) }
+pub fn blocks_hit(files: F64, blocks: F64) -> F64 { blocks * (1.0 - (-files / blocks).exp()) }
+
+// Guesses what share of all the files meet every part, supposing that they're unrelated.
+pub fn Plan.share(self, all_files: F64) -> F64 {
+  :intersection(parts) = @source else return min(F64(@files) / all_files, 1.0)
+  var share = 1.0
+  for part in parts { share *= min(F64(part.files) / all_files, 1.0) }
+  share
+}
 
 // Guesses how many blocks of indexes it reads.
 fn Plan.blocks(self, edit reader: Reader) -> F64 {

@@ -27,7 +27,8 @@ pub fn Shortlist.moves(
   before: read Stored?,
   after: read Stored?,
 ) -> Moves {
-  (last, next) = (@files.get(limit - 1), @files.get(limit))
+  last: read Stored? = @files.get(limit - 1)
+  next: read Stored? = @files.get(limit)
   if before is some(file) and is_ahead_of(order, file, next) {
     if after is some(edited) and is_ahead_of(order, edited, next) { return Moves {} }
     return Moves { left: file, entered: next }

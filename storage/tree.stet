@@ -144,6 +144,26 @@ pub fn Tree.entries_per_leaf(self, edit reader: Reader, key: Key) -> Int {
   entries_before(node, node.count()) / node.count()
 }
 
+// Returns the key that has `rank` entries before it. The tree has to have more than that.
+pub fn Tree.key_at(self, edit reader: Reader, rank: Int) -> Key {
+  from reader
+
+  var node = read_node(edit reader, @root), skipped = rank
+  while not node.is_leaf() {
+    decreases node.height()
+
+    var slot = 0
+    while slot + 1 < node.count() and skipped >= link_at(node, slot).entries {
+      skipped -= link_at(node, slot).entries
+      slot += 1
+    }
+
+    node = read_child(edit reader, node, link_at(node, slot).block)
+  }
+
+  node.key(skipped)
+}
+
 pub fn Tree.get(self, edit reader: Reader, key: Key) -> [u8]? {
   from reader
 

@@ -1,6 +1,6 @@
 import livefolders { Answer, ParseError, Value, Volume }
 import random
-import ./model { Model }
+import ./model { Model, PlainFile }
 
 const against = `side = "against"`
 
@@ -185,4 +185,38 @@ test "ranked answers are the plain version's, as indexes come and go" (seed: u32
       expect volume.find(query).files == expected and volume.scan(query).files == expected
     }
   }
+}
+
+// Matches are only split into bands on a volume that's far larger than the other tests' random
+// ones. Its values tie, are missing, and are too long for an index to order.
+test "on a large volume, ranked answers that read few files are still the plain version's" {
+  set_time_limit(120s)
+  var rng = random.new(each(0..4)), volume = model.empty_volume(), plain = Model {}
+  presence: List<(Text, F64)> = [("topic", 0.9), ("year", 0.9), ("strength", 0.5), ("cited", 0.01)]
+  for n in 0..3000 {
+    var attributes = Map<Text, Value>()
+    for (attribute, chance) in presence {
+      if rng.chance(chance) {
+        attributes[attribute] = model.random_value(edit rng, attribute)
+      }
+    }
+
+    name = "{n}".pad_end(model.pick(edit rng, [40, 70]), '.')
+    id = volume.create(name, "", attributes.map((key, value) => (key[..], value)))
+    plain.files.push(PlainFile { id, name, contents: [], attributes })
+  }
+
+  for attribute in volume.attributes() { volume.add_index(attribute.name) }
+  var cut_short = 0
+  for round in 1..=150 {
+    if round % 50 == 0 { model.toggle_an_index(edit volume, edit rng) }
+    query = model.random_ranked(edit rng)
+    found = volume.find(query)
+    expect found.files == plain.find(query)
+    :ranked(condition, order, _) = query else panic("it's ranked")
+    if order.size > 0 and found.files_tested < plain.find(condition).size { cut_short += 1 }
+  }
+
+  // If the search stopped using bands here, this test would no longer cover them.
+  expect cut_short >= 20
 }

@@ -1,0 +1,78 @@
+// Splits a ranked query's matches at one value of its first key, so that its first files can be
+// found without reading the rest.
+//
+// Each band is an ordinary filter, which is planned like any other. Wherever the edge is put, the
+// bands have every match once and are in order, so a bad guess can only cost blocks.
+import ../files/range { Range }
+import ../files/ranges { Ranges }
+import ../files/schema { Schema }
+import ../storage/disk { Reader }
+import ../storage/table { Table }
+import ./filter { Filter }
+import ./plan { Plan }
+import ./ranking { SortKey }
+
+// The matches whose values come before the edge, those that tie with it, and the rest.
+pub data Bands { ahead: Filter, level: Filter, behind: Filter }
+
+// The first band is meant to have this many times the files that are needed, so that one is usually
+// enough. If it isn't, each next one is meant to have `growth` times more.
+pub const first_margin = 2.0
+pub const growth = 4.0
+
+// About how many blocks it takes to find an edge and to plan two bands.
+const overhead = 30.0
+
+// Returns bands with about `goal` matches ahead of the edge, or none if it's likely to be better to
+// read every match. Bands stop being tried once the search would have read half as much as that.
+pub fn choose(
+  wanted: Filter,
+  planned: read Plan?,
+  key: SortKey,
+  goal: F64,
+  attributes: Schema,
+  records: Table,
+  edit reader: Reader,
+) -> Bands? {
+  sorted = try attributes.at(key.attribute).index
+  all_files = F64(records.size(edit reader))
+  if all_files == 0.0 { return none }
+  matches = all_files * (planned.map(chosen => chosen.share(all_files)) else 1.0)
+  if matches <= goal + overhead { return none }
+
+  // The matches are supposed to be spread evenly among the files that the key's condition allows.
+  (values, allowed_files) = match wanted.condition_on(key.attribute) {
+    some(:within(_, allowed)) => (allowed, F64(try sorted.count(edit reader, allowed)))
+    some(:not_within(_, barred)) => (ranges.outside(barred.parts), all_files)
+    else => (Ranges([Range {}]), all_files)
+  }
+
+  width = allowed_files * goal / matches
+  record_blocks = all_files / F64(records.rows_per_block(edit reader))
+  index_blocks = width / F64(sorted.files_per_block(edit reader, values))
+  cost = F64(reader.blocks_read) + overhead + index_blocks + plan.blocks_hit(goal, record_blocks)
+  if 2.0 * cost > plan.blocks_hit(matches, record_blocks) { return none }
+
+  skipped = width.to_int() else panic("it's less than the number of files")
+  split(wanted, key, sorted.value_at(edit reader, values, skipped, key.direction == :descending))
+}
+
+// With no edge, the files that have the attribute are ahead, and those that lack it tie.
+fn split(wanted: Filter, key: SortKey, edge: [u8]?) -> Bands {
+  value = edge else return Bands {
+    ahead: filter.conjunction([wanted, :within(key.attribute, Ranges([Range {}]))]),
+    level: filter.conjunction([wanted, :not_within(key.attribute, Ranges([Range {}]))]),
+    behind: :any_of([]),
+  }
+
+  (before, through) = match key.direction {
+    :ascending => (range.below(value), range.at_most(value))
+    :descending => (range.above(value), range.at_least(value))
+  }
+
+  Bands {
+    ahead: filter.conjunction([wanted, :within(key.attribute, Ranges([before]))]),
+    level: filter.conjunction([wanted, :within(key.attribute, Ranges([range.exactly(value)]))]),
+    behind: filter.conjunction([wanted, :not_within(key.attribute, Ranges([through]))]),
+  }
+}
