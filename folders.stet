@@ -114,7 +114,7 @@ fn Volume.members(self, selection: Selection) -> List<Entry> {
 pub fn Volume.list(self, folder: Str) -> Answer fails Problem {
   claim fails == not @folders.by_name.has(folder)
   claim if succeeds and @is_consistent() {
-    @is_listing(result.files, @folders.by_name[folder].selection.wanted)
+    @is_selection(result.files, @folders.by_name[folder].selection)
   }
 
   @answer((@folders.by_name.get(folder) else fail Problem.no_such_folder(folder)).selection)

@@ -3,7 +3,7 @@
 
 pub module
 
-part questions, ranked, folders, image, proofs/questions
+part questions, ranked, folders, image, proofs/questions, proofs/ranked
 
 import bytes { Bytes }
 import scan
@@ -14,7 +14,7 @@ import ./files/ranges { Ranges }
 import ./files/record { AttributeId, Change, Field, Record, Stored }
 import ./files/schema { Schema }
 import ./files/values
-import ./queries/bands
+import ./queries/bands { Bands }
 import ./queries/filter { Filter }
 import ./queries/plan { Plan, Stream }
 import ./queries/query

@@ -49,6 +49,16 @@ spec fn Volume.is_listing(self, files: [Entry], wanted: Filter) -> Bool {
   @are_matches(files, wanted, records.ids(@store))
 }
 
+// Whether these are what testing every file would find, put in any order that's asked for and cut
+// off at any limit.
+spec fn Volume.is_selection(self, files: [Entry], selection: Selection) -> Bool {
+  if selection.is_plain() {
+    @is_listing(files, selection.wanted)
+  } else {
+    are_entries_of(files, @selected(selection))
+  }
+}
+
 // Whether these are the files that the query is true of, going by the values that they store.
 spec fn Volume.is_answer(self, files: [Entry], question: Query) -> Bool {
   every id in records.ids(@store) {
@@ -70,7 +80,9 @@ fn Answer.consider(edit self, wanted: Filter, id: Int, file: Record) {
 // Answers a query, starting from its most selective index.
 pub fn Volume.find(self, question: Query) -> Answer fails Problem {
   claim if succeeds and @is_consistent() {
-    @is_listing(result.files, Filter(question, @schema)) and @is_answer(result.files, question)
+    selection = Selection(question, @schema)
+    @is_selection(result.files, selection)
+      and (not selection.is_plain() or @is_answer(result.files, question))
   }
 
   @answer(Selection(question, @schema))
@@ -79,7 +91,9 @@ pub fn Volume.find(self, question: Query) -> Answer fails Problem {
 // Answers a query by testing every file, with no index.
 pub fn Volume.scan(self, question: Query) -> Answer fails Problem {
   claim if succeeds and @is_consistent() {
-    @is_listing(result.files, Filter(question, @schema)) and @is_answer(result.files, question)
+    selection = Selection(question, @schema)
+    @is_selection(result.files, selection)
+      and (not selection.is_plain() or @is_answer(result.files, question))
   }
 
   selection = Selection(question, @schema)
@@ -98,6 +112,8 @@ pub proof fn indexes_change_no_answer(volume: Volume, question: Query) {
 }
 
 fn Volume.answer(self, selection: Selection) -> Answer {
+  claim if @is_consistent() { @is_selection(result.files, selection) }
+
   if selection.is_plain() { @search(selection.wanted) } else { @search_ranked(selection) }
 }
 

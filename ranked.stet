@@ -1,24 +1,53 @@
 // Answering a query that has an order or a limit.
 part of livefolders
 
+// The stored files that a filter accepts, oldest first.
+spec fn Volume.matches_of(self, wanted: Filter) -> [Stored] {
+  opaque
+  @matching(wanted, records.ids(@store))
+    .map(id => Stored { id, bytes: @record_of(id)?.bytes else [] })
+}
+
+// The first files, up to the limit, of a full scan that's put in order.
+spec fn Volume.selected(self, selection: Selection) -> [Stored] {
+  ranking.top(@matches_of(selection.wanted), selection.order, selection.limit)
+}
+
+// Whether they're just these files, in their order and under their names.
+spec fn are_entries_of(entries: [Entry], files: [Stored]) -> Bool {
+  entries.size == files.size and every at in 0..files.size {
+    entries[at].id == files[at].id
+      and files[at].record().value(record.name_id) == entries[at].name.bytes
+  }
+}
+
 // What a search has cost so far, apart from the blocks that its reader counts.
 data Effort { indexes: List<AttributeId> = [], files_tested: Int = 0 }
 
 fn Volume.search_ranked(self, selection: Selection) -> Answer {
+  claim if @is_consistent() { are_entries_of(result.files, @selected(selection)) }
+
   Selection { wanted, order, limit } = selection
   var reader = @store.reader(), effort = Effort {}
   files = @first_matches(wanted, order, limit, edit reader, edit effort)
+  proof if @is_consistent() { @top_is_selected(files, selection) }
   @report(files, reader, effort)
 }
 
 fn Volume.scan_ranked(self, selection: Selection) -> Answer {
+  claim if @is_consistent() { are_entries_of(result.files, @selected(selection)) }
+
   Selection { wanted, order, limit } = selection
   var reader = @store.reader(), effort = Effort {}
   matches = @oldest_by_scan(wanted, none, edit reader, edit effort)
-  @report(ranking.first_of(matches, order, limit), reader, effort)
+  files = ranking.first_of(matches, order, limit)
+  proof if @is_consistent() { @top_is_selected(files, selection) }
+  @report(files, reader, effort)
 }
 
 fn Volume.report(self, files: [Stored], reader: Reader, effort: Effort) -> Answer {
+  claim are_entries_of(result.files, files)
+
   Answer {
     files: files.map(file => Entry { id: file.id, name: file.record().name() }),
     indexes: effort.indexes.map(attribute => @schema.at(attribute).name),
@@ -38,37 +67,57 @@ fn Volume.first_matches(
   edit effort: Effort,
   margin: F64 = bands.first_margin,
 ) -> List<Stored> {
+  proved require identical(reader.disk, @store)
+
+  claim if @is_consistent() { ranking.is_top(result, @matches_of(wanted), order, limit) }
+
   planned = plan.choose(wanted, @schema, edit reader)
   key = order.first() else return @oldest_matches(wanted, planned, limit, edit reader, edit effort)
   if limit is not some(most)
       or bands.choose(wanted, planned, key, F64(most) * margin, @schema, records, edit reader)
         is not some(split) {
-    return ranking.first_of(
-      @oldest_matches(wanted, planned, none, edit reader, edit effort),
-      order,
-      limit,
-    )
+    return @sort_matches(wanted, planned, order, limit, edit reader, edit effort)
   }
 
-  ahead = plan.choose(split.ahead, @schema, edit reader)
-  var found = ranking.first_of(
-    @oldest_matches(split.ahead, ahead, none, edit reader, edit effort),
-    order,
-    most,
-  )
+  plan_ahead = plan.choose(split.ahead, @schema, edit reader)
+  ahead = @sort_matches(split.ahead, plan_ahead, order, most, edit reader, edit effort)
 
   // allow(may-not-terminate): each call reads blocks, and bands are only chosen until enough are.
-  if Limit.of(most - found.size) is some(more) {
-    found.append(@first_matches(split.level, order[1..], more, edit reader, edit effort))
+  level: List<Stored> = if Limit.of(most - ahead.size) is some(room) {
+    @first_matches(split.level, order[1..], room, edit reader, edit effort)
+  } else {
+    []
   }
 
-  if Limit.of(most - found.size) is some(more) {
-    found.append(
-      @first_matches(split.behind, order, more, edit reader, edit effort, margin * bands.growth)
-    )
+  behind: List<Stored> = if Limit.of(most - ahead.size - level.size) is some(room) {
+    @first_matches(split.behind, order, room, edit reader, edit effort, margin * bands.growth)
+  } else {
+    []
   }
 
-  found
+  proof if @is_consistent() {
+    @bands_join(wanted, split, order, most, ahead, level, behind)
+  }
+
+  ahead + level + behind
+}
+
+// Finds the first matches by reading them all.
+fn Volume.sort_matches(
+  self,
+  wanted: Filter,
+  planned: read Plan?,
+  order: [SortKey],
+  limit: Limit?,
+  edit reader: Reader,
+  edit effort: Effort,
+) -> List<Stored> {
+  proved require identical(reader.disk, @store)
+  proved require if planned is some(chosen) { chosen.covers(wanted, @schema, @store) }
+
+  claim if @is_consistent() { ranking.is_top(result, @matches_of(wanted), order, limit) }
+
+  ranking.first_of(@oldest_matches(wanted, planned, none, edit reader, edit effort), order, limit)
 }
 
 // Unlike `search`, it keeps the files' records, to sort them by, and stops at the limit.
@@ -80,6 +129,11 @@ fn Volume.oldest_matches(
   edit reader: Reader,
   edit effort: Effort,
 ) -> List<Stored> {
+  proved require identical(reader.disk, @store)
+  proved require if planned is some(chosen) { chosen.covers(wanted, @schema, @store) }
+
+  claim if @is_consistent() { ranking.is_top(result, @matches_of(wanted), [], limit) }
+
   if planned is not some(chosen) or chosen.files >= records.size(edit reader) {
     return @oldest_by_scan(wanted, limit, edit reader, edit effort)
   }
@@ -91,8 +145,16 @@ fn Volume.oldest_matches(
     chosen.stream(records, edit reader, edit effort.indexes)
   }
 
+  proof if @is_consistent() { @matches_are_stored(wanted) }
   var found = List<Stored>(), rows = records.rows(edit reader), start = 0
   while limit != found.size and stream.first_from(edit reader, start) is some(id) {
+    invariant not (limit is some(most) and found.size > most)
+    invariant if @is_consistent() {
+      rows.is_sound(@store)
+        and are_those_below(found, @matches_of(wanted), start)
+        and every file in @matches_of(wanted) { stream.has(@store, file.id) }
+    }
+
     rows.go_to(edit reader, id)
     effort.files_tested += 1
     if wanted.matches(Record { bytes: rows.row() }) { found.push(Stored { id, bytes: rows.row() }) }
@@ -109,9 +171,29 @@ fn Volume.oldest_by_scan(
   edit reader: Reader,
   edit effort: Effort,
 ) -> List<Stored> {
+  proved require identical(reader.disk, @store)
+
+  claim if @is_consistent() { ranking.is_top(result, @matches_of(wanted), [], limit) }
+
+  proof if @is_consistent() {
+    @matches_are_stored(wanted)
+    records.ids_rise(@store)
+  }
+
   var found = List<Stored>(), rows = records.rows(edit reader)
   rows.rewind(edit reader)
+  spec var start = 0
   while limit != found.size and rows.next(edit reader) is some(id) {
+    invariant not (limit is some(most) and found.size > most)
+    invariant if @is_consistent() {
+      are_those_below(found, @matches_of(wanted), start)
+        and rows.ahead(@store) is some(rest)
+        and plan.are_rising(rest)
+        and (every later in rest { later >= start and records.ids(@store).has(later) })
+        and every file in @matches_of(wanted) { file.id < start or rest.has(file.id) }
+    }
+
+    spec start = id + 1
     effort.files_tested += 1
     if wanted.matches(Record { bytes: rows.row() }) { found.push(Stored { id, bytes: rows.row() }) }
   }

@@ -217,17 +217,45 @@ pub fn Index.add_ids(self, edit reader: Reader, values: Ranges, edit ids: List<I
 // The entries for one value, which are in order of id, so the oldest can be had without the rest.
 pub type Run { cursor: Cursor, label: List<u8> }
 
+pub spec fn Run.has(self, store: Disk, id: Int) -> Bool {
+  any walked: Tree {
+    @cursor.is_in(walked, store) and walked.is_sound(store) and any entry in walked.entries(store) {
+      entry.key.number == id and entry.key.label == @label
+    }
+  }
+}
+
 pub fn Index.run(self, edit reader: Reader, value: [u8]) -> Run {
   from reader
+
+  claim every id: Size {
+    if @lists(reader.disk, value, id) { result.has(reader.disk, id) }
+  }
 
   Run { cursor: @tree.cursor(edit reader), label: label_of(value, reader.block_size()) }
 }
 
 // Returns its lowest id that isn't below `start`. It reads no block twice if the starts rise.
 pub fn Run.first_from(edit self, edit reader: Reader, start: Int) -> Int? {
+  spec store = old reader.disk
+  claim if result is some(first) { first >= start }
+  claim every id: Size {
+    if (old self).has(store, id) {
+      @has(store, id) and (id < start or (result is some(first) and first <= id))
+    }
+  }
+
+  prove every walked: Tree {
+    if walked.is_sound(store) { tree.are_in_order(walked.entries(store)) }
+  } by {
+    walked.is_in_order(store)
+  }
+
   @cursor.seek(edit reader, Key { label: @label, number: start })
   entry = try @cursor.next(edit reader)
-  if entry.key.label == @label { entry.key.number } else { none }
+  if entry.key.label != @label { return none }
+  if entry.key.number < start { panic("an index is in order") }
+  entry.key.number
 }
 
 spec fn pending(next: Cell?, ahead: [Cell]?) -> [Cell] {

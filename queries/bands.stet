@@ -5,6 +5,7 @@
 // bands have every match once and are in order, so a bad guess can only cost blocks.
 import ../files/range { Range }
 import ../files/ranges { Ranges }
+import ../files/record { Record }
 import ../files/schema { Schema }
 import ../storage/disk { Reader }
 import ../storage/table { Table }
@@ -14,6 +15,24 @@ import ./ranking { SortKey }
 
 // The matches whose values come before the edge, those that tie with it, and the rest.
 pub data Bands { ahead: Filter, level: Filter, behind: Filter }
+
+// Whether they have just the wanted files between them, in the key's order.
+pub spec fn Bands.divide(self, wanted: Filter, key: SortKey) -> Bool {
+  every file: Record {
+    wanted.accepts(file) == (@ahead.accepts(file) or @level.accepts(file) or @behind.accepts(file))
+      and every other: Record {
+        (value, rival) = (file.value(key.attribute), other.value(key.attribute))
+        (not (@level.accepts(file) and @level.accepts(other)) or value == rival)
+          and (not @are_apart(file, other) or key.puts_first(value, rival))
+      }
+  }
+}
+
+// Whether the first file is in an earlier band than the second.
+spec fn Bands.are_apart(self, file: Record, other: Record) -> Bool {
+  (@ahead.accepts(file) and (@level.accepts(other) or @behind.accepts(other)))
+    or (@level.accepts(file) and @behind.accepts(other))
+}
 
 // The first band is meant to have this many times the files that are needed, so that one is usually
 // enough. If it isn't, each next one is meant to have `growth` times more.
@@ -34,6 +53,8 @@ pub fn choose(
   records: Table,
   edit reader: Reader,
 ) -> Bands? {
+  claim if result is some(chosen) { chosen.divide(wanted, key) }
+
   sorted = try attributes.at(key.attribute).index
   all_files = F64(records.size(edit reader))
   if all_files == 0.0 { return none }
@@ -59,6 +80,8 @@ pub fn choose(
 
 // With no edge, the files that have the attribute are ahead, and those that lack it tie.
 fn split(wanted: Filter, key: SortKey, edge: [u8]?) -> Bands {
+  claim result.divide(wanted, key)
+
   value = edge else return Bands {
     ahead: filter.conjunction([wanted, :within(key.attribute, Ranges([Range {}]))]),
     level: filter.conjunction([wanted, :not_within(key.attribute, Ranges([Range {}]))]),

@@ -208,6 +208,13 @@ pub fn Plan.candidates(
 // A plan's candidates, for a search that takes them oldest first and may not need them all.
 pub type Stream = listed(List<Int>) | shared_by(List<Run>)
 
+pub spec fn Stream.has(self, store: Disk, id: Int) -> Bool {
+  match self {
+    :listed(ids) => ids.has(id) and are_rising(ids)
+    :shared_by(runs) => runs.all(run => run.has(store, id))
+  }
+}
+
 // If it only asks for exact values, their indexes are read side by side, and no further than
 // they're needed. Any other plan has to read all of its candidates to know which is oldest.
 pub fn Plan.stream(
@@ -218,6 +225,13 @@ pub fn Plan.stream(
 ) -> Stream {
   from reader
 
+  spec store = old reader.disk
+  claim every id: Size {
+    every file: Record {
+      if @offers(store, id, file) { result.has(store, id) }
+    }
+  }
+
   parts: List<Plan> = if @source is :intersection(inner) { inner } else { [self] }
   if not parts.all(part => part.source is :lookup(_, _, allowed) and allowed.is_single()) {
     return :listed(@candidates(records, edit reader, edit used))
@@ -225,6 +239,12 @@ pub fn Plan.stream(
 
   var runs = List<Run>()
   for part in parts {
+    invariant every id: Size {
+      every file: Record {
+        if @offers(store, id, file) { runs.all(run => run.has(store, id)) }
+      }
+    }
+
     :lookup(attribute, found, allowed) = part.source else panic("each part is a lookup")
     used.push_unique(attribute)
     runs.push(found.run(edit reader, allowed.parts[0].low))
@@ -235,18 +255,46 @@ pub fn Plan.stream(
 
 // Returns the first candidate whose id isn't below `start`.
 pub fn Stream.first_from(edit self, edit reader: Reader, start: Int) -> Int? {
-  match edit self {
-    :listed(ids) => ids.get(ids.partition_point(id => id < start))
-    :shared_by(runs) => {
-      // Each run skips to where the one before it has got, until they all stay at one id.
-      var id = start
-      loop {
-        tried = id
-        for edit run in runs { id = try run.first_from(edit reader, id) }
-        if id == tried { return id }
-      }
+  spec store = old reader.disk
+  claim if result is some(first) { first >= start }
+  claim every id: Size {
+    if (old self).has(store, id) {
+      @has(store, id) and (id < start or (result is some(first) and first <= id))
     }
   }
+
+  match edit self {
+    :listed(ids) => ids.get(ids.partition_point(id => id < start))
+    :shared_by(runs) => first_shared(edit runs, edit reader, start)
+  }
+}
+
+// Each run skips to where the one before it has got, until they all stay at one id.
+fn first_shared(edit runs: List<Run>, edit reader: Reader, start: Int) -> Int? {
+  spec store = old reader.disk
+  claim if result is some(first) { first >= start }
+  claim every id: Size {
+    if (old runs).all(run => run.has(store, id)) {
+      runs.all(run => run.has(store, id))
+        and (id < start or (result is some(first) and first <= id))
+    }
+  }
+
+  var reached = start, at = 0, agreed = 0
+  while agreed < runs.size {
+    invariant reached >= start and every id: Size {
+      if (old runs).all(run => run.has(store, id)) {
+        runs.all(run => run.has(store, id)) and (id < start or reached <= id)
+      }
+    }
+
+    next = try runs[at].first_from(edit reader, reached)
+    agreed = if next == reached { agreed + 1 } else { 1 }
+    reached = next
+    at = (at + 1) % runs.size
+  }
+
+  reached
 }
 
 // With no more candidates than this, weighing another index takes about as many reads as they do.

@@ -45,3 +45,24 @@ pub spec fn Query.is_true_of(self, file: Map<Text, Value>) -> Bool {
     :ranked(condition, _, _) => condition.is_true_of(file)
   }
 }
+
+// What an order means: whether the file with the first attributes comes before the one with the
+// second. If they tie, the older one does.
+pub spec fn puts_first(
+  order: [(Text, Direction)],
+  file: Map<Text, Value>,
+  other: Map<Text, Value>,
+  is_older: Bool,
+) -> Bool {
+  (name, direction) = order.first() else return is_older
+  match (file.get(name), other.get(name)) {
+    (some(value), some(rival)) if value != rival => if direction == :ascending {
+      value.is_less(rival)
+    } else {
+      rival.is_less(value)
+    }
+    (some(_), none) => true
+    (none, some(_)) => false
+    else => puts_first(order[1..], file, other, is_older)
+  }
+}

@@ -1,0 +1,81 @@
+// Why a search by bands finds what sorting every match does.
+part of livefolders
+
+proof fn Volume.matches_are_stored(self, wanted: Filter) {
+  spec all = @matches_of(wanted)
+
+  require records.is_sound(@store)
+
+  claim ranking.are_in_order(all, []) and ranking.have_own_ids(all)
+  claim every file in all {
+    Size.of(file.id) is not none
+      and records.ids(@store).has(file.id)
+      and @record_of(file.id) == file.record()
+      and wanted.accepts(file.record())
+  }
+
+  claim every file: Stored {
+    if records.ids(@store).has(file.id)
+        and @record_of(file.id) == file.record()
+        and wanted.accepts(file.record()) {
+      all.has(file)
+    }
+  }
+
+  records.ids_rise(@store)
+  prove plan.are_rising(@matching(wanted, records.ids(@store)))
+}
+
+// Whether they're just those of all the files whose ids are below `end`, oldest first.
+spec fn are_those_below(files: [Stored], all: [Stored], end: Int) -> Bool {
+  ranking.are_in_order(files, [])
+    and (every file in files { file.id < end and all.has(file) })
+    and every file in all { file.id >= end or files.has(file) }
+}
+
+proof fn Volume.top_is_selected(self, files: [Stored], selection: Selection) {
+  require records.is_sound(@store)
+  require ranking.is_top(files, @matches_of(selection.wanted), selection.order, selection.limit)
+
+  claim files == @selected(selection)
+
+  @matches_are_stored(selection.wanted)
+  ranking.only_top(files, @matches_of(selection.wanted), selection.order, selection.limit)
+}
+
+proof fn Volume.bands_join(
+  self,
+  wanted: Filter,
+  split: Bands,
+  order: [SortKey],
+  limit: Limit,
+  ahead: [Stored],
+  level: [Stored],
+  behind: [Stored],
+) {
+  spec (first, second, third) =
+    (@matches_of(split.ahead), @matches_of(split.level), @matches_of(split.behind))
+
+  require records.is_sound(@store), order.size > 0, split.divide(wanted, order[0])
+  require ranking.is_top(ahead, first, order, limit)
+  require ranking.fills(level, second, order[1..], limit - ahead.size)
+  require ranking.fills(behind, third, order, limit - ahead.size - level.size)
+
+  claim ranking.is_top(ahead + level + behind, @matches_of(wanted), order, limit)
+
+  @matches_are_stored(wanted)
+  @matches_are_stored(split.ahead)
+  @matches_are_stored(split.level)
+  @matches_are_stored(split.behind)
+  prove every file in second {
+    every other in second {
+      ranking.precedes(order, file, other) == ranking.precedes(order[1..], file, other)
+    }
+  }
+
+  prove ranking.fills(level, second, order, limit - ahead.size)
+  ranking.tops_join(ahead, level, first, second, order, limit)
+  ranking.tops_join(ahead + level, behind, first + second, third, order, limit)
+  prove every file in @matches_of(wanted) { (first + second + third).has(file) }
+  prove every file in first + second + third { @matches_of(wanted).has(file) }
+}
