@@ -1,31 +1,74 @@
 // Folders, which are saved queries, and their notices.
 part of livefolders
 
-// A folder that doesn't exist is like one with this filter, which accepts nothing.
-spec fn nothing() -> Filter { :any_of([]) }
-
-spec fn Volume.filter_of(self, folder: Str) -> Filter {
-  if @folders.by_name.get(folder) is some(found) { found.selection.wanted } else { nothing() }
+spec fn Volume.selection_of(self, folder: Str) -> Selection? {
+  @folders.by_name.get(folder)?.selection
 }
 
-// Whether these are the notices of a folder's change from one filter to another: one for each file
-// that it gains or loses, under the file's name, and no others.
-spec fn Volume.tells_of(self, notices: [Notice], folder: Str, was: Filter, now: Filter) -> Bool {
+// Whether a stored file is in a folder. One that doesn't exist has no selection, and no files.
+spec fn Volume.is_in(self, folder: Selection?, id: Int, file: Record) -> Bool {
+  selection = folder else return false
+  if selection.limit is none {
+    selection.wanted.accepts(file)
+  } else {
+    @selected(selection).any(listed => listed.id == id)
+  }
+}
+
+// Whether these are the notices of a folder's change from one selection to another: one for each
+// file that it loses and then each that it gains, oldest first and under the file's name, and no
+// others.
+spec fn Volume.tells_of(
+  self,
+  notices: [Notice],
+  folder: Str,
+  was: Selection?,
+  now: Selection?,
+) -> Bool {
   ids = records.ids(@store)
   is_each_true = every notice in notices {
     notice.folder == folder
       and ids.has(notice.id)
       and @record_of(notice.id) is some(file)
       and file.value(record.name_id) == notice.name.bytes
-      and was.accepts(file) == (notice.crossing == :left)
-      and now.accepts(file) == (notice.crossing == :entered)
+      and @is_in(was, notice.id, file) == (notice.crossing == :left)
+      and @is_in(now, notice.id, file) == (notice.crossing == :entered)
   }
 
-  is_each_true and every id in ids {
-    if @record_of(id) is some(file) and was.accepts(file) != now.accepts(file) {
-      notices.count(notice => notice.id == id) == 1
+  are_in_order = every later in 0..notices.size {
+    every earlier in 0..later {
+      if notices[earlier].crossing == notices[later].crossing {
+        notices[earlier].id < notices[later].id
+      } else {
+        notices[earlier].crossing == :left
+      }
     }
   }
+
+  is_each_true and are_in_order and every id in ids {
+    if @record_of(id) is some(file) and @is_in(was, id, file) != @is_in(now, id, file) {
+      notices.any(notice => notice.id == id)
+    }
+  }
+}
+
+// Whether these are just the files that are in the first folder and not the second, oldest first.
+spec fn Volume.are_only_in(self, files: [Entry], first: Selection?, second: Selection?) -> Bool {
+  is_each_true = every entry in files {
+    records.ids(@store).has(entry.id)
+      and @record_of(entry.id) is some(file)
+      and file.value(record.name_id) == entry.name.bytes
+      and @is_in(first, entry.id, file)
+      and not @is_in(second, entry.id, file)
+  }
+
+  is_each_true
+    and plan.are_rising(files.map(entry => entry.id))
+    and every id in records.ids(@store) {
+      if @record_of(id) is some(file) and @is_in(first, id, file) and not @is_in(second, id, file) {
+        files.any(entry => entry.id == id)
+      }
+    }
 }
 
 // Whether the folder has gone from how it was before to how it is now, with just its notices added.
@@ -34,15 +77,18 @@ spec fn Volume.has_told(self, folder: Str, before: Volume) -> Bool {
     and before.tells_of(
       @notices[before.notices.size..],
       folder,
-      before.filter_of(folder),
-      @filter_of(folder),
+      before.selection_of(folder),
+      @selection_of(folder),
     )
 }
 
 // Saves a query as a folder, or gives a folder a new query. There's a notice for each file that
 // this puts into the folder or takes out of it.
 pub fn Volume.save_folder(edit self, name: Str, question: Query) fails Problem {
-  claim if succeeds { @filter_of(name).means(question, @schema) }
+  claim if succeeds {
+    @selection_of(name) is some(saved) and saved.means(question, @schema)
+  }
+
   claim if succeeds and (old self).is_consistent() { @has_told(name, old self) }
   claim @folders.has_only_changed(name, old @folders)
 
@@ -56,6 +102,17 @@ pub fn Volume.save_folder(edit self, name: Str, question: Query) fails Problem {
 
 // Runs the query of a folder with a limit, if too few of its first files are known.
 fn Volume.restock(edit self, position: Int) {
+  claim @folders.asks_as(old @folders)
+    and @folders.has_only_changed(@folders.by_name.key_at(position), old @folders)
+
+  // What it learns is right, and is enough for the next edit.
+  claim if @is_consistent() and @folders.by_name.value_at(position).selection.limit is some(most) {
+    Folder { selection, leaders, .. } = @folders.by_name.value_at(position)
+    leaders.is_stocked(most)
+      and ((old @folders).by_name.value_at(position).leaders.is_stocked(most)
+        or leaders.leads(@matches_of(selection.wanted), selection.order))
+  }
+
   folder = @folders.by_name.value_at(position)
   Selection { wanted, order, limit } = folder.selection
   if limit is not some(most) or folder.leaders.is_stocked(most) { return }
@@ -83,6 +140,8 @@ pub fn Volume.remove_folder(edit self, name: Str) fails Problem {
 // Returns the notices of a folder's change. It has no selection before it's saved or after it's
 // removed.
 fn Volume.moves(self, folder: Str, was: read Selection?, now: read Selection?) -> List<Notice> {
+  claim if @is_consistent() { @tells_of(result, folder, was, now) }
+
   left = @only_in(was, now).map(entry => notice_of(folder, :left, entry))
   entered = @only_in(now, was).map(entry => notice_of(folder, :entered, entry))
   left + entered
@@ -94,10 +153,12 @@ fn notice_of(folder: Str, crossing: Crossing, entry: Entry) -> Notice {
 
 // Returns the files that are in the first selection and not the second, oldest first.
 fn Volume.only_in(self, first: read Selection?, second: read Selection?) -> List<Entry> {
+  claim if @is_consistent() { @are_only_in(result, first, second) }
+
   inside = first else return []
   outside = second else return @members(inside)
   if inside.limit is none and outside.limit is none {
-    return @search(filter.difference(inside.wanted, outside.wanted)).files
+    return @members(Selection { wanted: filter.difference(inside.wanted, outside.wanted) })
   }
 
   others = Set.of(@members(outside).map(entry => entry.id))
@@ -106,7 +167,21 @@ fn Volume.only_in(self, first: read Selection?, second: read Selection?) -> List
 
 // Returns a selection's files, oldest first.
 fn Volume.members(self, selection: Selection) -> List<Entry> {
-  if selection.limit is none { return @search(selection.wanted).files }
+  claim if @is_consistent() { @are_only_in(result, selection, none) }
+
+  if selection.limit is none {
+    found = @search(selection.wanted).files
+    proof if @is_consistent() { @each_match_is_listed_once(found, selection.wanted) }
+    return found
+  }
+
+  proof if @is_consistent() {
+    @matches_are_stored(selection.wanted)
+    ranking.top_is_top(@matches_of(selection.wanted), selection.order, selection.limit)
+    ranking.is_total_order(selection.order)
+    prove ranking.have_own_ids(@selected(selection))
+  }
+
   @search_ranked(selection).files.sorted_by(entry => entry.id)
 }
 

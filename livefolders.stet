@@ -21,7 +21,7 @@ import ./queries/query
 import ./queries/ranking { Limit, Selection, SortKey }
 import ./queries/shortlist { Shortlist }
 import ./queries/syntax
-import ./queries/watch { Effects, Folders }
+import ./queries/watch { Effects, Folder, Folders }
 import ./storage/audit { Audit }
 import ./storage/disk { Disk, Reader }
 import ./storage/table { Table }
@@ -53,8 +53,8 @@ pub type Volume {
   claim every pub method {
     if fails { identical(self, old self) }
   }
-  // Only saving or removing a folder changes the folders.
-  claim every pub method except [save_folder, remove_folder] { identical(@folders, old @folders) }
+  // Only saving or removing a folder changes which there are, or what they ask for.
+  claim every pub method except [save_folder, remove_folder] { @folders.asks_as(old @folders) }
   // Any other call makes at most one change to a file's record, and gives no notices without one.
   claim every pub method except [save_folder, remove_folder, take_notices] {
     Volume.commit.calls.size <= 1 and (Volume.commit called or @notices == old @notices)
@@ -220,6 +220,7 @@ fn Volume.change(edit self, file: Stored, changes: [Change]) {
 // Every change to a record comes through here. A file that doesn't exist has none.
 fn Volume.commit(edit self, id: Int, before: Record?, after: Record?) {
   claim @notices == old @notices + (old @folders).effects(id, before, after).notices
+  claim @folders.asks_as(old @folders)
   claim if after is some(kept) {
     Table.put(records, _, id, kept.bytes) called
   } else {
@@ -244,6 +245,8 @@ fn Volume.commit(edit self, id: Int, before: Record?, after: Record?) {
   Effects { notices, limited } = @folders.effects(id, before, after)
   @notices.append(notices)
   for position in limited {
+    invariant @folders.asks_as(old @folders)
+
     @folders.follow(position, id, before, after)
     @restock(position)
   }

@@ -55,15 +55,12 @@ proof fn Volume.each_match_is_listed_once(self, files: [Entry], wanted: Filter) 
     all.has(entry.id) and @record_of(entry.id) is some(file) and wanted.accepts(file)
   }
 
+  claim plan.are_rising(files.map(entry => entry.id))
   claim every id in all {
-    if @record_of(id) is some(file) {
-      files.count(entry => entry.id == id) == Int(wanted.accepts(file))
-    }
+    if @record_of(id) is some(file) and wanted.accepts(file) { files.any(entry => entry.id == id) }
   }
 
   records.ids_rise(@store)
   listed = files.map(entry => entry.id)
-  prove plan.are_rising(listed)
   prove every entry in files { listed.has(entry.id) }
-  prove every id in all { files.count(entry => entry.id == id) == Int(listed.has(id)) }
 }

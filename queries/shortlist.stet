@@ -3,11 +3,33 @@
 //
 // It holds more files than the folder does. The spare ones take the place of those that leave, so
 // the query only has to be run again when they're used up.
+
+part proofs/shortlist
+
 import ../files/record { Stored }
 import ./ranking { Limit, SortKey }
 
 // `files` are the first matches, in order, and `is_whole` says that there are no others.
 pub data Shortlist { files: List<Stored> = [], is_whole: Bool = false }
+
+// Whether it's right for a folder that has these matches.
+pub spec fn Shortlist.leads(self, matches: [Stored], order: [SortKey]) -> Bool {
+  ranking.are_first(@files, matches, order)
+    and (not @is_whole or every file in matches { @files.has(file) })
+}
+
+// Whether an edit of one file turns one list of matches into the other. `before` and `after` are
+// that file, whenever it's a match.
+pub spec fn is_edit(was: [Stored], now: [Stored], before: Stored?, after: Stored?) -> Bool {
+  ranking.have_own_ids(was)
+    and ranking.have_own_ids(now)
+    and not (before is some(file) and not was.has(file))
+    and not (before is some(file) and after is some(edited) and file.id != edited.id)
+    and not (before is none and after is some(edited) and was.any(file => file.id == edited.id))
+    and every file: Stored {
+      now.has(file) == (after == file or (was.has(file) and before != file))
+    }
+}
 
 // How many files to hold. There are more spares for a larger limit, whose query costs more. None is
 // as many as there are.
@@ -18,6 +40,14 @@ pub fn Shortlist.is_stocked(self, limit: Limit) -> Bool { @is_whole or @files.si
 
 pub data Moves { left: Stored? = none, entered: Stored? = none }
 
+// Whether they name just the files that are in one listing and not the other, as they are in it.
+pub spec fn Moves.lead_from(self, was: [Stored], now: [Stored]) -> Bool {
+  every file: Stored {
+    (@left == file) == (was.has(file) and not now.any(other => other.id == file.id))
+      and (@entered == file) == (now.has(file) and not was.any(other => other.id == file.id))
+  }
+}
+
 // Returns who leaves and enters the folder when one file is edited. `before` and `after` are that
 // file, whenever it matches the folder's condition.
 pub fn Shortlist.moves(
@@ -27,6 +57,16 @@ pub fn Shortlist.moves(
   before: read Stored?,
   after: read Stored?,
 ) -> Moves {
+  claim every was: [Stored] {
+    every now: [Stored] {
+      if @is_stocked(limit) and @leads(was, order) and is_edit(was, now, before, after) {
+        result.lead_from(ranking.top(was, order, limit), ranking.top(now, order, limit))
+      }
+    }
+  } by {
+    @tops_after_edit(order, limit, was, now, before, after)
+  }
+
   last: read Stored? = @files.get(limit - 1)
   next: read Stored? = @files.get(limit)
   if before is some(file) and is_ahead_of(order, file, next) {
@@ -42,6 +82,8 @@ pub fn Shortlist.moves(
 }
 
 fn is_ahead_of(order: [SortKey], file: Stored, rival: read Stored?) -> Bool {
+  claim result == beats(order, file, rival)
+
   if rival is some(other) { ranking.is_before(order, file, other) } else { true }
 }
 
@@ -54,6 +96,13 @@ pub fn Shortlist.follow(
   before: read Stored?,
   after: read Stored?,
 ) {
+  claim every was: [Stored] {
+    every now: [Stored] {
+      if (old self).leads(was, order) and is_edit(was, now, before, after) { @leads(now, order) }
+    }
+  }
+
+  proof ranking.is_total_order(order)
   if before is some(file) {
     at = @place_of(order, file)
     if at < @files.size { @files.remove(at) }
@@ -71,5 +120,11 @@ pub fn Shortlist.follow(
 }
 
 fn Shortlist.place_of(self, order: [SortKey], file: Stored) -> Int {
+  claim 0 <= result <= @files.size
+  claim if ranking.are_in_order(@files, order) {
+    every at in 0..@files.size { ranking.precedes(order, @files[at], file) == (at < result) }
+  }
+
+  proof ranking.is_total_order(order)
   @files.partition_point(held => ranking.is_before(order, held, file))
 }

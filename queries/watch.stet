@@ -9,8 +9,8 @@ import xxh
 import ../files/record { AttributeId, Record, Stored }
 import ./filter { Filter }
 import ./query { Query }
-import ./ranking { Selection }
-import ./shortlist { Shortlist }
+import ./ranking { Limit, Selection }
+import ./shortlist { Moves, Shortlist }
 
 pub type Crossing = entered | left
 
@@ -68,6 +68,16 @@ pub spec fn Folders.has_only_changed(self, name: Str, before: Folders) -> Bool {
   }
 }
 
+// Whether it has the same folders, with the same queries.
+pub spec fn Folders.asks_as(self, before: Folders) -> Bool {
+  @by_name.size == before.by_name.size and every at in 0..@by_name.size {
+    (folder, earlier) = (@by_name.value_at(at), before.by_name.value_at(at))
+    @by_name.key_at(at) == before.by_name.key_at(at)
+      and identical(folder.question, earlier.question)
+      and identical(folder.selection, earlier.selection)
+  }
+}
+
 pub fn Folders.new() -> Folders { Folders {} }
 
 // Adds a folder at the end, or replaces one where it is, and returns its position. If it has a
@@ -76,7 +86,7 @@ pub fn Folders.put(edit self, name: Str, question: Query, selection: Selection) 
   claim @by_name.get(name) is some(folder)
     and identical(folder.question, question)
     and identical(folder.selection, selection)
-  claim @has_only_changed(name, old self)
+  claim @has_only_changed(name, old self) and @by_name.position(name) == result
 
   if @by_name.get(name) is some(replaced) { release(edit @by_anchor, name, replaced.anchors) }
   anchors = choose_anchors(selection.wanted, @by_anchor) else [any_file]
@@ -94,11 +104,16 @@ pub fn Folders.remove(edit self, name: Str) {
 }
 
 pub fn Folders.set_leaders(edit self, position: Int, take leaders: Shortlist) {
+  claim @asks_as(old self) and @has_only_changed(@by_name.key_at(position), old self)
+  claim @by_name.value_at(position).leaders == old leaders
+
   @by_name.value_at(position).leaders = leaders
 }
 
 // Brings the leaders of a folder with a limit up to date with one edit of one file.
 pub fn Folders.follow(edit self, position: Int, id: Int, before: Record?, after: Record?) {
+  claim @asks_as(old self) and @has_only_changed(@by_name.key_at(position), old self)
+
   edit folder = @by_name.value_at(position)
   limit = folder.selection.limit else panic("only a folder with a limit has leaders")
   (was, now) = (folder.entrant(id, before), folder.entrant(id, after))
@@ -226,7 +241,7 @@ fn Folders.concerned(self, before: Record?, after: Record?) -> List<Str> {
   names
 }
 
-// A file that doesn't exist has no record, and is in no folder.
+// Whether it would list the file if it had no limit. A file that doesn't exist has no record.
 spec fn Folder.lists(self, file: Record?) -> Bool {
   file is some(found) and @selection.wanted.accepts(found)
 }
@@ -245,7 +260,18 @@ fn Folder.crossing(self, before: Record?, after: Record?) -> Crossing? {
 
 // Returns the file if it meets the folder's condition.
 fn Folder.entrant(self, id: Int, file: Record?) -> Stored? {
+  claim if result is some(found) {
+    @lists(file) and found.id == id and file == found.record()
+  } else {
+    not @lists(file)
+  }
+
   if @matches(file) { Stored { id, bytes: (try file).bytes } } else { none }
+}
+
+// Returns who leaves and enters a folder with a limit.
+fn Folder.moves(self, limit: Limit, id: Int, before: Record?, after: Record?) -> Moves {
+  @leaders.moves(@selection.order, limit, @entrant(id, before), @entrant(id, after))
 }
 
 // The notices for one edit of one file, in order of their folders' names, and the positions of the
@@ -253,16 +279,49 @@ fn Folder.entrant(self, id: Int, file: Record?) -> Stored? {
 pub data Effects { notices: List<Notice> = [], limited: List<Int> = [] }
 
 pub fn Folders.effects(self, id: Int, before: Record?, after: Record?) -> Effects {
+  // Nobody is told of a move that didn't happen.
+  claim every notice in result.notices {
+    @by_name.get(notice.folder) is some(folder)
+      and if folder.selection.limit is some(limit) {
+        moves = folder.moves(limit, id, before, after)
+        (if notice.crossing == :left { moves.left } else { moves.entered }) is some(file)
+          and notice.id == file.id
+          and notice.name == file.record().name()
+      } else {
+        notice.id == id
+          and folder.lists(before) == (notice.crossing == :left)
+          and folder.lists(after) == (notice.crossing == :entered)
+          and (if notice.crossing == :left { before } else { after }) is some(file)
+          and notice.name == file.name()
+      }
+  }
+
+  // No move goes untold.
+  claim every name, folder in @by_name { result.tells_all(name, folder, id, before, after) }
+
+  // Leaving comes before entering, and the folders' names only rise, so nothing is told twice.
+  claim every later in 0..result.notices.size {
+    every earlier in 0..later { result.notices[earlier].is_before(result.notices[later]) }
+  }
+
   var found = Effects {}
   if @by_name.is_empty() { return found }
-  for name in @concerned(before, after) {
+  names = @concerned(before, after)
+  for done, name in names {
+    invariant every each in names[..done] {
+      if @by_name.get(each) is some(folder) { found.tells_all(each, folder, id, before, after) }
+    }
+
+    invariant every notice in found.notices {
+      every each in names[done..] { notice.folder < each }
+    }
+
     position = @by_name.position(name) else panic("only saved folders have anchors")
     folder = @by_name.value_at(position)
     if folder.selection.limit is some(limit) {
-      (was, now) = (folder.entrant(id, before), folder.entrant(id, after))
-      if was is none and now is none { continue }
+      if not folder.matches(before) and not folder.matches(after) { continue }
       found.limited.push(position)
-      moves = folder.leaders.moves(folder.selection.order, limit, was, now)
+      moves = folder.moves(limit, id, before, after)
       if moves.left is some(file) { found.notices.push(notice_of(name, :left, file)) }
       if moves.entered is some(file) { found.notices.push(notice_of(name, :entered, file)) }
     } else if folder.crossing(before, after) is some(crossing) {
@@ -273,6 +332,30 @@ pub fn Folders.effects(self, id: Int, before: Record?, after: Record?) -> Effect
   }
 
   found
+}
+
+spec fn Effects.tells_all(
+  self,
+  name: Str,
+  folder: Folder,
+  id: Int,
+  before: Record?,
+  after: Record?,
+) -> Bool {
+  limit = folder.selection.limit
+    else return folder.lists(before) == folder.lists(after)
+      or any notice in @notices { notice.folder == name }
+
+  moves = folder.moves(limit, id, before, after)
+  (moves.left is none
+      or any notice in @notices { notice.folder == name and notice.crossing == :left })
+    and (moves.entered is none
+      or any notice in @notices { notice.folder == name and notice.crossing == :entered })
+}
+
+spec fn Notice.is_before(self, other: Notice) -> Bool {
+  @folder < other.folder
+    or (@folder == other.folder and @crossing == :left and other.crossing == :entered)
 }
 
 fn notice_of(folder: Str, crossing: Crossing, file: Stored) -> Notice {
