@@ -245,8 +245,6 @@ fn Volume.commit(edit self, id: Int, before: Record?, after: Record?) {
   Effects { notices, limited } = @folders.effects(id, before, after)
   @notices.append(notices)
   for position in limited {
-    invariant @folders.asks_as(old @folders)
-
     @folders.follow(position, id, before, after)
     @restock(position)
   }

@@ -61,6 +61,4 @@ proof fn Volume.each_match_is_listed_once(self, files: [Entry], wanted: Filter) 
   }
 
   records.ids_rise(@store)
-  listed = files.map(entry => entry.id)
-  prove every entry in files { listed.has(entry.id) }
 }

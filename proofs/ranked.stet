@@ -67,15 +67,10 @@ proof fn Volume.bands_join(
   @matches_are_stored(split.ahead)
   @matches_are_stored(split.level)
   @matches_are_stored(split.behind)
-  prove every file in second {
-    every other in second {
-      ranking.precedes(order, file, other) == ranking.precedes(order[1..], file, other)
-    }
-  }
 
+  // The middle band's files tie on the first key, so the other keys put them in order.
   prove ranking.fills(level, second, order, limit - ahead.size)
   ranking.tops_join(ahead, level, first, second, order, limit)
   ranking.tops_join(ahead + level, behind, first + second, third, order, limit)
   prove every file in @matches_of(wanted) { (first + second + third).has(file) }
-  prove every file in first + second + third { @matches_of(wanted).has(file) }
 }

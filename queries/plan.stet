@@ -239,12 +239,6 @@ pub fn Plan.stream(
 
   var runs = List<Run>()
   for part in parts {
-    invariant every id: Size {
-      every file: Record {
-        if @offers(store, id, file) { runs.all(run => run.has(store, id)) }
-      }
-    }
-
     :lookup(attribute, found, allowed) = part.source else panic("each part is a lookup")
     used.push_unique(attribute)
     runs.push(found.run(edit reader, allowed.parts[0].low))

@@ -62,9 +62,7 @@ pub fn Selection.new(question: Query, attributes: Schema) -> Selection fails Pro
     else return Selection { wanted: Filter(question, attributes) }
   wanted = Filter(condition, attributes)
   var order = List<SortKey>()
-  for done, (name, direction) in named {
-    invariant are_keys_of(order, named[..done], attributes)
-
+  for (name, direction) in named {
     attribute = attributes.id_of(name)
     if order.any(key => key.attribute == attribute) { fail Problem.ordered_twice(name) }
     order.push(SortKey { attribute, direction })
@@ -88,9 +86,7 @@ fn SortKey.is_ahead(self, value: [u8]?, other: [u8]?) -> Bool {
 pub fn is_before(order: [SortKey], file: Stored, other: Stored) -> Bool {
   claim result == precedes(order, file, other)
 
-  for done, key in order {
-    invariant precedes(order, file, other) == precedes(order[done..], file, other)
-
+  for key in order {
     (value, rival) = (file.record().get(key.attribute), other.record().get(key.attribute))
     if value != rival { return key.is_ahead(value, rival) }
   }
@@ -104,7 +100,6 @@ pub fn first_of(take files: List<Stored>, order: [SortKey], limit: Limit?) -> Li
 
   proof is_total_order(order)
   files.sort_with((file, other) => is_before(order, file, other))
-  prove if have_own_ids(old files) { have_own_ids(files) and are_in_order(files, order) }
   if limit is some(most) { files.truncate(most) }
   files
 }

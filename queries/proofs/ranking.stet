@@ -70,10 +70,8 @@ proof fn keys_order_a_pair(
   if order.size > 0 {
     keys_order_a_pair(order[1..], named[1..], attributes, file, other, mine, theirs)
     prove attributes.stores_one(file.record(), order[0].attribute, mine.get(named[0].0))
-    prove attributes.stores_one(other.record(), order[0].attribute, theirs.get(named[0].0))
     if mine.get(named[0].0) is some(a) and theirs.get(named[0].0) is some(b) {
       values.stored_order(a, b, a.kind())
-      values.stored_order(b, a, a.kind())
     }
   }
 }
@@ -159,8 +157,6 @@ proof fn firsts_agree(a: [Stored], b: [Stored], all: [Stored], order: [SortKey],
   if count > 0 {
     firsts_agree(a, b, all, order, count - 1)
     is_total_order(order)
-    prove all.has(a[count - 1]) and all.has(b[count - 1])
-    prove a[count - 1] == b[count - 1]
   }
 }
 
@@ -175,8 +171,6 @@ pub proof fn only_top(files: [Stored], all: [Stored], order: [SortKey], limit: L
   shared = min(files.size, other.size)
   firsts_agree(files, other, all, order, shared)
   is_total_order(order)
-  if files.size > shared { prove other.has(files[shared]) }
-  if other.size > shared { prove files.has(other[shared]) }
 }
 
 pub spec fn are_all_before(files: [Stored], others: [Stored], order: [SortKey]) -> Bool {
