@@ -35,13 +35,15 @@ demo/main.stet is a longer example. Build and run it with `stet build demo/main.
 | `set(name, attribute, value)`, `unset(name, attribute)`, `update(name, attributes)` | Changes its attributes. `update` changes several as one edit. |
 | `file(name)`, `file_by_id(id)` | Returns its id, name, size and attributes, or none. |
 | `add_index(attribute)`, `drop_index(attribute)` | Changes what queries cost, and never what they find. Names are always indexed. |
-| `find(query)`, `scan(query)` | Returns the matching files, oldest first, and the blocks and indexes that were read. `scan` uses no index. |
-| `save_folder(name, query)`, `list(name)`, `remove_folder(name)`, `folders()` | Saves or changes a folder, lists its files as `find` does, removes it, and lists the folders. |
+| `find(query)`, `scan(query)` | Returns the matching files, in the query's order or else oldest first, and the blocks and indexes that were read. `scan` uses no index. |
+| `save_folder(name, query)`, `list(name)`, `remove_folder(name)`, `folders()` | Saves or changes a folder, lists its files as `find` does, removes it, and lists the folders with their queries, including any order and limit. |
 | `take_notices()` | Returns the notices since the last call. They pile up in memory until you take them. |
 | `image()`, `Volume.mount(image)` | Copies out the blocks, and opens a volume from such a copy. A damaged one fails with `Damaged`. |
 | `file_count()`, `block_count()` | Says how large the volume is. |
 
 A call that's refused fails with a `Problem`, and changes nothing.
+
+**An image may keep a removed name,** or an indexed value that no file has any more. Don't hand out an image of a volume that once held a secret one.
 
 ## Queries
     topic = "nuclear" and (strength > 0.8 or cited = true) and not has retracted
@@ -50,6 +52,40 @@ A call that's refused fails with a `Problem`, and changes nothing.
 The comparisons are `=`, `!=`, `<`, `<=`, `>` and `>=`. `not` binds tightest, then `and`, then `or`. A condition on an attribute that a file lacks is false, so `year != 2020` leaves out a file with no year, and `not year = 2020` takes it in. To put someone else's text in a query, build the `Query` itself, as in `:all_of([:compare("topic", :equal, :text(typed)), :has("year")])`.
 
 A query's conditions on one attribute count as one, however they're joined, as in `side != "for" and side != "against"`. It counts each indexed condition's files, starts from the one with the fewest, and reads other indexes where that's likely to save blocks. A list of values costs up to about three blocks for each. It scans if no index rules anything out, as with a bare `not`, or an `or` with a side that has no index. A query that matches much of the volume may read somewhat more than a scan.
+
+## Ranked folders
+Any query can end with an order, a limit or both. This folder holds the ten strongest cards against a motion:
+
+```stet
+volume.save_folder("best against", livefolders.parse(
+  `topic = "nuclear" and side = "against" order by strength desc, year desc limit 10`
+))
+```
+
+Without text, that's `:ranked(condition, [("strength", :descending), ("year", :descending)], 10)`, where the order may be `[]` and the limit may be `none`. It has to be the whole query, and not a part of one.
+
+Each attribute is `asc` unless it says `desc`, and `name` and `size` count. A file that lacks the attribute comes last in either direction. Ties go to the next attribute, and in the end to the oldest file, so a limit with no order keeps the oldest.
+
+A folder with a limit holds only the files that it lists. If an eleventh card becomes the strongest, you're told that the tenth left and then that the new one entered. Moving up or down inside the folder gives no notice.
+
+These were measured on 200,000 files with an index on each attribute, by `stet build test/ranked.stet -o tmp/ranked && tmp/ranked`. Half the files are against, 40,000 share the newest year, and a scan reads 3,994 blocks.
+
+| Query | Blocks read | Time |
+|-|-:|-:|
+| `side = "against" order by strength desc limit 10` | 93 | 0.15 ms |
+| `side = "against" order by strength limit 10` | 91 | 0.2 ms |
+| `side = "against" order by year desc limit 10` | 50 | 0.1 ms |
+| `has author order by strength desc limit 10`, where 35 files have one | 59 | 0.1 ms |
+| The folder above, for a motion with about 2,500 cards against | 130 | 0.3 ms |
+| `side = "against" order by strength desc`, which sorts every match | 4,340 | 170 ms |
+
+With a top ten for each of 200 motions, a random edit to strength takes about 7 µs, against 6 to 7 µs with those folders unranked. A folder with a limit keeps the records of up to three times that many files in memory, and runs its query again only when the spare ones are used up, and on `mount`. A very large limit slows edits: they took 30 µs with a limit of 20,000.
+
+**These ranked queries still read every match,** and sort them:
+- One with an order and no limit, and any `scan`.
+- One whose order starts with an attribute that has no index. If a later one has none, it reads every match that ties on those before it, and likewise for texts that are too long for an index to order.
+- One with few matches, up to a few hundred, or whose limit is a large share of a scan's blocks, such as 5,000 here. Reading them all then costs little more than following the order.
+- One whose matches turn out to be rare or far down the order, which the indexes' counts didn't show. It follows the order for a while and then gives up, so `name contains "77777" order by strength desc limit 10` read 5,750 blocks.
 
 ## Speed
 Measured on one core with a million files of 400 bytes and five indexes, by `stet build test/scale.stet -o tmp/scale && tmp/scale 1000000`. The volume has 149,606 blocks, and a full scan reads 20,096 of them in about 50 ms.
@@ -71,15 +107,16 @@ In short, reading a volume is proved, and most of writing to its trees is only t
 Call a volume *consistent* if the trees of its records and indexes are in order and rightly counted, and each index lists every file that has its attribute. A volume that `mount` accepts is proved to be consistent. **That a new volume is, and that edits keep it so, is only tested,** by mounting its image after every random edit.
 
 Proved of a consistent volume:
-- `find`, `scan` and `list` give exactly the stored files that pass the query's filter, in order of id and under their own names. So `find` agrees with `scan`, whichever indexes there are. That ids rise with each new file, and that adding or dropping an index leaves the files alone, are only tested.
-- Saving, changing or removing a folder gives one notice for each file that it gains or loses, and no others.
+- `find`, `scan` and `list` give exactly the stored files that pass the query's filter, in order of id and under their own names. With an order or a limit, they give exactly the first of those files, up to the limit, once they're put in that order (which also rests on a check at run time that an index gives one value's ids in order). So `find` agrees with `scan`, whichever indexes there are. That ids rise with each new file, and that adding or dropping an index leaves the files alone, are only tested.
+- Saving, changing or removing a folder gives one notice for each file that it loses and then for each that it gains, each in order of id, and no others. That includes changing its order or limit.
 
 Proved of any volume:
-- A query's filter passes just the records whose values the query is true of, as `Query.is_true_of` in queries/query.stet defines it. That covers the order of texts, whole numbers, real numbers and flags. Reading a query from text, which queries are refused, and rebuilding folders on `mount` are only tested.
-- A change to a file's record gives one notice for each folder that it enters or leaves, in order of the folders' names, and no others. That includes the folders that an edit skips. No call makes two such changes or stores a record without one, and only the calls on folders give any other notice. That each edit starts from the file's old record, and builds the new one that was asked for, is only tested.
+- A query's filter passes just the records whose values the query is true of, as `Query.is_true_of` in queries/query.stet defines it. That covers the order of texts, whole numbers, real numbers and flags. Its order compares records as `puts_first` there defines it. Reading a query from text, which queries are refused, and rebuilding folders on `mount` are only tested.
+- A change to a file's record gives one notice for each folder without a limit that it enters or leaves, in order of the folders' names, and no others. That includes the folders that an edit skips. No call makes two such changes or stores a record without one, and only the calls on folders give any other notice. That each edit starts from the file's old record, and builds the new one that was asked for, is only tested.
+- In a folder with a limit, a change gives one notice for each file that leaves its first files and then for each that joins them, and no others, provided that the folder's shortlist in memory is right and has a spare file or every match. Following an edit keeps a right shortlist right, and refilling one from a consistent volume makes it so. **That each edit, save and `mount` does this for every folder that needs it is only tested.** `list` doesn't use the shortlist.
 - A call that's refused changes nothing. Which calls are refused, and why, is mostly only tested.
 - The plan for an `and` starts from a part with no more files than any of its conditions on one attribute has in that attribute's index, if that index is sound. That a query follows its plan and doesn't scan, that its conditions on one attribute are joined, the counts for an `or` of several attributes, and how many blocks it reads, are only tested.
-- Choosing a plan and gathering its candidates always ends. That rests on a check at run time, which panics if a step down a tree doesn't reach the next level.
+- Choosing a plan and gathering its candidates always ends. That rests on a check at run time, which panics if a step down a tree doesn't reach the next level. That a search with a limit ends, and what it costs, are only tested.
 
 Proved of the storage, a layer at a time:
 - A value reads back from its stored form, and a record gives back the value that was last set for each attribute.
@@ -89,7 +126,7 @@ Proved of the storage, a layer at a time:
 
 Only tested: putting into and removing from trees, tables and indexes, with their splits and merges; that no block in use is handed out again; reading and writing files' contents; saving the attributes and folders; and that `mount` accepts every real image. So no proof goes all the way from a write to the next read.
 
-The tests make random edits to a volume and to a plain list of files (tests/model.tests), and compare their files, answers and notices as indexes come and go and images are mounted. Others cover plans that read several indexes, every kind of refused call, deep B+ trees against a map, the query syntax and forged images. The block counts of selective queries are checked on new volumes, with long lists of values, and after heavy editing, shrinking and removal (tests/selective.tests and test/scale.stet).
+The tests make random edits to a volume and to a plain list of files (tests/model.tests), and compare their files, answers and notices as indexes come and go and images are mounted. Others cover plans that read several indexes, every kind of refused call, deep B+ trees against a map, the query syntax and forged images. The block counts of selective queries are checked on new volumes, with long lists of values, and after heavy editing, shrinking and removal (tests/selective.tests and test/scale.stet). Ranked queries and folders are in the random tests too, with their own cases in tests/ranked.tests and their costs in test/ranked.stet, and an image from before them is kept and mounted.
 
 ## Layout
-livefolders.stet and its parts (questions, folders, image) are the interface. storage/ has the blocks, trees and tables, files/ has values, records and indexes, and queries/ has the parser, the planner and the notices. The longer lemmas are in the folders named proofs/.
+livefolders.stet and its parts (questions, ranked, folders, image) are the interface. storage/ has the blocks, trees and tables, files/ has values, records and indexes, and queries/ has the parser, the planner, orders and the notices. The longer lemmas are in the folders named proofs/.

@@ -8,8 +8,8 @@ pub fn parse(text: Str) -> Query fails ParseError { syntax.parse(text) }
 pub data Entry { id: Int, name: Text }
 
 // The files that match, in the query's order or else oldest first, and what it took to find them.
-// `indexes` are those that gave candidates, starting with the first to be read. It's empty after a
-// full scan.
+// `indexes` are those that gave candidates, starting with the first to be read. It's empty if
+// only a scan did.
 pub data Answer {
   files: List<Entry> = [],
   indexes: List<Text> = [],
