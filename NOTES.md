@@ -1,7 +1,7 @@
 # Notes
 
 ## Open questions
-None.
+- **What should removing an attribute do to a folder whose query names it?** The ticket doesn't say. For now the removal is refused until that folder is changed or removed. Going ahead would leave a folder that no scan can answer (rule 1), or move its files with no notices (rule 2). The other way is to remove such folders too, which would lose their queries and would have to give notices.
 
 ## Rules that must always hold
 1. A folder lists exactly the files that a full scan would find. One with a limit holds exactly the first files, up to that limit, of a full scan put in its order.
@@ -10,11 +10,15 @@ None.
 4. A selective query starts from its most selective index, and reads a small fraction of the volume.
 5. What I store is what I read back, even from a copy of the blocks alone.
 6. A call that's refused changes nothing.
+7. A removed attribute's values never come back, even if I declare its name again.
+8. Removing an attribute changes nothing else about any file.
 
 ## Other rules
 ### Files and attributes
 - There are no ordinary folders, so a volume has one flat set of file names. A name may hold slashes, and a query on its start does the job of a directory.
-- An attribute has to be declared before a file or a query uses it, and can't be removed or given another kind. Its name is a word of letters, digits and underscores that doesn't start with a digit, and isn't `and`, `or`, `not` or `has`. Any character outside ASCII counts as a letter, even a symbol or a space.
+- An attribute has to be declared before a file or a query uses it, and can only get another kind by being removed and declared again. Its name is a word of letters, digits and underscores that doesn't start with a digit, and isn't `and`, `or`, `not` or `has`. Any character outside ASCII counts as a letter, even a symbol or a space.
+- Removing an attribute takes it off every file, drops its index and gives no notices. The others keep their indexes and their order. It's then undeclared, in later images too, and declaring its name makes a new attribute, which comes last and has no index or values.
+- Removing `name`, `size` or an undeclared attribute is refused. So is removing one that a folder names in its condition or its order, even if the folder is empty. The refusal gives the first such folder by name.
 - Names of files and folders are any text that isn't empty. Texts are compared byte by byte, so case matters.
 - A rename onto a name that's taken is refused.
 - A whole number up to 2^53 is accepted for a real attribute. NaN is refused, and -0 is stored as 0.
@@ -33,10 +37,10 @@ None.
 - A notice has the name that the file had while it was in the folder. One edit's notices come in order of their folders' names, and within one folder, leaving comes before entering.
 
 ### Images
-- A folder keeps its order and limit in an image. Images from before there were orders and limits still mount.
+- A folder keeps its order and limit in an image. Images from before there were orders and limits, or before attributes could be removed, still mount, and their attributes can be removed.
 - Notices that haven't been taken aren't in an image, and mounting gives none. List a folder to learn where it starts.
 - A removed name or indexed value may linger in a tree's branches, and so in an image.
-- The blocks that are freed by removing or shrinking files, or by dropping indexes, are wiped and reused, but the volume never shrinks.
+- The blocks that are freed by removing or shrinking files, or by dropping indexes or removing attributes, are wiped and reused, but the volume never shrinks.
 
 ### Costs
 - "A small fraction" means that an indexed query that matches about one file in a thousand reads at most a tenth of the blocks that a full scan does. A scan reads no contents, so with files of 400 bytes that's also held to 2% of the whole volume.
@@ -46,3 +50,4 @@ None.
 - An index orders texts by their first eighth of a block, which is 512 bytes by default and 64 at the least. A `starts_with`, a range or an order that only differs after that tests all the files that share it. `=` is always cheap.
 - On 200,000 indexed files, the first ten by strength in either direction, or by newest year, cost at most a tenth of a scan, though half the files match and tens of thousands tie. So do the ten strongest of a selective condition.
 - On that volume, with a top ten for each of 200 motions, random edits to strength take at most ten times as long as with those folders unranked.
+- Removing an attribute may go through every file once. On 200,000 files it takes seconds at most.
