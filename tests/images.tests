@@ -34,6 +34,17 @@ test "an image from before ranked folders still mounts, and gives notices" {
   expect volume.list("recent").files.map(entry => entry.name) == ["b", "c"]
 }
 
+// It was written before an attribute could be removed, so it mustn't be made again.
+const ranked_image: [u8] = embed "ranked.image"
+
+test "an image from before attributes could be removed still mounts" {
+  volume = Volume.mount(ranked_image)
+  indexed = volume.attributes().filter(attribute => attribute.is_indexed)
+  expect indexed.map(attribute => attribute.name) == ["name", "year", "strength"]
+  expect (try volume.file("b")).attributes["year"] == :text("2025")
+  expect volume.list("best").files.map(entry => entry.name) == ["a"]
+}
+
 test "any size of block works" {
   var volume = Volume(each(512, 1000, 32_768))
   for n in 0..40 { volume.create("{n}", List.filled(n * 500, u8(n))) }
