@@ -104,6 +104,37 @@ pub fn Volume.declare(edit self, attribute: Str, kind: Kind) fails Problem {
   @store_attribute(@schema.declare(attribute, kind))
 }
 
+// Takes an attribute off every file, drops any index of it, and leaves it undeclared. This gives no
+// notices, so it's refused while a folder's query mentions the attribute.
+pub fn Volume.remove_attribute(edit self, attribute: Str) fails Problem {
+  removed = @schema.id_of(attribute)
+  if removed <= record.size_id { fail Problem.built_in(attribute) }
+  if @folders.first_using(attribute) is some(folder) {
+    fail Problem.used_by_folder(attribute, folder)
+  }
+
+  for file in @records_without(removed) { records.put(edit @store, file.id, file.bytes) }
+  if @schema.at(removed).index is some(dropped) { dropped.tree.destroy(edit @store) }
+
+  // The later attributes move down, on the disk as in memory. An index doesn't hold its
+  // attribute's id, so theirs stay as they are.
+  @schema.remove(attribute)
+  attribute_rows.remove(edit @store, @schema.size())
+  for id in removed..@schema.size() { @store_attribute(id) }
+  @folders.renumber(removed, @schema)
+}
+
+// Returns the new form of each record that the attribute's removal changes.
+fn Volume.records_without(self, removed: AttributeId) -> List<Stored> {
+  var reader = @store.reader(), changed = List<Stored>()
+  records.each(edit reader, (id, before) => {
+    bytes = Record { bytes: before }.without(removed)
+    if bytes != before { changed.push(Stored { id, bytes }) }
+  })
+
+  changed
+}
+
 // Makes a file, and returns its id. If an attribute is listed twice, its last value counts.
 pub fn Volume.create(
   edit self,
@@ -217,7 +248,7 @@ fn Volume.change(edit self, file: Stored, changes: [Change]) {
   if bytes != file.bytes { @commit(file.id, file.record(), Record { bytes }) }
 }
 
-// Every change to a record comes through here. A file that doesn't exist has none.
+// Every edit of one file's record comes through here. A file that doesn't exist has none.
 fn Volume.commit(edit self, id: Int, before: Record?, after: Record?) {
   claim @notices == old @notices + (old @folders).effects(id, before, after).notices
   claim @folders.asks_as(old @folders)

@@ -75,5 +75,6 @@ test "an edit that's refused says why, and changes nothing" {
 
 test "a refusal can be shown to a person" {
   expect "{Problem.wrong_kind("year", :int)}" == "the attribute year takes int values"
+  expect "{Problem.used_by_folder("year", "new")}" == "the attribute year is used by the folder new"
   expect "{Damaged { what: "block 7" }}" == "the image is damaged: block 7 isn't as it should be"
 }

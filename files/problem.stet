@@ -17,6 +17,7 @@ pub type Problem =
   | ordered_twice(Text)
   | bad_limit(Int)
   | nested_ranking
+  | used_by_folder(Text, Text)
 
 Problem is Shown {
   fn text(self) -> Text {
@@ -33,6 +34,7 @@ Problem is Shown {
       :ordered_twice(name) => "an order can't name the attribute {name} twice"
       :bad_limit(given) => "a limit has to be 1 or more, and not {given}"
       :nested_ranking => "an order or a limit has to follow the whole condition"
+      :used_by_folder(name, folder) => "the attribute {name} is used by the folder {folder}"
     }
   }
 }

@@ -156,6 +156,16 @@ pub fn Record.changed(self, changes: [Change]) -> List<u8> {
   write_fields(fields)
 }
 
+// Returns the bytes of a new record, for a volume that no longer has the attribute. Each later
+// attribute moves down by one, as it does among those that are declared.
+pub fn Record.without(self, removed: AttributeId) -> List<u8> {
+  kept = @fields().filter(field => field.attribute != removed)
+  write_fields(kept.map(field => Field {
+    attribute: if field.attribute > removed { field.attribute - 1 } else { field.attribute },
+    value: field.value,
+  }))
+}
+
 fn write_fields(fields: [Field]) -> List<u8> {
   claim fields_in(result) == fields
 

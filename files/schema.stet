@@ -7,7 +7,7 @@ import ./values { Kind, Value }
 
 pub data Attribute { name: Text, kind: Kind, index: Index? = none }
 
-// An attribute's id is its position in the map, from which nothing is ever removed.
+// An attribute's id is its position in the map, so removing one changes the ids of those after it.
 pub type Schema { attributes: Map<Text, Attribute> }
 
 // Whether the record is the stored form of these values, for each attribute that's declared.
@@ -81,6 +81,9 @@ pub fn Schema.declare(edit self, name: Str, kind: Kind) -> AttributeId {
   if @at(id).kind != kind { fail Problem.wrong_kind(name, @at(id).kind) }
   id
 }
+
+// The others keep their order.
+pub fn Schema.remove(edit self, name: Str) { @attributes.retain((other, _) => other != name) }
 
 pub fn Attribute.encode(self, value: Value) -> List<u8> {
   value.encode(@kind) else fail Problem.wrong_kind(@name, @kind)

@@ -19,6 +19,17 @@ pub type Query =
   | none_of(List<Query>)
   | ranked(Query, List<(Text, Direction)>, Int?)
 
+// Whether the attribute is anywhere in its condition or its order.
+pub fn Query.mentions(self, attribute: Str) -> Bool {
+  match self {
+    :compare(name, _, _) | :starts_with(name, _) | :contains(name, _) | :has(name) =>
+      name == attribute
+    :all_of(parts) | :any_of(parts) | :none_of(parts) => parts.any(part => part.mentions(attribute))
+    :ranked(condition, order, _) =>
+      condition.mentions(attribute) or order.any(((name, _)) => name == attribute)
+  }
+}
+
 pub spec fn Comparison.holds(self, value: Value, bound: Value) -> Bool {
   match self {
     :equal => value == bound

@@ -7,6 +7,7 @@
 // and is only tested for a file that had it or has it.
 import xxh
 import ../files/record { AttributeId, Record, Stored }
+import ../files/schema { Schema }
 import ./filter { Filter }
 import ./query { Query }
 import ./ranking { Limit, Selection }
@@ -118,6 +119,27 @@ pub fn Folders.follow(edit self, position: Int, id: Int, before: Record?, after:
   limit = folder.selection.limit else panic("only a folder with a limit has leaders")
   (was, now) = (folder.entrant(id, before), folder.entrant(id, after))
   folder.leaders.follow(folder.selection.order, limit, was, now)
+}
+
+// Returns the first by name of the folders whose queries mention the attribute.
+pub fn Folders.first_using(self, attribute: Str) -> Text? {
+  users = @by_name.filter_map((name, folder) => {
+    if folder.question.mentions(attribute) { name } else { none }
+  })
+
+  users.min()
+}
+
+// Follows the removal of an attribute that no folder uses, which renumbers the `remaining` ones.
+// Each folder has the same files as before, so no query has to be run.
+pub fn Folders.renumber(edit self, removed: AttributeId, remaining: Schema) {
+  for position in 0..@by_name.size {
+    name = copy @by_name.key_at(position)
+    var Folder { question, leaders, .. } = copy @by_name.value_at(position)
+    selection = Selection(question, remaining) catch _ { panic("no folder uses the attribute") }
+    for edit file in leaders.files { file.bytes = file.record().without(removed) }
+    @set_leaders(@put(name, question, selection), leaders)
+  }
 }
 
 fn hold(edit by_anchor: NamesByAnchor, name: Str, anchors: [Anchor]) {

@@ -37,11 +37,18 @@ test "an image from before ranked folders still mounts, and gives notices" {
 // It was written before an attribute could be removed, so it mustn't be made again.
 const ranked_image: [u8] = embed "ranked.image"
 
-test "an image from before attributes could be removed still mounts" {
-  volume = Volume.mount(ranked_image)
+test "an image from before attributes could be removed still mounts, and can lose one" {
+  var volume = Volume.mount(ranked_image)
   indexed = volume.attributes().filter(attribute => attribute.is_indexed)
   expect indexed.map(attribute => attribute.name) == ["name", "year", "strength"]
   expect (try volume.file("b")).attributes["year"] == :text("2025")
+  expect volume.list("best").files.map(entry => entry.name) == ["a"]
+
+  volume.remove_attribute("year")
+  volume = Volume.mount(volume.image())
+  expect volume.attributes().map(attribute => attribute.name)
+    == ["name", "size", "side", "strength"]
+  expect (try volume.file("b")).attributes.keys() == ["side", "strength"]
   expect volume.list("best").files.map(entry => entry.name) == ["a"]
 }
 
