@@ -1,5 +1,7 @@
 // Removing an attribute.
 import livefolders { Attribute, File, Value, Volume }
+import random
+import ./model { Model }
 
 fn cards() -> Volume {
   var volume = Volume()
@@ -142,4 +144,40 @@ test "folders on later attributes keep their files, and go on giving notices" {
   volume.set("c", "strength", :real(0.5))
   expect told(edit volume) == "c left, a entered, c entered"
   expect volume.list("best").files.map(entry => entry.name) == ["a"]
+}
+
+// An id of 128 or more takes two bytes in a record.
+test "an attribute can be removed from anywhere in a long list" {
+  var volume = Volume(512), kept = Map<Text, Value>()
+  for id in 2..132 { kept["a{id}"] = :int(id) }
+  for name, _ in kept { volume.declare(name, :int) }
+  volume.add_index("a128")
+  volume.create("card", "", kept.map((name, value) => (name[..], value)))
+
+  removed = "a{each(2, 127, 128, 131)}"
+  volume.remove_attribute(removed)
+  kept.swap_remove(removed)
+  volume.declare(removed, :int)
+  expect (try Volume.mount(volume.image()).file("card")).attributes == kept
+}
+
+test "attributes come and go, and files, folders and notices are the plain version's" (seed: u32) {
+  set_time_limit(120s)
+  var rng = random.new(seed), volume = model.empty_volume(), plain = Model {}
+  for _ in 0..20 { model.edit_at_random(edit volume, edit plain, edit rng) }
+  var members = plain.members()
+  for _ in 0..80 {
+    match rng.below(10) {
+      0 => model.toggle_an_index(edit volume, edit rng)
+      1 => model.change_a_folder(edit volume, edit plain, edit rng)
+      2 | 3 => model.renew_an_attribute(edit volume, edit plain, edit rng)
+      else => model.edit_at_random(edit volume, edit plain, edit rng)
+    }
+
+    before = replace(edit members, plain.members())
+    model.expect_notices(volume.take_notices(), before, members)
+    model.expect_same_folders(volume, plain)
+  }
+
+  model.expect_same_folders(Volume.mount(volume.image()), plain)
 }

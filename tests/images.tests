@@ -77,6 +77,22 @@ test "nothing of a removed file's contents stays on the disk" {
   expect volume.image().contains("a secret") and not volume.image().contains("b secret")
 }
 
+test "nothing of a removed attribute's name or values stays on the disk" {
+  var volume = Volume(512)
+  for attribute in ["judge", "topic"] { volume.declare(attribute, :text) }
+  volume.add_index("judge")
+  for n in 0..300 {
+    volume.create("{n}", "", [
+      ("judge", :text("secret {n}".repeat(n % 40))),
+      ("topic", :text("kept")),
+    ])
+  }
+
+  volume.remove_attribute("judge")
+  image = volume.image()
+  expect image.contains("kept") and not image.contains("secret") and not image.contains("judge")
+}
+
 fn busy_image() -> List<u8> {
   var rng = random.new(5), volume = model.empty_volume(), plain = Model {}
   for attribute in ["topic", "year", "cited"] { volume.add_index(attribute) }
@@ -107,6 +123,11 @@ test "a forged image is refused, or else it works like any other" (seed: u32) {
       volume.save_folder("all", :has(attribute.name))
       expect volume.list("all").files == volume.scan(:has(attribute.name)).files
     }
+
+    var bare = copy volume
+    for (folder, _) in volume.folders() { bare.remove_folder(folder) }
+    for attribute in volume.attributes()[2..] { bare.remove_attribute(attribute.name) }
+    expect Volume.mount(bare.image()).attributes().size == 2
 
     volume.create("new", List.filled(2000, u8(1)))
     for entry in volume.scan(:all_of([])).files {

@@ -226,6 +226,35 @@ pub fn toggle_an_index(edit volume: Volume, edit rng: Rng) {
   }
 }
 
+fn attributes_in(query: Query) -> List<Text> {
+  match query {
+    :compare(name, _, _) | :starts_with(name, _) | :contains(name, _) | :has(name) => [name]
+    :all_of(parts) | :any_of(parts) | :none_of(parts) => parts.flat_map(part => attributes_in(part))
+    :ranked(condition, order, _) => attributes_in(condition) + order.map(key => key.0)
+  }
+}
+
+// Removes an attribute from both, unless a folder uses it. It's then declared again, so that later
+// edits and queries can use the name.
+pub fn renew_an_attribute(edit volume: Volume, edit model: Model, edit rng: Rng) {
+  (name, kind) = pick(edit rng, declared)
+  users = model.folders.keys().filter(folder => attributes_in(model.folders[folder]).has(name))
+  if users.min() is some(first) {
+    expect volume.remove_attribute(name) fails :used_by_folder(name, first)
+    return
+  }
+
+  others = volume.attributes().filter(attribute => attribute.name != name)
+  volume.remove_attribute(name)
+  for edit file in model.files { file.attributes.swap_remove(name) }
+  expect volume.attributes() == others
+  expect_same_files(Volume.mount(volume.image()), model)
+
+  volume.declare(name, kind)
+  expect volume.attributes() == others + [livefolders.Attribute { name, kind, is_indexed: false }]
+  expect_same_files(volume, model)
+}
+
 // Their order by bytes isn't their order by length, or by letters alone.
 pub const folder_names: List<Text> = ["10", "9", "B", "a", "a b", "aa", "b", "é"]
 

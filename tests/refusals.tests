@@ -120,11 +120,14 @@ fn refuse_an_attribute(edit volume: Volume, edit rng: Rng) {
   declared = model.pick(edit rng, volume.attributes())
   kind = model.pick(edit rng, Kind.all.filter(other => other != declared.kind))
   word: Text = model.pick(edit rng, ["", "two words", "2nd", "a-b", "and", "or", "not", "has"])
-  match rng.below(5) {
+  built_in: Text = model.pick(edit rng, ["name", "size"])
+  match rng.below(7) {
     0 => expect volume.declare(declared.name, kind) fails :wrong_kind(declared.name, declared.kind)
     1 => expect volume.declare(word, kind) fails :bad_attribute_name(word)
     2 => expect volume.add_index(unused) fails :no_such_attribute(unused)
     3 => expect volume.drop_index(unused) fails :no_such_attribute(unused)
+    4 => expect volume.remove_attribute(unused) fails :no_such_attribute(unused)
+    5 => expect volume.remove_attribute(built_in) fails :built_in(built_in)
     else => expect volume.drop_index("name") fails :built_in("name")
   }
 }
