@@ -54,13 +54,16 @@ pub type Volume {
     if fails { identical(self, old self) }
   }
   // Only saving or removing a folder changes which there are, or what they ask for.
-  claim every pub method except [save_folder, remove_folder] { @folders.asks_as(old @folders) }
+  // Removing an attribute renumbers what they test, and has its own claim about that.
+  claim every pub method except [save_folder, remove_folder, remove_attribute] {
+    @folders.asks_as(old @folders)
+  }
   // Any other call makes at most one change to a file's record, and gives no notices without one.
   claim every pub method except [save_folder, remove_folder, take_notices] {
     Volume.commit.calls.size <= 1 and (Volume.commit called or @notices == old @notices)
   }
-  // No record is written or removed but by that change.
-  claim every pub method {
+  // No record is written or removed but by that change, or by removing an attribute.
+  claim every pub method except [remove_attribute] {
     Table.put(records).calls.size + Table.remove(records).calls.size <= 1
       and (Volume.commit called
         or (Table.put(records) never called and Table.remove(records) never called))
@@ -107,13 +110,48 @@ pub fn Volume.declare(edit self, attribute: Str, kind: Kind) fails Problem {
 // Takes an attribute off every file, drops any index of it, and leaves it undeclared. This gives no
 // notices, so it's refused while a folder's query mentions the attribute.
 pub fn Volume.remove_attribute(edit self, attribute: Str) fails Problem {
+  claim fails
+    == (not ((old @schema).id_of(attribute) returns id and id > record.size_id)
+      or any _, folder in (old @folders).by_name { folder.question.mentions(attribute) })
+  claim if succeeds {
+    not @schema.has(attribute)
+      and @schema.is_without((old @schema).id_of(attribute), old @schema)
+      and @folders.mean_their_questions(@schema)
+  }
+
+  claim @notices == old @notices and @folders.has_questions_of(old @folders)
+
+  // No file is removed, and none has its contents written.
+  claim Table.remove(records) never called and Table.remove(file_contents) never called
+  claim Table.put(file_contents) never called
+
+  // Each record that's written is a file's own, less the attribute, and none is left out.
+  claim every Table.put(table, _, id, row) returned _ {
+    if table == records and records.is_sound(old @store) {
+      (old self).is_stripped(Stored { id, bytes: row }, (old @schema).id_of(attribute))
+    }
+  }
+
+  claim if succeeds and records.is_sound(old @store) {
+    every id in records.ids(old @store) {
+      (old self).keeps_record(id, (old @schema).id_of(attribute))
+        or Table.put(records, _, id) called
+    }
+  }
+
   removed = @schema.id_of(attribute)
   if removed <= record.size_id { fail Problem.built_in(attribute) }
   if @folders.first_using(attribute) is some(folder) {
     fail Problem.used_by_folder(attribute, folder)
   }
 
-  for file in @records_without(removed) { records.put(edit @store, file.id, file.bytes) }
+  changed = @records_without(removed)
+  for done, file in changed {
+    invariant every each in changed[..done] { Table.put(records, _, each.id) called }
+
+    records.put(edit @store, file.id, file.bytes)
+  }
+
   if @schema.at(removed).index is some(dropped) { dropped.tree.destroy(edit @store) }
 
   // The later attributes move down, on the disk as in memory. An index doesn't hold its
@@ -126,13 +164,42 @@ pub fn Volume.remove_attribute(edit self, attribute: Str) fails Problem {
 
 // Returns the new form of each record that the attribute's removal changes.
 fn Volume.records_without(self, removed: AttributeId) -> List<Stored> {
+  claim if records.is_sound(@store) {
+    changed = result
+    changed.all(file => @is_stripped(file, removed)) and every id in records.ids(@store) {
+      @keeps_record(id, removed) or changed.any(file => file.id == id)
+    }
+  }
+
   var reader = @store.reader(), changed = List<Stored>()
-  records.each(edit reader, (id, before) => {
-    bytes = Record { bytes: before }.without(removed)
-    if bytes != before { changed.push(Stored { id, bytes }) }
-  })
+  var rows = records.rows(edit reader)
+  rows.rewind(edit reader)
+  while rows.next(edit reader) is some(id) {
+    invariant if records.is_sound(@store) {
+      rows.table == records
+        and rows.ahead(@store) is some(rest)
+        and changed.all(file => @is_stripped(file, removed))
+        and every each in records.ids(@store) {
+          rest.has(each) or @keeps_record(each, removed) or changed.any(file => file.id == each)
+        }
+    }
+
+    bytes = Record { bytes: rows.row() }.without(removed)
+    if bytes != rows.row() { changed.push(Stored { id, bytes }) }
+  }
 
   changed
+}
+
+// Whether it's what a stored file's record should become when the attribute is removed.
+spec fn Volume.is_stripped(self, file: Stored, removed: AttributeId) -> Bool {
+  @record_of(file.id) is some(before)
+    and (not before.is_in_order() or file.record().is_without(removed, before))
+}
+
+// Whether a file's record is already that.
+spec fn Volume.keeps_record(self, id: Int, removed: AttributeId) -> Bool {
+  not (@record_of(id) is some(file) and file.is_in_order() and not file.is_without(removed, file))
 }
 
 // Makes a file, and returns its id. If an attribute is listed twice, its last value counts.

@@ -32,6 +32,14 @@ pub spec fn Record.value(self, attribute: AttributeId) -> [u8]? { value_in(@spel
 // Whether its fields are in order of attribute, with none repeated.
 pub spec fn Record.is_in_order(self) -> Bool { are_in_order(@spelled()) }
 
+// Whether it has the other record's values but one, with each later attribute moved down by one.
+pub spec fn Record.is_without(self, removed: AttributeId, before: Record) -> Bool {
+  every attribute: AttributeId {
+    (attribute >= removed or @value(attribute) == before.value(attribute))
+      and (attribute <= removed or @value(attribute - 1) == before.value(attribute))
+  }
+}
+
 // What an attribute's value becomes. The last change to it wins.
 pub spec fn value_after(changes: [Change], attribute: AttributeId, before: [u8]?) -> [u8]? {
   last = changes.last() else return before
@@ -159,11 +167,18 @@ pub fn Record.changed(self, changes: [Change]) -> List<u8> {
 // Returns the bytes of a new record, for a volume that no longer has the attribute. Each later
 // attribute moves down by one, as it does among those that are declared.
 pub fn Record.without(self, removed: AttributeId) -> List<u8> {
+  claim if @is_in_order() {
+    Record { bytes: result }.is_in_order() and Record { bytes: result }.is_without(removed, self)
+  }
+
   kept = @fields().filter(field => field.attribute != removed)
-  write_fields(kept.map(field => Field {
-    attribute: if field.attribute > removed { field.attribute - 1 } else { field.attribute },
-    value: field.value,
-  }))
+  moved = kept.map(field => field.renumbered(removed))
+  proof if @is_in_order() { values_move_with_their_fields(@spelled(), moved, removed) }
+  write_fields(moved)
+}
+
+fn Field.renumbered(self, removed: AttributeId) -> Field {
+  Field { ..self, attribute: if @attribute > removed { @attribute - 1 } else { @attribute } }
 }
 
 fn write_fields(fields: [Field]) -> List<u8> {

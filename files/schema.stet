@@ -36,6 +36,17 @@ pub spec fn Schema.indexes(self, store: Disk, id: Int, file: Record) -> Bool {
   }
 }
 
+pub spec fn Schema.has(self, name: Str) -> Bool { @attributes.has(name) }
+
+// Whether it has the other schema's attributes but one, in order and with their kinds and indexes.
+pub spec fn Schema.is_without(self, removed: AttributeId, before: Schema) -> Bool {
+  @attributes.size == before.attributes.size - 1 and every id in 0..@attributes.size {
+    was = if id < removed { id } else { id + 1 }
+    @attributes.key_at(id) == before.attributes.key_at(was)
+      and @attributes.value_at(id) == before.attributes.value_at(was)
+  }
+}
+
 // An attribute's name has to be a word of these that isn't a keyword, so that a query can spell it.
 pub fn is_word_char(c: Char) -> Bool {
   c is 'a'..='z' | 'A'..='Z' | '0'..='9' | '_' or Int(c) > 127
@@ -83,7 +94,32 @@ pub fn Schema.declare(edit self, name: Str, kind: Kind) -> AttributeId {
 }
 
 // The others keep their order.
-pub fn Schema.remove(edit self, name: Str) { @attributes.retain((other, _) => other != name) }
+pub fn Schema.remove(edit self, name: Str) {
+  claim not @has(name)
+  claim if (old self).id_of(name) returns removed { @is_without(removed, old self) }
+
+  @attributes.retain((other, _) => other != name)
+}
+
+// Once an attribute is removed, a file has just the values of the others that it had before. If the
+// name is declared again, as any kind, the file has no value for it.
+pub fn values_never_come_back(
+  take attributes: Schema,
+  name: Str,
+  kind: Kind,
+  file: Record,
+  named: Map<Text, Value>,
+) -> ProofOnly<Bool> {
+  claim if succeeds { result }
+
+  spec was_sound =
+    file.is_in_order() and file.value(attributes.size()) is none and attributes.stores(file, named)
+  after = Record { bytes: file.without(attributes.id_of(name)) }
+  attributes.remove(name)
+  spec keeps_others = attributes.stores(after, named)
+  renewed = attributes.declare(name, kind)
+  proof_only(not was_sound or (keeps_others and after.value(renewed) is none))
+}
 
 pub fn Attribute.encode(self, value: Value) -> List<u8> {
   value.encode(@kind) else fail Problem.wrong_kind(@name, @kind)

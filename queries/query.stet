@@ -21,6 +21,19 @@ pub type Query =
 
 // Whether the attribute is anywhere in its condition or its order.
 pub fn Query.mentions(self, attribute: Str) -> Bool {
+  // If it isn't, taking the attribute off a file can't change whether the file matches.
+  claim every file: Map<Text, Value> {
+    every stripped: Map<Text, Value> {
+      if not result and every name: Text {
+        name == attribute or identical(stripped.get(name), file.get(name))
+      } {
+        @is_true_of(stripped) == @is_true_of(file)
+      }
+    }
+  }
+
+  claim terminates
+
   match self {
     :compare(name, _, _) | :starts_with(name, _) | :contains(name, _) | :has(name) =>
       name == attribute

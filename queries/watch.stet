@@ -79,6 +79,19 @@ pub spec fn Folders.asks_as(self, before: Folders) -> Bool {
   }
 }
 
+// Whether it has the same folders, with their queries as they were written.
+pub spec fn Folders.has_questions_of(self, before: Folders) -> Bool {
+  @by_name.size == before.by_name.size and every at in 0..@by_name.size {
+    @by_name.key_at(at) == before.by_name.key_at(at)
+      and identical(@by_name.value_at(at).question, before.by_name.value_at(at).question)
+  }
+}
+
+// Whether each folder selects what its query means, in a volume with these attributes.
+pub spec fn Folders.mean_their_questions(self, attributes: Schema) -> Bool {
+  every _, folder in @by_name { folder.selection.means(folder.question, attributes) }
+}
+
 pub fn Folders.new() -> Folders { Folders {} }
 
 // Adds a folder at the end, or replaces one where it is, and returns its position. If it has a
@@ -133,7 +146,14 @@ pub fn Folders.first_using(self, attribute: Str) -> Text? {
 // Follows the removal of an attribute that no folder uses, which renumbers the `remaining` ones.
 // Each folder has the same files as before, so no query has to be run.
 pub fn Folders.renumber(edit self, removed: AttributeId, remaining: Schema) {
+  claim @has_questions_of(old self) and @mean_their_questions(remaining)
+
   for position in 0..@by_name.size {
+    invariant @has_questions_of(old self)
+    invariant every at in 0..position {
+      @by_name.value_at(at).selection.means(@by_name.value_at(at).question, remaining)
+    }
+
     name = copy @by_name.key_at(position)
     var Folder { question, leaders, .. } = copy @by_name.value_at(position)
     selection = Selection(question, remaining) catch _ { panic("no folder uses the attribute") }

@@ -56,3 +56,34 @@ proof fn fields_read_back(fields: [Field], bytes: [u8]) {
     fields_read_back(fields[1..], bytes[end..])
   }
 }
+
+proof fn values_move_with_their_fields(fields: [Field], moved: [Field], removed: AttributeId) {
+  require are_in_order(fields), are_in_order(moved)
+  require every field in fields {
+    field.attribute == removed or moved.has(field.renumbered(removed))
+  }
+
+  require every each in moved {
+    any field in fields {
+      field.attribute != removed and each == field.renumbered(removed)
+    }
+  }
+
+  claim every attribute: AttributeId {
+    if attribute < removed { value_in(moved, attribute) == value_in(fields, attribute) }
+  } by {
+    finds_every_field(fields, attribute)
+    finds_every_field(moved, attribute)
+  }
+
+  claim every attribute: AttributeId {
+    if attribute > removed {
+      value_in(moved, attribute - 1) == value_in(fields, attribute)
+    }
+  } by {
+    if attribute > removed {
+      finds_every_field(fields, attribute)
+      finds_every_field(moved, attribute - 1)
+    }
+  }
+}
