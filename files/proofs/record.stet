@@ -72,7 +72,6 @@ proof fn values_move_with_their_fields(fields: [Field], moved: [Field], removed:
   claim every attribute: AttributeId {
     if attribute < removed { value_in(moved, attribute) == value_in(fields, attribute) }
   } by {
-    finds_every_field(fields, attribute)
     finds_every_field(moved, attribute)
   }
 
