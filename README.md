@@ -30,6 +30,7 @@ demo/main.stet is a longer example. Build and run it with `stet build demo/main.
 |-|-|
 | `Volume(block_size = 4096)` | Makes an empty volume, which grows as needed. A block is 512 to 32,768 bytes. |
 | `declare(attribute, kind)`, `attributes()` | Declares an attribute as `:text`, `:int`, `:real` or `:flag`, and lists them. Every file also has `name` and `size`. |
+| `remove_attribute(attribute)` | Takes an attribute off every file, drops its index and leaves it undeclared, with no notices. Declaring the name again makes a new attribute, of any kind, that no file has. It's refused for `name` and `size`, and with `:used_by_folder(attribute, folder)` while a folder's condition or order names it, so change or remove that folder first. |
 | `create(name, contents, attributes)`, `rename(name, new_name)`, `remove(name)` | Makes, renames and removes a file. |
 | `write(name, contents)`, `append(name, more)`, `read(name, start = 0, limit = none)` | Changes and reads its contents. |
 | `set(name, attribute, value)`, `unset(name, attribute)`, `update(name, attributes)` | Changes its attributes. `update` changes several as one edit. |
@@ -99,12 +100,14 @@ Measured on one core with a million files of 400 bytes and five indexes, by `ste
 | Set an attribute, with 1,000 folders | | | 20 µs |
 | Save and mount the volume, which checks all of it | | | 6 s |
 
+Removing an attribute reads every file's attributes once, and holds the records that change in memory until it has written them. On 200,000 files with about 600 bytes of attributes each and 200 top tens, it takes about 0.5 s, and on a million about 2 s (test/removal.stet).
+
 An edit skips the folders that ask for an exact value that the file doesn't have. A folder with no such value, such as `year >= 2024`, is tested on every edit.
 
 ## What's proved, and what's tested
 In short, reading a volume is proved, and most of writing to its trees is only tested. The proofs are about calls that return: they don't rule out a panic, and indexing and arithmetic are checked at run time.
 
-Call a volume *consistent* if the trees of its records and indexes are in order and rightly counted, and each index lists every file that has its attribute. A volume that `mount` accepts is proved to be consistent. **That a new volume is, and that edits keep it so, is only tested,** by mounting its image after every random edit.
+Call a volume *consistent* if the trees of its records and indexes are in order and rightly counted, and each index lists every file that has its attribute. A volume that `mount` accepts is proved to be consistent. **That a new volume is, and that edits and removing an attribute keep it so, is only tested,** by mounting its image after every random edit.
 
 Proved of a consistent volume:
 - `find`, `scan` and `list` give exactly the stored files that pass the query's filter, in order of id and under their own names. With an order or a limit, they give exactly the first of those files, up to the limit, once they're put in that order (which also rests on a check at run time that an index gives one value's ids in order). So `find` agrees with `scan`, whichever indexes there are. That ids rise with each new file, and that adding or dropping an index leaves the files alone, are only tested.
@@ -112,8 +115,10 @@ Proved of a consistent volume:
 
 Proved of any volume:
 - A query's filter passes just the records whose values the query is true of, as `Query.is_true_of` in queries/query.stet defines it. That covers the order of texts, whole numbers, real numbers and flags. Its order compares records as `puts_first` there defines it. Reading a query from text, which queries are refused, and rebuilding folders on `mount` are only tested.
-- A change to a file's record gives one notice for each folder without a limit that it enters or leaves, in order of the folders' names, and no others. That includes the folders that an edit skips. No call makes two such changes or stores a record without one, and only the calls on folders give any other notice. That each edit starts from the file's old record, and builds the new one that was asked for, is only tested.
+- A change to a file's record gives one notice for each folder without a limit that it enters or leaves, in order of the folders' names, and no others. That includes the folders that an edit skips. No call makes two such changes, none but `remove_attribute` stores a record without one, and only the calls on folders give any other notice. That each edit starts from the file's old record, and builds the new one that was asked for, is only tested.
 - In a folder with a limit, a change gives one notice for each file that leaves its first files and then for each that joins them, and no others, provided that the folder's shortlist in memory is right and has a spare file or every match. Following an edit keeps a right shortlist right, and refilling one from a consistent volume makes it so. **That each edit, save and `mount` does this for every folder that needs it is only tested.** `list` doesn't use the shortlist.
+- Removing an attribute gives no notices and removes no file. The other attributes keep their order, kinds and which index they have, and the folders keep their names and queries, with filters and orders that still mean those queries. It's refused just for `name`, `size`, an undeclared attribute or one that `Query.mentions` finds in a folder, and a condition in which that finds nothing doesn't depend on the attribute. That it looks in orders too, and finds nothing that isn't there, is only tested.
+- If the table of records is sound, a removal writes every record that has to change. If a record was well formed, the new one has the same name, size and other values, and none for the attribute, even once its name is declared again. That those writes and the shorter list of attributes reach the blocks and later images, that contents and other indexes stay as they were, and that the shortlists are still right, is only tested.
 - A call that's refused changes nothing. Which calls are refused, and why, is mostly only tested.
 - The plan for an `and` starts from a part with no more files than any of its conditions on one attribute has in that attribute's index, if that index is sound. That a query follows its plan and doesn't scan, that its conditions on one attribute are joined, the counts for an `or` of several attributes, and how many blocks it reads, are only tested.
 - Choosing a plan and gathering its candidates always ends. That rests on a check at run time, which panics if a step down a tree doesn't reach the next level. That a search with a limit ends, and what it costs, are only tested.
@@ -126,7 +131,7 @@ Proved of the storage, a layer at a time:
 
 Only tested: putting into and removing from trees, tables and indexes, with their splits and merges; that no block in use is handed out again; reading and writing files' contents; saving the attributes and folders; and that `mount` accepts every real image. So no proof goes all the way from a write to the next read.
 
-The tests make random edits to a volume and to a plain list of files (tests/model.tests), and compare their files, answers and notices as indexes come and go and images are mounted. Others cover plans that read several indexes, every kind of refused call, deep B+ trees against a map, the query syntax and forged images. The block counts of selective queries are checked on new volumes, with long lists of values, and after heavy editing, shrinking and removal (tests/selective.tests and test/scale.stet). Ranked queries and folders are in the random tests too, with their own cases in tests/ranked.tests and their costs in test/ranked.stet, and an image from before them is kept and mounted.
+The tests make random edits to a volume and to a plain list of files (tests/model.tests), and compare their files, answers and notices as indexes come and go and images are mounted. Others cover plans that read several indexes, every kind of refused call, deep B+ trees against a map, the query syntax and forged images. The block counts of selective queries are checked on new volumes, with long lists of values, and after heavy editing, shrinking and removal (tests/selective.tests and test/scale.stet). Ranked queries and folders are in the random tests too, with their own cases in tests/ranked.tests and their costs in test/ranked.stet, and an image from before them is kept and mounted. The same goes for removing attributes, in tests/attributes.tests and test/removal.stet.
 
 ## Layout
 livefolders.stet and its parts (questions, ranked, folders, image) are the interface. storage/ has the blocks, trees and tables, files/ has values, records and indexes, and queries/ has the parser, the planner, orders and the notices. The longer lemmas are in the folders named proofs/.
