@@ -118,7 +118,7 @@ Proved of any volume:
 - A change to a file's record gives one notice for each folder without a limit that it enters or leaves, in order of the folders' names, and no others. That includes the folders that an edit skips. No call makes two such changes, none but `remove_attribute` stores a record without one, and only the calls on folders give any other notice. That each edit starts from the file's old record, and builds the new one that was asked for, is only tested.
 - In a folder with a limit, a change gives one notice for each file that leaves its first files and then for each that joins them, and no others, provided that the folder's shortlist in memory is right and has a spare file or every match. Following an edit keeps a right shortlist right, and refilling one from a consistent volume makes it so. **That each edit, save and `mount` does this for every folder that needs it is only tested.** `list` doesn't use the shortlist.
 - Removing an attribute gives no notices and removes no file. The other attributes keep their order, kinds and which index they have, and the folders keep their names and queries, with filters and orders that still mean those queries. It's refused just for `name`, `size`, an undeclared attribute or one that `Query.mentions` finds in a folder, and a condition in which that finds nothing doesn't depend on the attribute. That it looks in orders too, and finds nothing that isn't there, is only tested.
-- If the table of records is sound, a removal writes every record that has to change. If a record was well formed, the new one has the same name, size and other values, and none for the attribute, even once its name is declared again. That those writes and the shorter list of attributes reach the blocks and later images, that contents and other indexes stay as they were, and that the shortlists are still right, is only tested.
+- If the table of records is sound, a removal writes every record that has to change. If a record was well formed and had only declared attributes, the new one has the same name, size and other values, and none for the attribute, even once its name is declared again. That those writes and the shorter list of attributes reach the blocks and later images, that contents and other indexes stay as they were, and that the shortlists are still right, is only tested.
 - A call that's refused changes nothing. Which calls are refused, and why, is mostly only tested.
 - The plan for an `and` starts from a part with no more files than any of its conditions on one attribute has in that attribute's index, if that index is sound. That a query follows its plan and doesn't scan, that its conditions on one attribute are joined, the counts for an `or` of several attributes, and how many blocks it reads, are only tested.
 - Choosing a plan and gathering its candidates always ends. That rests on a check at run time, which panics if a step down a tree doesn't reach the next level. That a search with a limit ends, and what it costs, are only tested.
