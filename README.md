@@ -105,31 +105,42 @@ Removing an attribute reads every file's attributes once, and holds the records 
 An edit skips the folders that ask for an exact value that the file doesn't have. A folder with no such value, such as `year >= 2024`, is tested on every edit.
 
 ## What's proved, and what's tested
-In short, reading a volume is proved, and most of writing to its trees is only tested. The proofs are about calls that return: they don't rule out a panic, and indexing and arithmetic are checked at run time.
+In short, answering a query from the stored blocks is proved, and so is most of working out notices. Writing to the blocks, and reading back a single file, are mostly only tested, so no proof goes all the way from a write to the next read. The proofs are about calls that return: they don't rule out a panic, and indexing and arithmetic are checked at run time.
 
-Call a volume *consistent* if the trees of its records and indexes are in order and rightly counted, and each index lists every file that has its attribute. A volume that `mount` accepts is proved to be consistent. **That a new volume is, and that edits and removing an attribute keep it so, is only tested,** by mounting its image after every random edit.
+A file's *record* holds its name, size and attributes. A volume is *consistent* if the trees of its records and indexes are in order and rightly counted, and each index lists every file that has its attribute. A volume that `mount` accepts is proved to be consistent. **That a new volume is, and that edits and removing an attribute keep it so, is only tested,** by mounting its image after every random edit. The rules below on queries, notices and removing an attribute assume a consistent volume. They also assume that each record is well formed, with only declared attributes and values of their kinds, which is only tested too.
 
-Proved of a consistent volume:
-- `find`, `scan` and `list` give exactly the stored files that pass the query's filter, in order of id and under their own names. With an order or a limit, they give exactly the first of those files, up to the limit, once they're put in that order (which also rests on a check at run time that an index gives one value's ids in order). So `find` agrees with `scan`, whichever indexes there are. That ids rise with each new file, and that adding or dropping an index leaves the files alone, are only tested.
+Proved of queries:
+- `find`, `scan` and `list` give exactly the stored files that the query is true of, under their own names and in order of id. With an order or a limit, they give exactly the first of those files in that order, up to the limit. So `find` agrees with `scan`, whichever indexes there are. What a condition and an order mean is written out in queries/query.stet. A search with a limit also rests on a check at run time, that an index gives one value's ids in order.
+- The plan for an `and` starts from a part with no more files than any of its indexed conditions on one attribute has. That a query follows its plan and doesn't scan, that its conditions on one attribute are joined, and the counts for an `or` of several attributes, are only tested.
+- Choosing a plan and gathering its candidates always ends, though a check at run time panics if a step down a tree doesn't reach the next level. That a search with a limit ends is only tested.
+
+Proved of notices:
 - Saving, changing or removing a folder gives one notice for each file that it loses and then for each that it gains, each in order of id, and no others. That includes changing its order or limit.
+- An edit gives one notice for each folder without a limit that the file enters or leaves, in order of the folders' names, and none for the other such folders. That goes by the file's records before and after. That an edit starts from the stored record, and builds the new one that was asked for, is only tested.
+- No call changes more than one file's record, apart from `remove_attribute`. Only an edit, or saving or removing a folder, gives notices.
+- **An edit's notices for a folder with a limit are only partly proved.** Such a folder keeps a shortlist of its first files in memory. Given a right shortlist, with a spare file or every match, it's proved to name just the file that leaves and the one that enters, and to be right afterwards. Refilling it is proved too. That each edit hands it the right records, and that each edit, save and `mount` updates or refills every shortlist that needs it, is only tested. `list` doesn't use the shortlist.
 
-Proved of any volume:
-- A query's filter passes just the records whose values the query is true of, as `Query.is_true_of` in queries/query.stet defines it. That covers the order of texts, whole numbers, real numbers and flags. Its order compares records as `puts_first` there defines it. Reading a query from text, which queries are refused, and rebuilding folders on `mount` are only tested.
-- A change to a file's record gives one notice for each folder without a limit that it enters or leaves, in order of the folders' names, and no others. That includes the folders that an edit skips. No call makes two such changes, none but `remove_attribute` stores a record without one, and only the calls on folders give any other notice. That each edit starts from the file's old record, and builds the new one that was asked for, is only tested.
-- In a folder with a limit, a change gives one notice for each file that leaves its first files and then for each that joins them, and no others, provided that the folder's shortlist in memory is right and has a spare file or every match. Following an edit keeps a right shortlist right, and refilling one from a consistent volume makes it so. **That each edit, save and `mount` does this for every folder that needs it is only tested.** `list` doesn't use the shortlist.
-- Removing an attribute gives no notices and removes no file. The other attributes keep their order, kinds and which index they have, and the folders keep their names and queries, with filters and orders that still mean those queries. It's refused just for `name`, `size`, an undeclared attribute or one that `Query.mentions` finds in a folder, and a condition in which that finds nothing doesn't depend on the attribute. That it looks in orders too, and finds nothing that isn't there, is only tested.
-- If the table of records is sound, a removal writes every record that has to change. If a record was well formed and had only declared attributes, the new one has the same name, size and other values, and none for the attribute, even once its name is declared again. That those writes and the shorter list of attributes reach the blocks and later images, that contents and other indexes stay as they were, and that the shortlists are still right, is only tested.
-- A call that's refused changes nothing. Which calls are refused, and why, is mostly only tested.
-- The plan for an `and` starts from a part with no more files than any of its conditions on one attribute has in that attribute's index, if that index is sound. That a query follows its plan and doesn't scan, that its conditions on one attribute are joined, the counts for an `or` of several attributes, and how many blocks it reads, are only tested.
-- Choosing a plan and gathering its candidates always ends. That rests on a check at run time, which panics if a step down a tree doesn't reach the next level. That a search with a limit ends, and what it costs, are only tested.
+Proved of removing an attribute:
+- It gives no notices and removes no file. The other attributes keep their order, their kinds and which index they have, and the folders keep their names and what their queries mean.
+- It writes a new record for every file that needs one, with the same name, size and other values. That record has no value for the attribute, even if its name is then declared again. That those records and the shorter list of attributes reach the blocks and later images, and that contents, other indexes and shortlists stay right, is only tested.
+- It's refused for `name`, `size`, an undeclared attribute, and one that a folder's condition depends on. That it's refused for one in a folder's order, and isn't for one that no folder names, is only tested.
+
+Proved of every call on a volume:
+- A call that's refused changes nothing.
 
 Proved of the storage, a layer at a time:
 - A value reads back from its stored form, and a record gives back the value that was last set for each attribute.
 - A well-formed page holds the right cells after each insert, overwrite and removal.
 - Allocating, freeing or copying a block leaves the others alone, apart from the header. The image of a disk whose header is intact loads, with the same blocks.
-- In a sound tree, lookups, counts and cursors are right, and a table's whole rows are put together from their pieces. An index offers every file that it lists in a range, however long the value.
+- In a tree that's in order and rightly counted, lookups, counts and cursors are right, and a table's whole rows are put together from their pieces. An index offers every file that it lists in a range, however long the value.
 
-Only tested: putting into and removing from trees, tables and indexes, with their splits and merges; that no block in use is handed out again; reading and writing files' contents; saving the attributes and folders; and that `mount` accepts every real image. So no proof goes all the way from a write to the next read.
+Only tested, besides what's said above:
+- Finding a file by its name, what `file` and `file_by_id` return, and reading and writing contents.
+- Reading a query from text, which other calls are refused, and every cost in blocks or time.
+- That ids rise with each new file, so that the order of id is oldest first.
+- That declaring an attribute, or adding or dropping an index, leaves the files and the meaning of folders alone.
+- Putting into and removing from trees, tables and indexes, with their splits and merges, and that no block in use is handed out again.
+- Saving the attributes and folders, rebuilding them on `mount`, and that `mount` accepts every real image.
 
 The tests make random edits to a volume and to a plain list of files (tests/model.tests), and compare their files, answers and notices as indexes come and go and images are mounted. Others cover plans that read several indexes, every kind of refused call, deep B+ trees against a map, the query syntax and forged images. The block counts of selective queries are checked on new volumes, with long lists of values, and after heavy editing, shrinking and removal (tests/selective.tests and test/scale.stet). Ranked queries and folders are in the random tests too, with their own cases in tests/ranked.tests and their costs in test/ranked.stet, and an image from before them is kept and mounted. The same goes for removing attributes, in tests/attributes.tests and test/removal.stet.
 
