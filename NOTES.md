@@ -1,7 +1,7 @@
 # Notes
 
 ## Open questions
-- **What should removing an attribute do to a folder whose query names it?** The ticket doesn't say. For now the removal is refused until that folder is changed or removed. Going ahead would leave a folder that no scan can answer (rule 1), or move its files with no notices (rule 2). The other way is to remove such folders too, which would lose their queries and would have to give notices.
+None.
 
 ## Rules that must always hold
 1. A folder lists exactly the files that a full scan would find. One with a limit holds exactly the first files, up to that limit, of a full scan put in its order.
@@ -45,9 +45,11 @@
 ### Costs
 - "A small fraction" means that an indexed query that matches about one file in a thousand reads at most a tenth of the blocks that a full scan does. A scan reads no contents, so with files of 400 bytes that's also held to 2% of the whole volume.
 - A small volume, or one with large blocks, needn't meet that tenth. With blocks of 4,096 bytes it holds from about 60,000 files when new, and from 150,000 when edited. With 32,768 bytes, one file in a thousand is a third of a scan.
+- A query may miss that tenth if files have very few attributes, however many files there are, since a scan of them is short.
 - A selective `not` or `contains` needn't be cheap. `not cited = true` scans, since it takes in files with no `cited`, which no index lists, while `cited != true` uses the index. `contains` tests every file that has the attribute.
 - A query needn't be cheap if only a mix of attributes makes it selective. The sides of an `or` on different attributes are weighed and read one by one, at some 7 blocks a side.
 - An index orders texts by their first eighth of a block, which is 512 bytes by default and 64 at the least. A `starts_with`, a range or an order that only differs after that tests all the files that share it. `=` is always cheap.
-- On 200,000 indexed files, the first ten by strength in either direction, or by newest year, cost at most a tenth of a scan, though half the files match and tens of thousands tie. So do the ten strongest of a selective condition.
+- On 200,000 indexed files, the first ten by strength in either direction, or by newest year, cost at most a tenth of a scan, though half the files match and tens of thousands tie. So do the ten strongest of a selective condition. But a top ten may miss the tenth if its matches lie far down its order, or if only a mix of attributes makes it selective.
 - On that volume, with a top ten for each of 200 motions, random edits to strength take at most ten times as long as with those folders unranked.
+- Edits may be slow with a huge limit, or when they take files out of a folder whose order has no index.
 - Removing an attribute may go through every file once. On 200,000 files it takes seconds at most.

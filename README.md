@@ -104,6 +104,11 @@ Removing an attribute reads every file's attributes once, and holds the records 
 
 An edit skips the folders that ask for an exact value that the file doesn't have. A folder with no such value, such as `year >= 2024`, is tested on every edit.
 
+On a large volume, an indexed query for one file in a thousand, or a top ten whose order is indexed, reads at most a tenth of a scan's blocks. **These are the limits on that, and on the speed of edits:**
+- A query may miss the tenth if files have very few attributes, since a scan of them is short.
+- So may a top ten whose matches lie far down its order, and any query that only a mix of attributes makes selective.
+- Edits may be slow with a huge limit, or when they take files out of a folder whose order has no index.
+
 ## What's proved, and what's tested
 In short, answering a query from the stored blocks is proved, and so is most of working out notices. Writing to the blocks, and reading back a single file, are mostly only tested, so no proof goes all the way from a write to the next read. The proofs are about calls that return: they don't rule out a panic, and indexing and arithmetic are checked at run time.
 
