@@ -1,5 +1,6 @@
 // Checks how much memory ranked folders keep on a large volume, and prints it.
-import livefolders { Volume }
+import livefolders
+import random
 import unix { Process }
 import ./library { Wrong }
 
@@ -9,7 +10,8 @@ fn peak_megabytes() -> Int {
 }
 
 // Every size is 0, so each folder has the ten oldest cards that aren't on its motion.
-fn save_top_tens(edit volume: Volume) {
+fn save_top_tens() {
+  var volume = library.new()
   for n in 0..library.motion_count {
     condition = "topic != \"motion {n}\""
     volume.save_folder("{n}", livefolders.parse("{condition} order by size desc limit 10"))
@@ -23,7 +25,37 @@ fn save_top_tens(edit volume: Volume) {
   Console.print("With {library.motion_count} top tens, the program took {peak_megabytes()} MB")
 }
 
-fn main() {
+const conditions: List<Text> = ["has name", "not has reviewed", `side = "for"`, "year >= 2010"]
+
+// Some have no index, some end with one that has none, and some are followed by their index.
+const orders: List<Text> = [
+  "",
+  "order by size",
+  "order by size, strength desc",
+  "order by side, size",
+  "order by reviewed, size desc",
+  "order by strength desc",
+]
+
+// A search may hold every match for a moment, but a folder keeps only a few, however it found them.
+// So folders of any shape, once saved and refilled, add next to nothing to the largest search.
+fn save_all_sorts() {
   var volume = library.new()
-  save_top_tens(edit volume)
+  _ = volume.find(livefolders.parse("has name order by size limit 1"))
+  allowed = peak_megabytes() + 20
+  var rng = random.new(2)
+  for n in 0..40 {
+    condition = conditions[rng.below(conditions.size)]
+    text = "{condition} {orders[rng.below(orders.size)]} limit {1 + rng.below(100)}"
+    volume.save_folder("{n}", livefolders.parse(text))
+    if peak_megabytes() > allowed { fail Wrong { what: "{n + 1} folders took over 20 MB" } }
+  }
+
+  for n in 0..20 { volume.remove(library.card(n)) }
+  if peak_megabytes() > allowed { fail Wrong { what: "refilling folders took over 20 MB" } }
+}
+
+fn main() {
+  save_all_sorts()
+  save_top_tens()
 }
