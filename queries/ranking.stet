@@ -100,6 +100,10 @@ pub fn first_of(take files: List<Stored>, order: [SortKey], limit: Limit?) -> Li
 
   proof is_total_order(order)
   files.sort_with((file, other) => is_before(order, file, other))
-  if limit is some(most) { files.truncate(most) }
+  if limit is some(most) {
+    files.truncate(most)
+    files.shrink_to_fit()  // A folder keeps this list, which had room for every match.
+  }
+
   files
 }
