@@ -141,6 +141,50 @@ test "however many files are struck out of a selective query, it reads little mo
   }
 }
 
+// Half of the topics that it may ask for are on no card, so a wide query can still be selective.
+fn random_condition(edit rng: Rng) -> Query {
+  match rng.below(8) {
+    0 | 1 => equal("side", rng.below(2))
+    2 => below("year", rng.below(300))
+    3 => :starts_with("name", "card {rng.below(300)}")
+    4 => :any_of([equal("topic", rng.below(2000)), equal("year", rng.below(1000))])
+    5 => {
+      first = rng.below(2000)
+      :all_of([at_least("topic", first), below("topic", first + 20)])
+    }
+    else => equal("topic", rng.below(2000))
+  }
+}
+
+type Shape = or_of_ands | or_of_ands_with_one_side | and_of_ors
+
+fn wide_query(shape: Shape, width: Int, edit rng: Rng) -> Query {
+  parts = List.filled_by(width, _ => {
+    (first, second) = (random_condition(edit rng), random_condition(edit rng))
+    match shape {
+      :or_of_ands => Query.all_of([first, second])
+      :or_of_ands_with_one_side => :all_of([first, equal("side", 1)])
+      :and_of_ors => :any_of([first, second])
+    }
+  })
+
+  if shape == :and_of_ors { :all_of(parts) } else { :any_of(parts) }
+}
+
+test "however wide a query is, and however it's joined, it reads two scans' blocks at most" {
+  set_time_limit(120s)
+  shape = each(Shape.all)
+  volume = library(file_count)
+  var rng = random.new(5)
+  for width in [2, 4, 8, 12, 16, 24, 32, 64, 128, 512] {
+    for _ in 0..(if width <= 32 { 5 } else { 1 }) {
+      query = wide_query(shape, width, edit rng)
+      (found, scanned) = (volume.find(query), volume.scan(query))
+      expect found.files == scanned.files and found.blocks_read <= 2 * scanned.blocks_read
+    }
+  }
+}
+
 // A volume never shrinks, and a scan of a worn one may read more, so either could hide its wear. A
 // fairer measure is the same files, with the same indexes, on a volume that has just been filled.
 fn refilled(worn: Volume, take fresh: Volume) -> Volume {
