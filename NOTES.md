@@ -47,7 +47,8 @@ None.
 - A small volume, or one with large blocks, needn't meet that tenth. With blocks of 4,096 bytes it holds from about 60,000 files when new, and from 150,000 when edited. With 32,768 bytes, one file in a thousand is a third of a scan.
 - A query may miss that tenth if files have very few attributes, however many files there are, since a scan of them is short.
 - A selective `not` or `contains` needn't be cheap. `not cited = true` scans, since it takes in files with no `cited`, which no index lists, while `cited != true` uses the index. `contains` tests every file that has the attribute.
-- A query needn't be cheap if only a mix of attributes makes it selective. The sides of an `or` on different attributes are weighed and read one by one, at some 7 blocks a side.
+- A query needn't be cheap if only a mix of attributes makes it selective. The sides of an `or` on different attributes are weighed and read one by one, at some 7 blocks a side. If that would take over half a scan, each side keeps just one of its conditions, and those on one attribute are read together.
+- An `or` of `and`s reads at most twice a scan's blocks on 200,000 files, however many motions it names.
 - An index orders texts by their first eighth of a block, which is 512 bytes by default and 64 at the least. A `starts_with`, a range or an order that only differs after that tests all the files that share it. `=` is always cheap.
 - On 200,000 indexed files, the first ten by strength in either direction, or by newest year, cost at most a tenth of a scan, though half the files match and tens of thousands tie. So do the ten strongest of a selective condition. But a top ten may miss the tenth if its matches lie far down its order, or if only a mix of attributes makes it selective.
 - On that volume, with a top ten for each of 200 motions, random edits to strength take at most ten times as long as with those folders unranked.

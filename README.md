@@ -52,7 +52,7 @@ A call that's refused fails with a `Problem`, and changes nothing.
 
 The comparisons are `=`, `!=`, `<`, `<=`, `>` and `>=`. `not` binds tightest, then `and`, then `or`. A condition on an attribute that a file lacks is false, so `year != 2020` leaves out a file with no year, and `not year = 2020` takes it in. To put someone else's text in a query, build the `Query` itself, as in `:all_of([:compare("topic", :equal, :text(typed)), :has("year")])`.
 
-A query's conditions on one attribute count as one, however they're joined, as in `side != "for" and side != "against"`. It counts each indexed condition's files, starts from the one with the fewest, and reads other indexes where that's likely to save blocks. A list of values costs up to about three blocks for each. It scans if no index rules anything out, as with a bare `not`, or an `or` with a side that has no index. A query that matches much of the volume may read somewhat more than a scan.
+A query's conditions on one attribute count as one, however they're joined, as in `side != "for" and side != "against"`. It counts each indexed condition's files, starts from the one with the fewest, and reads other indexes where that's likely to save blocks. A list of values costs up to about three blocks for each. It scans if no index rules anything out, as with a bare `not`, or an `or` with a side that has no index. A query that matches much of the volume may read somewhat more than a scan. An `or` of `and`s stays within two scans, however many sides it has: beyond some 200 conditions on 200,000 files, each side keeps just one for the planner, and those on one attribute are read together.
 
 ## Ranked folders
 Any query can end with an order, a limit or both. This folder holds the ten strongest cards against a motion:

@@ -22,6 +22,7 @@ import ./queries/ranking { Limit, Selection, SortKey }
 import ./queries/shortlist { Shortlist }
 import ./queries/syntax
 import ./queries/watch { Effects, Folder, Folders }
+import ./queries/wide
 import ./storage/audit { Audit }
 import ./storage/disk { Disk, Reader }
 import ./storage/table { Table }

@@ -117,11 +117,21 @@ fn Volume.answer(self, selection: Selection) -> Answer {
   if selection.is_plain() { @search(selection.wanted) } else { @search_ranked(selection) }
 }
 
+fn Volume.plan_for(self, wanted: Filter, edit reader: Reader) -> Plan? {
+  spec store = old reader.disk
+  claim if result is some(chosen) { chosen.covers(wanted, @schema, store) }
+  claim terminates
+
+  loose = wide.loosen(wanted, @schema, records, edit reader)
+    else return plan.choose(wanted, @schema, edit reader)
+  plan.choose(loose, @schema, edit reader)
+}
+
 fn Volume.search(self, wanted: Filter) -> Answer {
   claim if @is_consistent() { @is_listing(result.files, wanted) }
 
   var reader = @store.reader(), used = List<AttributeId>()
-  chosen = plan.choose(wanted, @schema, edit reader) else return @test_all(wanted, edit reader)
+  chosen = @plan_for(wanted, edit reader) else return @test_all(wanted, edit reader)
   if chosen.files >= records.size(edit reader) { return @test_all(wanted, edit reader) }
 
   ids = chosen.candidates(records, edit reader, edit used)

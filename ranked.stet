@@ -71,7 +71,7 @@ fn Volume.first_matches(
 
   claim if @is_consistent() { ranking.is_top(result, @matches_of(wanted), order, limit) }
 
-  planned = plan.choose(wanted, @schema, edit reader)
+  planned = @plan_for(wanted, edit reader)
   key = order.first() else return @oldest_matches(wanted, planned, limit, edit reader, edit effort)
   if limit is not some(most)
       or bands.choose(wanted, planned, key, F64(most) * margin, @schema, records, edit reader)
@@ -79,7 +79,7 @@ fn Volume.first_matches(
     return @sort_matches(wanted, planned, order, limit, edit reader, edit effort)
   }
 
-  plan_ahead = plan.choose(split.ahead, @schema, edit reader)
+  plan_ahead = @plan_for(split.ahead, edit reader)
   ahead = @sort_matches(split.ahead, plan_ahead, order, most, edit reader, edit effort)
 
   // allow(may-not-terminate): each call reads blocks, and bands are only chosen until enough are.

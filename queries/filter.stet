@@ -111,7 +111,7 @@ fn compile(question: Query, attributes: Schema) -> Filter {
       proof parts_agree(compiled, parts, attributes)
       match question {
         :all_of(_) => conjunction(compiled)
-        :any_of(_) => rejection(compiled).opposite()
+        :any_of(_) => disjunction(compiled)
         else => rejection(compiled)
       }
     }
@@ -181,6 +181,14 @@ fn text_attribute(attributes: Schema, name: Str) -> AttributeId {
   kind = attributes.at(attribute).kind
   if kind != :text { fail Problem.wrong_kind(name, kind) }
   attribute
+}
+
+pub fn disjunction(parts: [Filter]) -> Filter {
+  claim every file: Record {
+    result.accepts(file) == parts.any(part => part.accepts(file))
+  }
+
+  rejection(parts).opposite()
 }
 
 // Matches the files that none of the parts does.

@@ -163,12 +163,13 @@ fn look_up(
 }
 
 // Returns the ids of the candidates among the records, in order and with no repeats. Each index
-// that's read is added to `used`.
+// that's read is added to `used`. In an `or`, `others` is how many files the other sides offer.
 pub fn Plan.candidates(
   self,
   records: Table,
   edit reader: Reader,
   edit used: List<AttributeId>,
+  others: Int = 0,
 ) -> List<Int> {
   spec store = old reader.disk
   claim @is_among(result, store)
@@ -186,14 +187,15 @@ pub fn Plan.candidates(
     :union(parts) => for done, part in parts {
       invariant every earlier in parts[..done] { earlier.is_among(ids, store) }
 
-      ids.append(part.candidates(records, edit reader, edit used))
+      ids.append(part.candidates(records, edit reader, edit used, others + @files - part.files))
     }
     :intersection(parts) => {
-      ids = parts[0].candidates(records, edit reader, edit used)
+      ids = parts[0].candidates(records, edit reader, edit used, others)
       for part in parts[1..] {
         invariant @is_among(ids, store) and are_rising(ids)
 
-        if not part.is_worth_reading(ids.size, records, edit reader) { continue }
+        share = F64(@files) / F64(@files + others)
+        if not part.is_worth_reading(ids.size, share, records, edit reader) { continue }
         keep_shared(edit ids, part.candidates(records, edit reader, edit used))
       }
     }
@@ -297,10 +299,19 @@ const few_candidates = 8
 // A block of an index covers hundreds of files, and each candidate may cost a block of its own. So
 // reading a second index often saves more than it costs. This guesses whether it will, supposing
 // that the attributes are unrelated.
-fn Plan.is_worth_reading(self, candidates: Int, records: Table, edit reader: Reader) -> Bool {
+//
+// The sides of an `or` have their files in the same blocks, which can only be saved once. So each
+// side may only count on its `share` of them.
+fn Plan.is_worth_reading(
+  self,
+  candidates: Int,
+  share: F64,
+  records: Table,
+  edit reader: Reader,
+) -> Bool {
   if candidates <= few_candidates { return false }
   all_files = F64(records.size(edit reader))
-  record_blocks = all_files / F64(records.rows_per_block(edit reader))
+  record_blocks = share * all_files / F64(records.rows_per_block(edit reader))
   remaining = F64(candidates) * F64(@files) / all_files
   saved = blocks_hit(F64(candidates), record_blocks) - blocks_hit(remaining, record_blocks)
   @blocks(edit reader) < saved

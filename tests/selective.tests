@@ -185,6 +185,19 @@ test "however wide a query is, and however it's joined, it reads two scans' bloc
   }
 }
 
+test "an `or` that's too wide to weigh side by side still tests few files, if it's selective" {
+  set_time_limit(120s)
+  volume = library(file_count)
+  named = List.filled_by(200, n => {
+    Query.all_of([equal("side", 1), :compare("name", :equal, :text("card {n * 30}"))])
+  })
+
+  query = Query.any_of(named + [:all_of([equal("topic", 7), below("year", 500)])])
+  found = volume.find(query)
+  expect found.files == volume.scan(query).files and found.indexes.sorted() == ["name", "topic"]
+  expect found.files_tested <= 200 + volume.find(equal("topic", 7)).files.size
+}
+
 // A volume never shrinks, and a scan of a worn one may read more, so either could hide its wear. A
 // fairer measure is the same files, with the same indexes, on a volume that has just been filled.
 fn refilled(worn: Volume, take fresh: Volume) -> Volume {
