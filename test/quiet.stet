@@ -1,5 +1,6 @@
 // Times edits that move nothing into or out of a folder whose order has no index.
 import livefolders { Volume }
+import random
 import ./library { Wrong, card }
 
 const edit_count = 2000
@@ -33,7 +34,44 @@ fn edit_two_spares(take volume: Volume) {
   }
 }
 
+// The first three leave a card where it is in the order.
+type Edit = relabel | rename | rewrite | shrink | remove
+
+// Edits the cards in the folder and just behind it. Those that are in it keep their places.
+fn edit_near_the_top(take volume: Volume, limit: Int, edits: [Edit]) {
+  var rng = random.new(limit), ranking = List.filled_by(2 * edit_count, n => card(n))
+  for n, name in ranking { volume.write(name, "x".repeat(ranking.size - n)) }
+  volume.save_folder("top", livefolders.parse("has name order by size desc limit {limit}"))
+  _ = volume.take_notices()
+  job = "{edits} with a limit of {limit}"
+  start = Clock.monotonic()
+  for n in 0..edit_count {
+    kind = edits[rng.below(edits.size)]
+    at = if kind is :shrink | :remove { limit + rng.below(limit) } else { rng.below(3 * limit) }
+    match kind {
+      :relabel => volume.set(ranking[at], "strength", :real(rng.float()))
+      :rename => volume.rename(replace(edit ranking[at], "renamed {n}"), "renamed {n}")
+      :rewrite => volume.write(ranking[at], volume.read(ranking[at]).reversed())
+      :shrink => volume.write(ranking.remove(at), "")
+      :remove => volume.remove(ranking.remove(at))
+    }
+
+    check_time(job, start)
+  }
+
+  if told(edit volume).size > 0 { fail Wrong { what: "{job} gave a notice" } }
+  volume.remove(ranking[0])
+  if told(edit volume) != ["{ranking[0]} left", "{ranking[limit]} entered"] {
+    fail Wrong { what: "the wrong card came next after {job}" }
+  }
+}
+
 fn main() {
   volume = library.new()
+  for limit in [1, 2, 10] {
+    for kind in Edit.all { edit_near_the_top(copy volume, limit, [kind]) }
+    edit_near_the_top(copy volume, limit, Edit.all)
+  }
+
   edit_two_spares(volume)
 }
