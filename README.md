@@ -80,7 +80,7 @@ These were measured on 200,000 files with an index on each attribute, by `stet b
 | The folder above, for a motion with about 2,500 cards against | 130 | 0.3 ms |
 | `side = "against" order by strength desc`, which sorts every match | 4,340 | 170 ms |
 
-With a top ten for each of 200 motions, a random edit to strength takes about 7 µs, against 6 to 7 µs with those folders unranked. A folder with a limit keeps the records of up to three times that many files in memory, and runs its query again only when the spare ones are used up, and on `mount`. A very large limit slows edits: they took 30 µs with a limit of 20,000.
+With a top ten for each of 200 motions, a random edit to strength takes about 7 µs, against 6 to 7 µs with those folders unranked. A folder with a limit keeps the records of up to three times that many files in memory, and searches again on `mount`, or when one of its own files leaves or drops behind its last one and the spare ones are used up. A very large limit slows edits: they took 30 µs with a limit of 20,000.
 
 **These ranked queries still read every match,** and sort them:
 - One with an order and no limit, and any `scan`.

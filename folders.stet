@@ -100,6 +100,20 @@ pub fn Volume.save_folder(edit self, name: Str, question: Query) fails Problem {
   @store_folder(position)
 }
 
+// Works out what an edit that's about to be made does to the folders. One with a limit is only
+// restocked if it needs a spare for this edit, since its query may have to read every match.
+fn Volume.effects_of(edit self, id: Int, before: Record?, after: Record?) -> Effects {
+  claim @folders.is_readied(old @folders, id, before, after)
+  claim result == @folders.effects(id, before, after)
+
+  effects = @folders.effects(id, before, after)
+  short =
+    effects.limited.filter(at => not @folders.by_name.value_at(at).is_ready(id, before, after))
+  if short.is_empty() { return effects }
+  for position in short { @restock(position) }
+  @folders.effects(id, before, after)
+}
+
 // Runs the query of a folder with a limit, if too few of its first files are known.
 fn Volume.restock(edit self, position: Int) {
   claim @folders.asks_as(old @folders)

@@ -72,7 +72,10 @@ pub type Volume {
   // With one, it gives just that change's notices.
   claim every pub method except [save_folder, remove_folder, take_notices] {
     every Volume.commit(_, id, before, after) returned _ {
-      @notices == old @notices + (old @folders).effects(id, before, after).notices
+      any readied: Folders {
+        readied.is_readied(old @folders, id, before, after)
+          and @notices == old @notices + readied.effects(id, before, after).notices
+      }
     }
   }
 
@@ -318,7 +321,11 @@ fn Volume.change(edit self, file: Stored, changes: [Change]) {
 
 // Every edit of one file's record comes through here. A file that doesn't exist has none.
 fn Volume.commit(edit self, id: Int, before: Record?, after: Record?) {
-  claim @notices == old @notices + (old @folders).effects(id, before, after).notices
+  claim any readied: Folders {
+    readied.is_readied(old @folders, id, before, after)
+      and @notices == old @notices + readied.effects(id, before, after).notices
+  }
+
   claim @folders.asks_as(old @folders)
   claim if after is some(kept) {
     Table.put(records, _, id, kept.bytes) called
@@ -326,6 +333,7 @@ fn Volume.commit(edit self, id: Int, before: Record?, after: Record?) {
     Table.remove(records, _, id) called
   }
 
+  Effects { notices, limited } = @effects_of(id, before, after)
   if after is some(kept) {
     records.put(edit @store, id, kept.bytes)
   } else {
@@ -341,10 +349,6 @@ fn Volume.commit(edit self, id: Int, before: Record?, after: Record?) {
     if new_value is some(value) { held.add(edit @store, value, id) }
   })
 
-  Effects { notices, limited } = @folders.effects(id, before, after)
   @notices.append(notices)
-  for position in limited {
-    @folders.follow(position, id, before, after)
-    @restock(position)
-  }
+  for position in limited { @folders.follow(position, id, before, after) }
 }

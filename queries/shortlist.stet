@@ -2,7 +2,7 @@
 // it pushes out or lets in without running the folder's query.
 //
 // It holds more files than the folder does. The spare ones take the place of those that leave, so
-// the query only has to be run again when they're used up.
+// the query only has to be run again when one leaves and they're used up.
 
 part proofs/shortlist
 
@@ -38,6 +38,26 @@ pub fn capacity(limit: Limit) -> Limit? { limit.checked_mul(3) }
 // Whether it knows the folder's files, and which one would be let in next.
 pub fn Shortlist.is_stocked(self, limit: Limit) -> Bool { @is_whole or @files.size > limit }
 
+// Whether it knows enough for one edit. That takes no spare, unless the edit sends one of the
+// folder's own files past the last of them. `before` and `after` are the file, whenever it's a
+// match.
+pub fn Shortlist.is_ready(
+  self,
+  order: [SortKey],
+  limit: Limit,
+  before: read Stored?,
+  after: read Stored?,
+) -> Bool {
+  @is_stocked(limit)
+    or (@files.size == limit and (@reaches(order, after) or not @reaches(order, before)))
+}
+
+// Whether it knows every match that's ahead of this one.
+fn Shortlist.reaches(self, order: [SortKey], entrant: read Stored?) -> Bool {
+  file = entrant else return false
+  @is_whole or (@files.last() is some(last) and not ranking.is_before(order, last, file))
+}
+
 pub data Moves { left: Stored? = none, entered: Stored? = none }
 
 // Whether they name just the files that are in one listing and not the other, as they are in it.
@@ -59,7 +79,9 @@ pub fn Shortlist.moves(
 ) -> Moves {
   claim every was: [Stored] {
     every now: [Stored] {
-      if @is_stocked(limit) and @leads(was, order) and is_edit(was, now, before, after) {
+      if @is_ready(order, limit, before, after)
+          and @leads(was, order)
+          and is_edit(was, now, before, after) {
         result.lead_from(ranking.top(was, order, limit), ranking.top(now, order, limit))
       }
     }
@@ -69,7 +91,7 @@ pub fn Shortlist.moves(
 
   last: read Stored? = @files.get(limit - 1)
   next: read Stored? = @files.get(limit)
-  if before is some(file) and is_ahead_of(order, file, next) {
+  if before is some(file) and @reaches(order, file) and is_ahead_of(order, file, next) {
     if after is some(edited) and is_ahead_of(order, edited, next) { return Moves {} }
     return Moves { left: file, entered: next }
   }
@@ -102,16 +124,19 @@ pub fn Shortlist.follow(
     }
   }
 
+  // It still knows the folder's files.
+  claim if (old self).is_ready(order, limit, before, after) { @is_whole or @files.size >= limit }
+
   proof ranking.is_total_order(order)
+
+  // This goes by the last file before the edit, which may be the edited one.
+  is_kept = @reaches(order, after)
   if before is some(file) {
     at = @place_of(order, file)
     if at < @files.size { @files.remove(at) }
   }
 
-  if after is some(file) {
-    at = @place_of(order, file)
-    if at < @files.size or @is_whole { @files.insert(at, file) }
-  }
+  if is_kept and after is some(file) { @files.insert(@place_of(order, file), file) }
 
   if capacity(limit) is some(most) and @files.size > most {
     @files.truncate(most)

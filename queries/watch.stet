@@ -79,6 +79,20 @@ pub spec fn Folders.asks_as(self, before: Folders) -> Bool {
   }
 }
 
+// Whether it has the same folders, and only those that weren't ready for the edit have new leaders.
+pub spec fn Folders.is_readied(
+  self,
+  earlier: Folders,
+  id: Int,
+  before: Record?,
+  after: Record?,
+) -> Bool {
+  @asks_as(earlier) and every at in 0..@by_name.size {
+    not earlier.by_name.value_at(at).is_ready(id, before, after)
+      or @by_name.value_at(at).leaders == earlier.by_name.value_at(at).leaders
+  }
+}
+
 // Whether it has the same folders, with their queries as they were written.
 pub spec fn Folders.has_questions_of(self, before: Folders) -> Bool {
   @by_name.size == before.by_name.size and every at in 0..@by_name.size {
@@ -122,6 +136,13 @@ pub fn Folders.set_leaders(edit self, position: Int, take leaders: Shortlist) {
   claim @by_name.value_at(position).leaders == old leaders
 
   @by_name.value_at(position).leaders = leaders
+}
+
+// Whether a folder's leaders are enough to tell what one edit of one file does to it.
+pub fn Folder.is_ready(self, id: Int, before: Record?, after: Record?) -> Bool {
+  limit = @selection.limit else return true
+  @leaders.is_stocked(limit)
+    or @leaders.is_ready(@selection.order, limit, @entrant(id, before), @entrant(id, after))
 }
 
 // Brings the leaders of a folder with a limit up to date with one edit of one file.

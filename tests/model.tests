@@ -142,7 +142,10 @@ pub fn edit_at_random(edit volume: Volume, edit model: Model, edit rng: Rng) {
     return create_at_random(edit volume, edit model, edit rng)
   }
 
-  at = rng.below(model.files.size)
+  edit_one(edit volume, edit model, rng.below(model.files.size), edit rng)
+}
+
+pub fn edit_one(edit volume: Volume, edit model: Model, at: Int, edit rng: Rng) {
   name = copy model.files[at].name
   match rng.below(7) {
     0 => {

@@ -174,6 +174,25 @@ test "the notices follow a folder whose files are taken from it one after anothe
   }
 }
 
+// A folder isn't restocked until it needs a spare, so these edits often find it with none.
+test "the notices follow a folder whose files and spares are edited" (seed: u32) {
+  var rng = random.new(seed), volume = model.empty_volume(), plain = Model {}
+  for _ in 0..120 { model.edit_at_random(edit volume, edit plain, edit rng) }
+  :ranked(condition, order, _) = model.random_ranked(edit rng) else panic("it's ranked")
+  limit = 1 + rng.below(3)
+  plain.folders["a"] = :ranked(condition, order, limit)
+  volume.save_folder("a", plain.folders["a"])
+  _ = volume.take_notices()
+  for _ in 0..40 {
+    nearest = plain.find(:ranked(condition, order, limit + 2))
+    chosen = rng.choice(nearest) else return
+    before = plain.members()
+    at = try plain.files.find_where(file => file.id == chosen.id)
+    model.edit_one(edit volume, edit plain, at, edit rng)
+    model.expect_notices(volume.take_notices(), before, plain.members())
+  }
+}
+
 test "ranked answers are the plain version's, as indexes come and go" (seed: u32) {
   var rng = random.new(seed), volume = model.empty_volume(), plain = Model {}
   for _ in 0..10 {
