@@ -1,0 +1,80 @@
+// Works through folders that have a limit, always dealing with the first card, and times it.
+import livefolders { Volume }
+import ./library { Wrong, card }
+
+type Deal = remove | review | rename
+
+fn deal(edit volume: Volume, how: Deal, name: Str) {
+  match how {
+    :remove => volume.remove(name)
+    :review => volume.set(name, "reviewed", :flag(true))
+    :rename => volume.rename(name, "done/{name.cut('/').1 else name}")
+  }
+}
+
+fn expect_told(edit volume: Volume, expected: [Text]) {
+  told = volume.take_notices().map(notice => "{notice.name} {notice.crossing.name}")
+  if told != expected {
+    fail Wrong { what: "the notices weren't {expected.first_items(4)}" }
+  }
+}
+
+// Deals with the first few matches, if there are that many. Each has to leave the folder and let in
+// the next, in the order that a scan gave at the start.
+fn work_through(edit volume: Volume, ranking: Str, limit: Int, how: Deal, most: Int) {
+  names = volume.scan(livefolders.parse(ranking)).files.map(entry => entry.name)
+  text = "{ranking} limit {limit}"
+  volume.save_folder("next", livefolders.parse(text))
+  _ = volume.take_notices()
+  count = min(most, names.size)
+  start = Clock.monotonic()
+  for done, name in names[..count] {
+    deal(edit volume, how, name)
+    if Clock.monotonic() - start > 5s {
+      fail Wrong { what: "{text} took five seconds for {done} of {count} edits" }
+    }
+  }
+
+  Console.print("{text}\n  {count} edits ({how.name}) in {Clock.monotonic() - start}")
+  var expected = List<Text>()
+  for done, name in names[..count] {
+    expected.push("{name} left")
+    if names.get(done + limit) is some(next) { expected.push("{next} entered") }
+  }
+
+  expect_told(edit volume, expected)
+  if volume.list("next").files.map(entry => entry.name) != names[count..].first_items(limit) {
+    fail Wrong { what: "{text} ends with the wrong cards" }
+  }
+}
+
+fn empty_the_inbox(limit: Int) {
+  var volume = Volume()
+  for n in 0..library.card_count { volume.create("inbox/card {n}") }
+  work_through(edit volume, `name starts_with "inbox/"`, limit, :rename, library.card_count)
+  volume.rename("done/card 7", "inbox/card 7")
+  expect_told(edit volume, ["inbox/card 7 entered"])
+}
+
+fn review_the_oldest(take volume: Volume, limit: Int) {
+  work_through(edit volume, "not has reviewed", limit, :review, 100_000)
+  last = card(100_000 + limit - 1)
+  volume.unset(card(5), "reviewed")
+  expect_told(edit volume, ["{last} left", "{card(5)} entered"])
+  deal(edit volume, :review, card(5))
+  expect_told(edit volume, ["{card(5)} left", "{last} entered"])
+}
+
+fn work_on_a_copy(volume: Volume, ranking: Str, limit: Int, how: Deal, most: Int) {
+  var worked = copy volume
+  work_through(edit worked, ranking, limit, how, most)
+}
+
+fn main() {
+  volume = library.new()
+  for limit in [1, 10] {
+    empty_the_inbox(limit)
+    review_the_oldest(copy volume, limit)
+    work_on_a_copy(volume, "year >= 2010", limit, :remove, 100_000)
+  }
+}
