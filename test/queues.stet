@@ -1,5 +1,6 @@
 // Works through folders that have a limit, always dealing with the first card, and times it.
 import livefolders { Volume }
+import random
 import ./library { Wrong, card }
 
 type Deal = remove | review | rename
@@ -70,8 +71,36 @@ fn work_on_a_copy(volume: Volume, ranking: Str, limit: Int, how: Deal, most: Int
   work_through(edit worked, ranking, limit, how, most)
 }
 
+// Between them they have every kind of plan, and every width from one card in 200 to nearly all.
+const conditions: List<Text> = [
+  `side = "against"`,
+  `topic = "motion 7"`,
+  `year >= 2010`,
+  `strength >= 0.98`,
+  `name starts_with "evidence/card 1"`,
+  `name contains "7"`,
+  `not side = "for"`,
+  `size = 0`,
+  `side = "against" and year >= 2014`,
+  `year >= 2014 and strength < 0.5`,
+  `(topic = "motion 1" or topic = "motion 2" or year > 2020)`,
+]
+
+// A card that's removed is out of the way, but one that's reviewed stays among the candidates.
+fn work_through_all_sorts(volume: Volume, orders: [Text]) {
+  var rng = random.new(3)
+  for condition in conditions {
+    for how in [Deal.remove, :review] {
+      order = orders[rng.below(orders.size)]
+      ranking = "{condition}{if how == :review { " and not has reviewed" } else { "" }}{order}"
+      work_on_a_copy(volume, ranking, [1, 1, 3, 10][rng.below(4)], how, 20_000)
+    }
+  }
+}
+
 fn main() {
   volume = library.new()
+  work_through_all_sorts(volume, [""])
   for limit in [1, 10] {
     empty_the_inbox(limit)
     review_the_oldest(copy volume, limit)

@@ -286,6 +286,26 @@ test "files that shrink give their blocks back, and are cheap to scan" {
   expect volume.block_count() == blocks
 }
 
+test "a limit with no order reads little of a condition that many files meet" {
+  set_time_limit(120s)
+  volume = library(file_count)
+  wide = [
+    at_least("year", 100),
+    below("topic", 700),
+    :starts_with("name", "card "),
+    equal("side", 1),
+  ]
+  for first in wide {
+    for second in wide {
+      for condition in [Query.all_of([first, second]), :any_of([first, second])] {
+        query = Query.ranked(condition, [], 3)
+        (found, scanned) = (volume.find(query), volume.scan(query))
+        expect found.files == scanned.files and found.blocks_read * 10 <= scanned.blocks_read
+      }
+    }
+  }
+}
+
 test "a limit with no order reads little, even if the only matches are the newest files" {
   set_time_limit(120s)
   var volume = library(file_count)
