@@ -114,7 +114,8 @@ fn Volume.effects_of(edit self, id: Int, before: Record?, after: Record?) -> Eff
   @folders.effects(id, before, after)
 }
 
-// Runs the query of a folder with a limit, if too few of its first files are known.
+// Finds more of the first files of a folder with a limit, if it has no spare. With no order, the
+// search goes on from its last file, so that working through a folder passes each file only once.
 fn Volume.restock(edit self, position: Int) {
   claim @folders.asks_as(old @folders)
     and @folders.has_only_changed(@folders.by_name.key_at(position), old @folders)
@@ -122,18 +123,32 @@ fn Volume.restock(edit self, position: Int) {
   // What it learns is right, and is enough for the next edit.
   claim if @is_consistent() and @folders.by_name.value_at(position).selection.limit is some(most) {
     Folder { selection, leaders, .. } = @folders.by_name.value_at(position)
+    matches = @matches_of(selection.wanted)
     leaders.is_stocked(most)
-      and ((old @folders).by_name.value_at(position).leaders.is_stocked(most)
-        or leaders.leads(@matches_of(selection.wanted), selection.order))
+      and (not (old @folders).by_name.value_at(position).leaders.leads(matches, selection.order)
+        or leaders.leads(matches, selection.order))
   }
 
   folder = @folders.by_name.value_at(position)
   Selection { wanted, order, limit } = folder.selection
   if limit is not some(most) or folder.leaders.is_stocked(most) { return }
   var reader = @store.reader(), effort = Effort {}
-  capacity = shortlist.capacity(most)
-  files = @first_matches(wanted, order, capacity, edit reader, edit effort)
-  @folders.set_leaders(position, Shortlist { is_whole: capacity != files.size, files })
+  known = if order.is_empty() { folder.leaders.files[..] } else { [] }
+  room = Limit(shortlist.capacity(most) - known.size)
+  more = if known.last() is some(last) {
+    @oldest_matches(
+      wanted,
+      @plan_for(wanted, edit reader),
+      last.id + 1,
+      room,
+      edit reader,
+      edit effort,
+    )
+  } else {
+    @first_matches(wanted, order, room, edit reader, edit effort)
+  }
+
+  @folders.set_leaders(position, Shortlist { files: known + more, is_whole: more.size < room })
 }
 
 // Removes a folder, with a notice that each of its files has left. The files themselves stay.

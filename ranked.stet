@@ -8,6 +8,10 @@ spec fn Volume.matches_of(self, wanted: Filter) -> [Stored] {
     .map(id => Stored { id, bytes: @record_of(id)?.bytes else [] })
 }
 
+spec fn Volume.matches_from(self, wanted: Filter, start: Int) -> [Stored] {
+  @matches_of(wanted).filter(file => file.id >= start)
+}
+
 // The first files, up to the limit, of a full scan that's put in order.
 spec fn Volume.selected(self, selection: Selection) -> [Stored] {
   ranking.top(@matches_of(selection.wanted), selection.order, selection.limit)
@@ -39,7 +43,7 @@ fn Volume.scan_ranked(self, selection: Selection) -> Answer {
 
   Selection { wanted, order, limit } = selection
   var reader = @store.reader(), effort = Effort {}
-  matches = @oldest_by_scan(wanted, none, edit reader, edit effort)
+  matches = @oldest_by_scan(wanted, 0, none, edit reader, edit effort)
   files = ranking.first_of(matches, order, limit)
   proof if @is_consistent() { @top_is_selected(files, selection) }
   @report(files, reader, effort)
@@ -72,7 +76,8 @@ fn Volume.first_matches(
   claim if @is_consistent() { ranking.is_top(result, @matches_of(wanted), order, limit) }
 
   planned = @plan_for(wanted, edit reader)
-  key = order.first() else return @oldest_matches(wanted, planned, limit, edit reader, edit effort)
+  key = order.first()
+    else return @oldest_matches(wanted, planned, 0, limit, edit reader, edit effort)
   if limit is not some(most)
       or bands.choose(wanted, planned, key, F64(most) * margin, @schema, records, edit reader)
         is not some(split) {
@@ -117,14 +122,20 @@ fn Volume.sort_matches(
 
   claim if @is_consistent() { ranking.is_top(result, @matches_of(wanted), order, limit) }
 
-  ranking.first_of(@oldest_matches(wanted, planned, none, edit reader, edit effort), order, limit)
+  ranking.first_of(
+    @oldest_matches(wanted, planned, 0, none, edit reader, edit effort),
+    order,
+    limit,
+  )
 }
 
-// Unlike `search`, it keeps the files' records, to sort them by, and stops at the limit.
+// Returns the oldest matches whose ids aren't below `start`. Unlike `search`, it keeps the files'
+// records, to sort them by, and stops at the limit.
 fn Volume.oldest_matches(
   self,
   wanted: Filter,
   planned: read Plan?,
+  start: Int,
   limit: Limit?,
   edit reader: Reader,
   edit effort: Effort,
@@ -132,33 +143,76 @@ fn Volume.oldest_matches(
   proved require identical(reader.disk, @store)
   proved require if planned is some(chosen) { chosen.covers(wanted, @schema, @store) }
 
-  claim if @is_consistent() { ranking.is_top(result, @matches_of(wanted), [], limit) }
-
-  if planned is not some(chosen) or chosen.files >= records.size(edit reader) {
-    return @oldest_by_scan(wanted, limit, edit reader, edit effort)
+  claim if @is_consistent() {
+    ranking.is_top(result, @matches_from(wanted, start), [], limit)
   }
 
-  // With no limit, the plan can weigh up which of its indexes are worth reading in full.
-  var stream: Stream = if limit is none {
-    :listed(chosen.candidates(records, edit reader, edit effort.indexes))
-  } else {
-    chosen.stream(records, edit reader, edit effort.indexes)
+  if planned is not some(chosen) or chosen.files >= records.size(edit reader) {
+    return @oldest_by_scan(wanted, start, limit, edit reader, edit effort)
   }
 
   proof if @is_consistent() { @matches_are_stored(wanted) }
-  var found = List<Stored>(), rows = records.rows(edit reader), start = 0
-  while limit != found.size and stream.first_from(edit reader, start) is some(id) {
-    invariant not (limit is some(most) and found.size > most)
+  if limit is some(most) {
+    if chosen.is_all_runs() and chosen.runs(edit reader, edit effort.indexes) is some(runs) {
+      return @oldest_among(wanted, runs, start, most, edit reader, edit effort)
+    }
+
+    if chosen.patience(most, records, edit reader) is some(blocks) {
+      stop = reader.blocks_read + blocks
+      found = if chosen.runs(edit reader, edit effort.indexes) is some(runs) {
+        @oldest_among(wanted, runs, start, most, edit reader, edit effort, stop)
+      } else {
+        @oldest_by_scan(wanted, start, most, edit reader, edit effort, stop)
+      }
+
+      if not has_passed(reader, stop) { return found }
+    }
+  }
+
+  ids = chosen.candidates(records, edit reader, edit effort.indexes)
+  @oldest_among(wanted, :listed(ids), start, limit, edit reader, edit effort)
+}
+
+// A search that's given a `stop` gives up once the reader has read more blocks than that.
+fn has_passed(reader: Reader, stop: Int?) -> Bool {
+  stop is some(most) and reader.blocks_read > most
+}
+
+fn Volume.oldest_among(
+  self,
+  wanted: Filter,
+  take stream: Stream,
+  start: Int,
+  limit: Limit?,
+  edit reader: Reader,
+  edit effort: Effort,
+  stop: Int? = none,
+) -> List<Stored> {
+  proved require identical(reader.disk, @store)
+  proved require if @is_consistent() {
+    every file in @matches_of(wanted) { stream.has(@store, file.id) }
+  }
+
+  claim if @is_consistent() and not has_passed(reader, stop) {
+    ranking.is_top(result, @matches_from(wanted, start), [], limit)
+  }
+
+  proof if @is_consistent() { @matches_are_stored(wanted) }
+  var found = List<Stored>(), rows = records.rows(edit reader), next = start
+  while limit != found.size
+      and not has_passed(reader, stop)
+      and stream.first_from(edit reader, next) is some(id) {
+    invariant next >= start and not (limit is some(most) and found.size > most)
     invariant if @is_consistent() {
       rows.is_sound(@store)
-        and are_those_below(found, @matches_of(wanted), start)
+        and are_those_below(found, @matches_from(wanted, start), next)
         and every file in @matches_of(wanted) { stream.has(@store, file.id) }
     }
 
     rows.go_to(edit reader, id)
     effort.files_tested += 1
     if wanted.matches(Record { bytes: rows.row() }) { found.push(Stored { id, bytes: rows.row() }) }
-    start = id + 1
+    next = id + 1
   }
 
   found
@@ -167,13 +221,17 @@ fn Volume.oldest_matches(
 fn Volume.oldest_by_scan(
   self,
   wanted: Filter,
+  start: Int,
   limit: Limit?,
   edit reader: Reader,
   edit effort: Effort,
+  stop: Int? = none,
 ) -> List<Stored> {
   proved require identical(reader.disk, @store)
 
-  claim if @is_consistent() { ranking.is_top(result, @matches_of(wanted), [], limit) }
+  claim if @is_consistent() and not has_passed(reader, stop) {
+    ranking.is_top(result, @matches_from(wanted, start), [], limit)
+  }
 
   proof if @is_consistent() {
     @matches_are_stored(wanted)
@@ -181,19 +239,21 @@ fn Volume.oldest_by_scan(
   }
 
   var found = List<Stored>(), rows = records.rows(edit reader)
-  rows.rewind(edit reader)
-  spec var start = 0
-  while limit != found.size and rows.next(edit reader) is some(id) {
-    invariant not (limit is some(most) and found.size > most)
+  rows.skip_to(edit reader, start)
+  spec var next = start
+  while limit != found.size
+      and not has_passed(reader, stop)
+      and rows.next(edit reader) is some(id) {
+    invariant next >= start and not (limit is some(most) and found.size > most)
     invariant if @is_consistent() {
-      are_those_below(found, @matches_of(wanted), start)
+      are_those_below(found, @matches_from(wanted, start), next)
         and rows.ahead(@store) is some(rest)
         and plan.are_rising(rest)
-        and (every later in rest { later >= start and records.ids(@store).has(later) })
-        and every file in @matches_of(wanted) { file.id < start or rest.has(file.id) }
+        and (every later in rest { later >= next and records.ids(@store).has(later) })
+        and every file in @matches_of(wanted) { file.id < next or rest.has(file.id) }
     }
 
-    spec start = id + 1
+    spec next = id + 1
     effort.files_tested += 1
     if wanted.matches(Record { bytes: rows.row() }) { found.push(Stored { id, bytes: rows.row() }) }
   }

@@ -217,36 +217,53 @@ pub spec fn Stream.has(self, store: Disk, id: Int) -> Bool {
   }
 }
 
-// If it only asks for exact values, their indexes are read side by side, and no further than
-// they're needed. Any other plan has to read all of its candidates to know which is oldest.
-pub fn Plan.stream(
-  self,
-  records: Table,
-  edit reader: Reader,
-  edit used: List<AttributeId>,
-) -> Stream {
+// The parts that every candidate meets.
+fn Plan.parts(self) -> List<Plan> {
+  if @source is :intersection(parts) { parts } else { [self] }
+}
+
+fn Plan.is_one_value(self) -> Bool { @source is :lookup(_, _, allowed) and allowed.is_single() }
+
+// Whether it only asks for exact values, so that its runs offer just its candidates.
+pub fn Plan.is_all_runs(self) -> Bool { @parts().all(part => part.is_one_value()) }
+
+// Returns the files that have all the exact values that it asks for, or none if it asks for none.
+// Their indexes are read side by side, and no further than they're needed.
+pub fn Plan.runs(self, edit reader: Reader, edit used: List<AttributeId>) -> Stream? {
   from reader
 
   spec store = old reader.disk
   claim every id: Size {
     every file: Record {
-      if @offers(store, id, file) { result.has(store, id) }
+      if result is some(stream) and @offers(store, id, file) { stream.has(store, id) }
     }
   }
 
-  parts: List<Plan> = if @source is :intersection(inner) { inner } else { [self] }
-  if not parts.all(part => part.source is :lookup(_, _, allowed) and allowed.is_single()) {
-    return :listed(@candidates(records, edit reader, edit used))
-  }
-
   var runs = List<Run>()
-  for part in parts {
-    :lookup(attribute, found, allowed) = part.source else panic("each part is a lookup")
-    used.push_unique(attribute)
-    runs.push(found.run(edit reader, allowed.parts[0].low))
+  for part in @parts() {
+    if part.source is :lookup(attribute, found, allowed) and allowed.is_single() {
+      used.push_unique(attribute)
+      runs.push(found.run(edit reader, allowed.parts[0].low))
+    }
   }
 
-  :shared_by(runs)
+  if runs.is_empty() { none } else { Stream.shared_by(runs) }
+}
+
+// A range's index has to be read in full to know which of its files is oldest. If many files match,
+// it's cheaper to test the oldest of the runs' files, or of all files. Returns how many blocks to
+// spend on that before reading the indexes after all, or none if that's unlikely to be enough.
+pub fn Plan.patience(self, needed: Int, records: Table, edit reader: Reader) -> Int? {
+  all_files = F64(records.size(edit reader))
+  matches = all_files * @share(all_files)
+  if matches <= F64(needed) { return none }
+  offered =
+    @parts().first_where(part => part.is_one_value()).map(part => F64(part.files)) else all_files
+  record_blocks = all_files / F64(records.rows_per_block(edit reader))
+  expected = blocks_hit(offered, record_blocks) * F64(needed) / matches
+  allowed = @listing_blocks(records, edit reader) / 2.0
+  if expected > allowed { return none }
+  allowed.to_int() else panic("it's a number of blocks")
 }
 
 // Returns the first candidate whose id isn't below `start`.
@@ -328,7 +345,19 @@ pub fn Plan.share(self, all_files: F64) -> F64 {
   share
 }
 
-// Guesses how many blocks of indexes it reads.
+// Guesses how many blocks `candidates` reads.
+pub fn Plan.listing_blocks(self, records: Table, edit reader: Reader) -> F64 {
+  var total = @blocks(edit reader)
+  for part in @parts()[1..] {
+    if part.is_worth_reading(@files, 1.0, records, edit reader) {
+      total += part.blocks(edit reader)
+    }
+  }
+
+  total
+}
+
+// Guesses how many blocks of indexes it reads at the least.
 fn Plan.blocks(self, edit reader: Reader) -> F64 {
   claim terminates
 

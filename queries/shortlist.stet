@@ -31,9 +31,9 @@ pub spec fn is_edit(was: [Stored], now: [Stored], before: Stored?, after: Stored
     }
 }
 
-// How many files to hold. There are more spares for a larger limit, whose query costs more. None is
-// as many as there are.
-pub fn capacity(limit: Limit) -> Limit? { limit.checked_mul(3) }
+// How many files to hold. There are more spares for a larger limit, whose query costs more. No
+// volume has as many files as the largest Int.
+pub fn capacity(limit: Limit) -> Limit { limit.checked_mul(3) else Int.max_value() }
 
 // Whether it knows the folder's files, and which one would be let in next.
 pub fn Shortlist.is_stocked(self, limit: Limit) -> Bool { @is_whole or @files.size > limit }
@@ -138,8 +138,8 @@ pub fn Shortlist.follow(
 
   if is_kept and after is some(file) { @files.insert(@place_of(order, file), file) }
 
-  if capacity(limit) is some(most) and @files.size > most {
-    @files.truncate(most)
+  if @files.size > capacity(limit) {
+    @files.truncate(capacity(limit))
     @is_whole = false
   }
 }

@@ -174,7 +174,8 @@ pub spec fn Rows.is_sound(self, store: Disk) -> Bool {
   @table.is_sound(store) and @heads.is_in(@table.heads, store) and @tails.is_in(@table.tails, store)
 }
 
-// The ids of the rows that `next` has yet to give. There's no such list before `rewind`.
+// The ids of the rows that `next` has yet to give. There's no such list before `rewind` or
+// `skip_to`.
 pub spec fn Rows.ahead(self, store: Disk) -> [Int]? {
   heads = try @heads.ahead(store)
   if not @is_sound(store) or not heads.all(head => @table.heads.entries(store).has(head)) {
@@ -201,6 +202,16 @@ pub fn Rows.rewind(edit self, edit reader: Reader) {
   prove if @table.is_sound(store) {
     tree.from_key(@table.heads.entries(store), head_key(0)) == @table.heads.entries(store)
   }
+}
+
+// Moves to just before the first row whose id isn't below `start`.
+pub fn Rows.skip_to(edit self, edit reader: Reader, start: Int) {
+  spec store = old reader.disk
+  claim if (old self).is_sound(store) {
+    @ahead(store) == @table.ids(store).filter(id => id >= start)
+  }
+
+  @heads.seek(edit reader, head_key(start))
 }
 
 // The row that `next` or `go_to` last moved to.
