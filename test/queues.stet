@@ -71,6 +71,22 @@ fn work_on_a_copy(volume: Volume, ranking: Str, limit: Int, how: Deal, most: Int
   work_through(edit worked, ranking, limit, how, most)
 }
 
+const strongest_against = `side = "against" order by strength desc`
+
+fn find_after_removals(take volume: Volume, removals: Int) {
+  for entry in volume.scan(livefolders.parse("{strongest_against} limit {removals}")).files {
+    volume.remove(entry.name)
+  }
+
+  query = livefolders.parse("{strongest_against} limit 10")
+  (found, scanned) = (volume.find(query), volume.scan(query))
+  Console.print("After {removals} removals, the top ten read {found.blocks_read} blocks")
+  if found.files != scanned.files { fail Wrong { what: "a scan disagrees" } }
+  if found.blocks_read * 4 > scanned.blocks_read {
+    fail Wrong { what: "that's over a quarter of a scan's {scanned.blocks_read}" }
+  }
+}
+
 // Between them they have every kind of plan, and every width from one card in 200 to nearly all.
 const conditions: List<Text> = [
   `side = "against"`,
@@ -100,6 +116,9 @@ fn work_through_all_sorts(volume: Volume, orders: [Text]) {
 
 fn main() {
   volume = library.new()
+  find_after_removals(copy volume, 1000)
+  work_on_a_copy(volume, strongest_against, 10, :remove, 20_000)
+  work_on_a_copy(volume, "not has reviewed order by strength desc", 10, :review, 20_000)
   work_through_all_sorts(volume, [""])
   for limit in [1, 10] {
     empty_the_inbox(limit)

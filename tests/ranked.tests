@@ -115,6 +115,23 @@ test "a file that's pushed out or let in is told of under its latest name" {
   expect told(edit volume) == "see left, d entered, a left, see entered, d left, bee entered"
 }
 
+test "a folder that's been worked through takes back a card that's newer or older than its own" {
+  var volume = Volume()
+  volume.declare("strength", :real)
+  volume.declare("reviewed", :flag)
+  volume.add_index("strength")
+  for n in 0..1000 { volume.create("c{n}", "", [("strength", :real(0.5))]) }
+  save(edit volume, "next", "not has reviewed order by strength desc limit 2")
+  for n in 0..500 { volume.set("c{n}", "reviewed", :flag(true)) }
+  _ = volume.take_notices()
+  expect names(volume.list("next")) == "c500 c501"
+  volume.set("c999", "strength", :real(0.9))
+  expect told(edit volume) == "c501 left, c999 entered"
+  volume.unset("c3", "reviewed")
+  expect told(edit volume) == "c500 left, c3 entered" and names(volume.list("next")) == "c999 c3"
+  expect names(Volume.mount(volume.image()).list("next")) == "c999 c3"
+}
+
 test "a ranked folder carries on from an image" {
   var volume = cards_with_top()
   save(edit volume, "all", against)
