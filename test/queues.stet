@@ -71,20 +71,24 @@ fn work_on_a_copy(volume: Volume, ranking: Str, limit: Int, how: Deal, most: Int
   work_through(edit worked, ranking, limit, how, most)
 }
 
-const strongest_against = `side = "against" order by strength desc`
-
-fn find_after_removals(take volume: Volume, removals: Int) {
-  for entry in volume.scan(livefolders.parse("{strongest_against} limit {removals}")).files {
-    volume.remove(entry.name)
+// However many of its first cards have gone, an index that can tell them from the rest keeps a top
+// ten cheap to find.
+fn find_after_removals(take volume: Volume, ranking: Str) {
+  names = volume.scan(livefolders.parse(ranking)).files.map(entry => entry.name)
+  query = livefolders.parse("{ranking} limit 10")
+  var removed = 0, most_blocks = 0
+  for goal in [30, 100, 300, 600, 1000, 2000, 5000] {
+    for name in names[removed..goal] { volume.remove(name) }
+    removed = goal
+    (found, scanned) = (volume.find(query), volume.scan(query))
+    most_blocks = max(most_blocks, found.blocks_read)
+    if found.files != scanned.files { fail Wrong { what: "a scan disagrees on {ranking}" } }
+    if found.blocks_read * 4 > scanned.blocks_read {
+      fail Wrong { what: "{ranking} read {found.blocks_read} blocks after {removed} removals" }
+    }
   }
 
-  query = livefolders.parse("{strongest_against} limit 10")
-  (found, scanned) = (volume.find(query), volume.scan(query))
-  Console.print("After {removals} removals, the top ten read {found.blocks_read} blocks")
-  if found.files != scanned.files { fail Wrong { what: "a scan disagrees" } }
-  if found.blocks_read * 4 > scanned.blocks_read {
-    fail Wrong { what: "that's over a quarter of a scan's {scanned.blocks_read}" }
-  }
+  Console.print("{ranking} limit 10\n  at most {most_blocks} blocks over {removed} removals")
 }
 
 // Between them they have every kind of plan, and every width from one card in 200 to nearly all.
@@ -102,6 +106,17 @@ const conditions: List<Text> = [
   `(topic = "motion 1" or topic = "motion 2" or year > 2020)`,
 ]
 
+// These have no ties, long runs of them, and a first attribute that every card lacks.
+const indexed_orders: List<Text> = [
+  " order by strength desc",
+  " order by strength",
+  " order by name desc",
+  " order by topic",
+  " order by year desc",
+  " order by year desc, strength desc",
+  " order by reviewed, side, strength",
+]
+
 // A card that's removed is out of the way, but one that's reviewed stays among the candidates.
 fn work_through_all_sorts(volume: Volume, orders: [Text]) {
   var rng = random.new(3)
@@ -116,11 +131,21 @@ fn work_through_all_sorts(volume: Volume, orders: [Text]) {
 
 fn main() {
   volume = library.new()
-  find_after_removals(copy volume, 1000)
-  work_on_a_copy(volume, strongest_against, 10, :remove, 20_000)
-  work_on_a_copy(volume, "not has reviewed order by strength desc", 10, :review, 20_000)
+  strongest_against = `side = "against" order by strength desc`
+  for ranking in [
+    strongest_against,
+    `side = "for" order by strength`,
+    `side = "against" order by name desc`,
+    `year >= 2020 order by strength desc`,
+  ] {
+    find_after_removals(copy volume, ranking)
+  }
+
   work_through_all_sorts(volume, [""])
+  work_through_all_sorts(volume, indexed_orders)
   for limit in [1, 10] {
+    work_on_a_copy(volume, strongest_against, limit, :remove, 20_000)
+    work_on_a_copy(volume, "not has reviewed order by strength desc", limit, :review, 20_000)
     empty_the_inbox(limit)
     review_the_oldest(copy volume, limit)
     work_on_a_copy(volume, "year >= 2010", limit, :remove, 100_000)
