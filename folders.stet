@@ -114,8 +114,12 @@ fn Volume.effects_of(edit self, id: Int, before: Record?, after: Record?) -> Eff
   @folders.effects(id, before, after)
 }
 
-// Finds more of the first files of a folder with a limit, if it has no spare. With no order, the
-// search goes on from its last file, so that working through a folder passes each file only once.
+// Going on from a file takes a search for each key, so with more than this it's cheaper to start
+// over.
+const max_resumed_keys = 16
+
+// Finds more of the first files of a folder with a limit, if it has no spare. The search goes on
+// from the last one that it has, so that working through a folder passes each file only once.
 fn Volume.restock(edit self, position: Int) {
   claim @folders.asks_as(old @folders)
     and @folders.has_only_changed(@folders.by_name.key_at(position), old @folders)
@@ -133,17 +137,10 @@ fn Volume.restock(edit self, position: Int) {
   Selection { wanted, order, limit } = folder.selection
   if limit is not some(most) or folder.leaders.is_stocked(most) { return }
   var reader = @store.reader(), effort = Effort {}
-  known = if order.is_empty() { folder.leaders.files[..] } else { [] }
+  known = if order.size <= max_resumed_keys { folder.leaders.files[..] } else { [] }
   room = Limit(shortlist.capacity(most) - known.size)
   more = if known.last() is some(last) {
-    @oldest_matches(
-      wanted,
-      @plan_for(wanted, edit reader),
-      last.id + 1,
-      room,
-      edit reader,
-      edit effort,
-    )
+    @matches_after(last, wanted, order, room, edit reader, edit effort)
   } else {
     @first_matches(wanted, order, room, edit reader, edit effort)
   }

@@ -12,6 +12,10 @@ spec fn Volume.matches_from(self, wanted: Filter, start: Int) -> [Stored] {
   @matches_of(wanted).filter(file => file.id >= start)
 }
 
+spec fn Volume.matches_behind(self, last: Stored, wanted: Filter, order: [SortKey]) -> [Stored] {
+  @matches_of(wanted).filter(file => ranking.precedes(order, last, file))
+}
+
 // The first files, up to the limit, of a full scan that's put in order.
 spec fn Volume.selected(self, selection: Selection) -> [Stored] {
   ranking.top(@matches_of(selection.wanted), selection.order, selection.limit)
@@ -105,6 +109,39 @@ fn Volume.first_matches(
   }
 
   ahead + level + behind
+}
+
+// Returns the first of the matches that come after a file, which are the rest of those that tie
+// with it on the first key and then those behind that.
+fn Volume.matches_after(
+  self,
+  last: Stored,
+  wanted: Filter,
+  order: [SortKey],
+  limit: Limit,
+  edit reader: Reader,
+  edit effort: Effort,
+) -> List<Stored> {
+  proved require identical(reader.disk, @store)
+
+  claim if @is_consistent() {
+    ranking.is_top(result, @matches_behind(last, wanted, order), order, limit)
+  }
+
+  key = order.first() else {
+    planned = @plan_for(wanted, edit reader)
+    return @oldest_matches(wanted, planned, last.id + 1, limit, edit reader, edit effort)
+  }
+
+  split = bands.split(wanted, key, last.record().get(key.attribute))
+  level = @matches_after(last, split.level, order[1..], limit, edit reader, edit effort)
+  behind: List<Stored> = if Limit.of(limit - level.size) is some(room) {
+    @first_matches(split.behind, order, room, edit reader, edit effort)
+  } else {
+    []
+  }
+
+  level + behind
 }
 
 // Finds the first matches by reading them all.

@@ -79,8 +79,13 @@ pub fn choose(
 }
 
 // With no edge, the files that have the attribute are ahead, and those that lack it tie.
-fn split(wanted: Filter, key: SortKey, edge: [u8]?) -> Bands {
+pub fn split(wanted: Filter, key: SortKey, edge: [u8]?) -> Bands {
   claim result.divide(wanted, key)
+  claim every file: Record {
+    value = file.value(key.attribute)
+    result.level.accepts(file) == (wanted.accepts(file) and value == edge)
+      and result.behind.accepts(file) == (wanted.accepts(file) and key.puts_first(edge, value))
+  }
 
   value = edge else return Bands {
     ahead: filter.conjunction([wanted, :within(key.attribute, Ranges([Range {}]))]),

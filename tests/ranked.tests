@@ -132,6 +132,16 @@ test "a folder that's been worked through takes back a card that's newer or olde
   expect names(Volume.mount(volume.image()).list("next")) == "c999 c3"
 }
 
+test "a folder is restocked in its order, however many attributes that names" {
+  var volume = Volume(), keys = List.filled_by(each(3, 16, 17, 500), n => "k{n}")
+  for key in keys { volume.declare(key, :int) }
+  for n in 0..9 { volume.create("c{n}", "", [(keys[n / 4][..], :int(n % 4))]) }
+  save(edit volume, "next", "has name order by {keys.join(" desc, ")} desc limit 1")
+  expected = ["c3", "c2", "c1", "c0", "c7", "c6", "c5", "c4", "c8"]
+  for name in expected { volume.remove(name) }
+  expect told(edit volume) == expected.map(name => "{name} entered, {name} left").join(", ")
+}
+
 test "a ranked folder carries on from an image" {
   var volume = cards_with_top()
   save(edit volume, "all", against)
