@@ -52,6 +52,7 @@ None.
 - An index orders texts by their first eighth of a block, which is 512 bytes by default and 64 at the least. A `starts_with`, a range or an order that only differs after that tests all the files that share it. `=` is always cheap.
 - On 200,000 indexed files, the first ten by strength in either direction, or by newest year, cost at most a tenth of a scan, though half the files match and tens of thousands tie. So do the ten strongest of a selective condition. But a top ten may miss the tenth if its matches lie far down its order, or if only a mix of attributes makes it selective.
 - On that volume, with a top ten for each of 200 motions, random edits to strength take at most ten times as long as with those folders unranked.
+- Once the 1,000 strongest cards against have been removed, finding the next ten reads at most a quarter of a scan.
 - On that volume, working through a folder with a limit of 1 or 10, by dealing with its first file again and again, takes five seconds at most. That's for 20,000 files with an indexed order, and for all of them with no order.
 - An edit that leaves a folder's own files in their places never runs its query, even if its order has no index.
 - 200 top tens on 200,000 files leave a program under 200 MB, whether or not their order has an index.

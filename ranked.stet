@@ -65,7 +65,8 @@ fn Volume.report(self, files: [Stored], reader: Reader, effort: Effort) -> Answe
 }
 
 // Returns the first matches in order. Where it's likely to save blocks, it splits them into bands
-// by the first key, and only searches a band if those before it fall short of the limit.
+// by the first key, and only searches a band if those before it fall short of the limit. Any
+// ids that are `known` have every match among them.
 fn Volume.first_matches(
   self,
   wanted: Filter,
@@ -74,8 +75,12 @@ fn Volume.first_matches(
   edit reader: Reader,
   edit effort: Effort,
   margin: F64 = bands.first_margin,
+  known: [Int]? = none,
 ) -> List<Stored> {
   proved require identical(reader.disk, @store)
+  proved require if @is_consistent() and known is some(ids) {
+    every file in @matches_of(wanted) { ids.has(file.id) }
+  }
 
   claim if @is_consistent() { ranking.is_top(result, @matches_of(wanted), order, limit) }
 
@@ -83,12 +88,28 @@ fn Volume.first_matches(
   key = order.first()
     else return @oldest_matches(wanted, planned, 0, limit, edit reader, edit effort)
   if limit is not some(most)
-      or bands.choose(wanted, planned, key, F64(most) * margin, @schema, records, edit reader)
-        is not some(split) {
-    return @sort_matches(wanted, planned, order, limit, edit reader, edit effort)
+      or bands.choose(
+        wanted,
+        planned,
+        known,
+        key,
+        F64(most) * margin,
+        @schema,
+        records,
+        edit reader,
+      ) is not some(split) {
+    return @sort_matches(
+      wanted,
+      plan.narrow(planned, known, key.attribute),
+      order,
+      limit,
+      edit reader,
+      edit effort,
+    )
   }
 
-  plan_ahead = @plan_for(split.ahead, edit reader)
+  tested_before = effort.files_tested
+  plan_ahead = plan.narrow(@plan_for(split.ahead, edit reader), known, key.attribute)
   ahead = @sort_matches(split.ahead, plan_ahead, order, most, edit reader, edit effort)
 
   // allow(may-not-terminate): each call reads blocks, and bands are only chosen until enough are.
@@ -99,7 +120,24 @@ fn Volume.first_matches(
   }
 
   behind: List<Stored> = if Limit.of(most - ahead.size - level.size) is some(room) {
-    @first_matches(split.behind, order, room, edit reader, edit effort, margin * bands.growth)
+    // The next band is likely to test this many files, going by those so far.
+    to_test = F64(effort.files_tested - tested_before) * bands.growth * F64(room) / F64(most)
+    if known is none
+        and planned is some(chosen)
+        and bands.is_worth_listing(chosen, to_test, records, edit reader) {
+      ids = chosen.candidates(records, edit reader, edit effort.indexes)
+      @first_matches(split.behind, order, room, edit reader, edit effort, known: ids[..])
+    } else {
+      @first_matches(
+        split.behind,
+        order,
+        room,
+        edit reader,
+        edit effort,
+        margin * bands.growth,
+        known,
+      )
+    }
   } else {
     []
   }

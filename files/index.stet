@@ -147,9 +147,7 @@ pub fn Index.value_at(
   is_from_top: Bool,
 ) -> List<u8>? {
   var cursor = @tree.cursor(edit reader), left = skipped
-  var parts = copy labels_of(values, reader.block_size()).parts
-  if is_from_top { parts.reverse() }
-  for labels in parts {
+  for labels in labels_in_turn(values, reader.block_size(), is_from_top) {
     (start, end) = ranks_of(labels, edit cursor, edit reader)
     if left < end - start {
       key = @tree.key_at(edit reader, if is_from_top { end - 1 - left } else { start + left })
@@ -160,6 +158,54 @@ pub fn Index.value_at(
   }
 
   none
+}
+
+// A cursor only goes forward, so a walk from the top reads a stretch at a time and turns it round.
+const first_stretch = 256
+
+// Returns how many of these values' files there are, counting from the lowest or the highest, until
+// `wanted` of them have been among the ids or they run out. The ids are in order. It gives up once
+// it has passed more than `most`.
+pub fn Index.files_until(
+  self,
+  edit reader: Reader,
+  values: Ranges,
+  ids: [Int],
+  wanted: Int,
+  is_from_top: Bool,
+  most: Int,
+) -> Int? {
+  var cursor = @tree.cursor(edit reader), passed = 0, met = 0
+  for labels in labels_in_turn(values, reader.block_size(), is_from_top) {
+    var (start, end) = ranks_of(labels, edit cursor, edit reader)
+    while start < end {
+      if passed > most { return none }
+      size = min(end - start, max(passed, first_stretch))
+      cursor.seek(
+        edit reader,
+        @tree.key_at(edit reader, if is_from_top { end - size } else { start }),
+      )
+      var stretch = List.filled_by(size, _ => {
+        (cursor.next(edit reader) else panic("the entries were counted")).key.number
+      })
+
+      if is_from_top { stretch.reverse() }
+      for id in stretch {
+        passed += 1
+        if ids.get(ids.partition_point(other => other < id)) == id { met += 1 }
+        if met == wanted { return passed }
+      }
+
+      if is_from_top { end -= size } else { start += size }
+    }
+  }
+
+  passed
+}
+
+fn labels_in_turn(values: Ranges, block_size: BlockSize, is_from_top: Bool) -> List<Range> {
+  parts = labels_of(values, block_size).parts
+  if is_from_top { parts.reversed() } else { parts }
 }
 
 // Guesses how many of the values' files are in one block.

@@ -44,9 +44,11 @@ const overhead = 30.0
 
 // Returns bands with about `goal` matches ahead of the edge, or none if it's likely to be better to
 // read every match. Bands stop being tried once the search would have read half as much as that.
+// If the ids of the candidates are `known`, the edge is put by counting them and not by a guess.
 pub fn choose(
   wanted: Filter,
   planned: read Plan?,
+  known: [Int]?,
   key: SortKey,
   goal: F64,
   attributes: Schema,
@@ -58,7 +60,8 @@ pub fn choose(
   sorted = try attributes.at(key.attribute).index
   all_files = F64(records.size(edit reader))
   if all_files == 0.0 { return none }
-  matches = all_files * (planned.map(chosen => chosen.share(all_files)) else 1.0)
+  matches = known.map(ids => F64(ids.size))
+    else all_files * (planned.map(chosen => chosen.share(all_files)) else 1.0)
   if matches <= goal + overhead { return none }
 
   // The matches are supposed to be spread evenly among the files that the key's condition allows.
@@ -70,13 +73,40 @@ pub fn choose(
 
   width = allowed_files * goal / matches
   record_blocks = all_files / F64(records.rows_per_block(edit reader))
-  index_blocks = width / F64(sorted.files_per_block(edit reader, values))
-  cost = F64(reader.blocks_read) + overhead + index_blocks + plan.blocks_hit(goal, record_blocks)
-  if 2.0 * cost > plan.blocks_hit(matches, record_blocks) { return none }
+  files_per_block = F64(sorted.files_per_block(edit reader, values))
+  cost = F64(reader.blocks_read)
+    + overhead
+    + width / files_per_block
+    + plan.blocks_hit(goal, record_blocks)
+  spare_blocks = plan.blocks_hit(matches, record_blocks) / 2.0 - cost
+  if spare_blocks < 0.0 { return none }
 
-  skipped = width.to_int() else panic("it's less than the number of files")
-  split(wanted, key, sorted.value_at(edit reader, values, skipped, key.direction == :descending))
+  is_from_top = key.direction == :descending
+  skipped = if known is some(ids) {
+    // The entries that are passed now are read again for the band.
+    most = whole(width + spare_blocks * files_per_block / 2.0)
+    try sorted.files_until(edit reader, values, ids, whole(goal), is_from_top, most)
+  } else {
+    whole(width)
+  }
+
+  split(wanted, key, sorted.value_at(edit reader, values, skipped, is_from_top))
 }
+
+fn whole(files: F64) -> Int { files.to_int() else panic("it's about a number of files") }
+
+// When bands come up short, the matches aren't spread evenly, and the next may be far down the
+// order. Knowing the plan's candidates lets a search pass the other files in the order's index,
+// without their records. This guesses whether listing them costs less than testing so many files.
+pub fn is_worth_listing(planned: Plan, files: F64, records: Table, edit reader: Reader) -> Bool {
+  all_files = F64(records.size(edit reader))
+  if planned.share(all_files) > max_listed_share { return false }
+  record_blocks = all_files / F64(records.rows_per_block(edit reader))
+  planned.listing_blocks(records, edit reader) < plan.blocks_hit(files, record_blocks)
+}
+
+// A plan with more of the files than this rules out too few to help.
+const max_listed_share = 0.9
 
 // With no edge, the files that have the attribute are ahead, and those that lack it tie.
 pub fn split(wanted: Filter, key: SortKey, edge: [u8]?) -> Bands {

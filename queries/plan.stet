@@ -16,7 +16,11 @@ import ./filter { Filter }
 pub type Plan { source: Source, pub readonly files: Int }
 
 // An intersection's parts are in order, most selective first.
-type Source = lookup(AttributeId, Index, Ranges) | union(List<Plan>) | intersection(List<Plan>)
+type Source =
+  | lookup(AttributeId, Index, Ranges)
+  | known(List<Int>)
+  | union(List<Plan>)
+  | intersection(List<Plan>)
 
 // Whether the file has to be among its candidates, whichever parts are worth reading.
 pub spec fn Plan.offers(self, store: Disk, id: Int, file: Record) -> Bool {
@@ -24,6 +28,7 @@ pub spec fn Plan.offers(self, store: Disk, id: Int, file: Record) -> Bool {
     :lookup(attribute, found, allowed) => file.value(attribute) is some(value)
       and allowed.holds(value)
       and found.lists(store, value, id)
+    :known(ids) => ids.has(id)
     :union(parts) => parts.any(part => part.offers(store, id, file))
     :intersection(parts) => parts.all(part => part.offers(store, id, file))
   }
@@ -58,7 +63,7 @@ spec fn indexed_files(condition: Filter, attributes: Schema, store: Disk) -> Int
 spec fn Plan.first_index(self) -> AttributeId? {
   match @source {
     :lookup(attribute, _, _) => attribute
-    :union(_) => none
+    :known(_) | :union(_) => none
     :intersection(parts) => if parts.size > 0 { parts[0].first_index() } else { none }
   }
 }
@@ -162,6 +167,34 @@ fn look_up(
   }
 }
 
+// If an earlier plan's candidates are known, they take the place of every index but the one that a
+// search has narrowed since.
+pub fn narrow(take planned: Plan?, known: [Int]?, kept: AttributeId) -> Plan? {
+  claim every store: Disk {
+    every id: Size {
+      every file: Record {
+        if result is some(narrowed)
+            and not (old planned is some(chosen) and not chosen.offers(store, id, file))
+            and not (known is some(ids) and not ids.has(id)) {
+          narrowed.offers(store, id, file)
+        }
+      }
+    }
+  }
+
+  ids = known else return planned
+  var parts: List<Plan> = [Plan { source: :known(ids), files: ids.size }]
+  if planned is some(chosen) {
+    parts.append(
+      chosen.parts().filter(part => part.source is :lookup(attribute, _, _) and attribute == kept)
+    )
+  }
+
+  parts.sort_by(part => part.files)
+  files = parts[0].files
+  Plan { source: :intersection(parts), files }
+}
+
 // Returns the ids of the candidates among the records, in order and with no repeats. Each index
 // that's read is added to `used`. In an `or`, `others` is how many files the other sides offer.
 pub fn Plan.candidates(
@@ -184,6 +217,7 @@ pub fn Plan.candidates(
       used.push_unique(attribute)
       found.add_ids(edit reader, allowed, edit ids)
     }
+    :known(listed) => ids = listed
     :union(parts) => for done, part in parts {
       invariant every earlier in parts[..done] { earlier.is_among(ids, store) }
 
@@ -364,6 +398,7 @@ fn Plan.blocks(self, edit reader: Reader) -> F64 {
   match @source {
     :lookup(_, found, allowed) =>
       1.0 + F64(@files) / F64(found.files_per_block(edit reader, allowed))
+    :known(_) => 0.0
     :union(parts) => parts.sum(part => part.blocks(edit reader))
     :intersection(parts) => parts[0].blocks(edit reader)
   }

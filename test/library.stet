@@ -1,6 +1,7 @@
 // A large volume for the scripts to share.
 import livefolders { Volume }
 import random
+import unix { Process }
 
 pub const card_count = 200_000
 pub const motion_count = 200
@@ -12,6 +13,12 @@ pub Wrong is Shown {
 }
 
 pub fn card(n: Int) -> Text { "evidence/card {n}.txt" }
+
+// Scripts run side by side, so they go by their own processor time and not by the clock.
+pub fn time_used() -> Duration {
+  :ok(user, system, _) = Process.resource_usage() else fail Wrong { what: "can't measure time" }
+  1us * (user + system)
+}
 
 // Every attribute but `size` is indexed, and no card has been reviewed.
 pub fn new() -> Volume {

@@ -1,7 +1,7 @@
 // Works through folders that have a limit, always dealing with the first card, and times it.
 import livefolders { Volume }
 import random
-import ./library { Wrong, card }
+import ./library { Wrong, card, time_used }
 
 type Deal = remove | review | rename
 
@@ -28,15 +28,15 @@ fn work_through(edit volume: Volume, ranking: Str, limit: Int, how: Deal, most: 
   volume.save_folder("next", livefolders.parse(text))
   _ = volume.take_notices()
   count = min(most, names.size)
-  start = Clock.monotonic()
+  start = time_used()
   for done, name in names[..count] {
     deal(edit volume, how, name)
-    if Clock.monotonic() - start > 5s {
+    if (count - 1 - done) % 100 == 0 and time_used() - start > 5s {
       fail Wrong { what: "{text} took five seconds for {done} of {count} edits" }
     }
   }
 
-  Console.print("{text}\n  {count} edits ({how.name}) in {Clock.monotonic() - start}")
+  Console.print("{text}\n  {count} edits ({how.name}) in {time_used() - start}")
   var expected = List<Text>()
   for done, name in names[..count] {
     expected.push("{name} left")

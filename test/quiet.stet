@@ -1,7 +1,7 @@
 // Times edits that move nothing into or out of a folder whose order has no index.
 import livefolders { Volume }
 import random
-import ./library { Wrong, card }
+import ./library { Wrong, card, time_used }
 
 const edit_count = 2000
 
@@ -9,21 +9,21 @@ fn told(edit volume: Volume) -> List<Text> {
   volume.take_notices().map(notice => "{notice.name} {notice.crossing.name}")
 }
 
-fn check_time(job: Str, start: MonotonicTime) {
-  if Clock.monotonic() - start >= 1s { fail Wrong { what: "{job} took over a second" } }
+fn check_time(job: Str, start: Duration) {
+  if time_used() - start >= 1s { fail Wrong { what: "{job} took over a second" } }
 }
 
 fn edit_two_spares(take volume: Volume) {
   for n in 0..3 { volume.write(card(n), "x".repeat(100 - n)) }
   volume.save_folder("top", livefolders.parse("has name order by size desc limit 1"))
   _ = volume.take_notices()
-  start = Clock.monotonic()
+  start = time_used()
   for n in 0..edit_count {
     volume.set(card(2 - n % 2), "strength", :real(F64(n) / F64(edit_count)))
     check_time("setting strengths", start)
   }
 
-  Console.print("Setting {edit_count} strengths took {Clock.monotonic() - start}")
+  Console.print("Setting {edit_count} strengths took {time_used() - start}")
   if told(edit volume).size > 0 or volume.list("top").files.map(entry => entry.name) != [card(0)] {
     fail Wrong { what: "the folder has changed" }
   }
@@ -44,7 +44,7 @@ fn edit_near_the_top(take volume: Volume, limit: Int, edits: [Edit]) {
   volume.save_folder("top", livefolders.parse("has name order by size desc limit {limit}"))
   _ = volume.take_notices()
   job = "{edits} with a limit of {limit}"
-  start = Clock.monotonic()
+  start = time_used()
   for n in 0..edit_count {
     kind = edits[rng.below(edits.size)]
     at = if kind is :shrink | :remove { limit + rng.below(limit) } else { rng.below(3 * limit) }

@@ -233,6 +233,42 @@ test "ranked answers are the plain version's, as indexes come and go" (seed: u32
   }
 }
 
+// Taking the first matches away leaves only other files at the top of the order, so the search has
+// to list its candidates to get past them. On a much smaller volume that would cost half a scan,
+// and it would give up.
+test "a top ten that's been worked through is still the plain version's, and tests few files" {
+  set_time_limit(120s)
+  var rng = random.new(1), volume = model.empty_volume(), plain = Model {}
+  for n in 0..10_000 {
+    labels: List<(Text, Value)> = [
+      ("cited", :flag(rng.chance(0.5))),
+      ("year", :int(rng.below(1000))),
+      ("strength", :real(rng.float())),
+    ]
+
+    id = volume.create("{n}", "", labels.map(((key, value)) => (key[..], value)))
+    plain.files.push(PlainFile { id, name: "{n}", contents: [], attributes: Map.of_pairs(labels) })
+  }
+
+  for attribute in ["cited", "year", "strength"] { volume.add_index(attribute) }
+  ranking = each(
+    "cited = true order by strength desc",
+    "cited = true order by year, strength desc",
+    "cited = true and year != 990 and year != 900 order by year desc",
+    "year < 500 order by name",
+  )
+
+  query = livefolders.parse("{ranking} limit 3")
+  for _ in 0..3 {
+    gone =
+      Set.of(volume.find(livefolders.parse("{ranking} limit 200")).files.map(entry => entry.name))
+    for name in gone { volume.remove(name) }
+    plain.files.retain(file => not gone.has(file.name))
+    found = volume.find(query)
+    expect found.files == plain.find(query) and found.files_tested <= 100
+  }
+}
+
 // Matches are only split into bands on a volume that's far larger than the other tests' random
 // ones. Its values tie, are missing, and are too long for an index to order.
 test "on a large volume, ranked answers that read few files are still the plain version's" {
