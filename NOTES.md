@@ -46,6 +46,7 @@ None.
 - "A small fraction" means that an indexed query that matches about one file in a thousand reads at most a tenth of the blocks that a full scan does. A scan reads no contents, so with files of 400 bytes that's also held to 2% of the whole volume.
 - A small volume, or one with large blocks, needn't meet that tenth. With blocks of 4,096 bytes it holds from about 60,000 files when new, and from 150,000 when edited. With 32,768 bytes, one file in a thousand is a third of a scan.
 - A query may miss that tenth if files have very few attributes, however many files there are, since a scan of them is short.
+- With a limit, a query that over one file in a hundred seems to match may first test the oldest files, or those of an exact value, and not start from its most selective index.
 - A selective `not` or `contains` needn't be cheap. `not cited = true` scans, since it takes in files with no `cited`, which no index lists, while `cited != true` uses the index. `contains` tests every file that has the attribute.
 - A query needn't be cheap if only a mix of attributes makes it selective. The sides of an `or` on different attributes are weighed and read one by one, at some 7 blocks a side. If that would take over half a scan, each side keeps just one of its conditions, and those on one attribute are read together.
 - An `or` of `and`s reads at most twice a scan's blocks on 200,000 files, however many motions it names.

@@ -232,7 +232,7 @@ fn Volume.oldest_matches(
       return @oldest_among(wanted, runs, start, most, edit reader, edit effort)
     }
 
-    if chosen.patience(most, records, edit reader) is some(blocks) {
+    if chosen.patience(most, start > 0, records, edit reader) is some(blocks) {
       stop = reader.blocks_read + blocks
       found = if chosen.runs(edit reader, edit effort.indexes) is some(runs) {
         @oldest_among(wanted, runs, start, most, edit reader, edit effort, stop)

@@ -284,13 +284,25 @@ pub fn Plan.runs(self, edit reader: Reader, edit used: List<AttributeId>) -> Str
   if runs.is_empty() { none } else { Stream.shared_by(runs) }
 }
 
+// A plan is selective if it offers less than this share of the files.
+const selective_share = 0.01
+
 // A range's index has to be read in full to know which of its files is oldest. If many files match,
 // it's cheaper to test the oldest of the runs' files, or of all files. Returns how many blocks to
 // spend on that before reading the indexes after all, or none if that's unlikely to be enough.
-pub fn Plan.patience(self, needed: Int, records: Table, edit reader: Reader) -> Int? {
+// A selective query always starts from its best index, unless it's going on from an earlier search,
+// which it may do many times.
+pub fn Plan.patience(
+  self,
+  needed: Int,
+  is_resumed: Bool,
+  records: Table,
+  edit reader: Reader,
+) -> Int? {
   all_files = F64(records.size(edit reader))
-  matches = all_files * @share(all_files)
-  if matches <= F64(needed) { return none }
+  share = @share(all_files)
+  matches = all_files * share
+  if matches <= F64(needed) or (share < selective_share and not is_resumed) { return none }
   offered =
     @parts().first_where(part => part.is_one_value()).map(part => F64(part.files)) else all_files
   record_blocks = all_files / F64(records.rows_per_block(edit reader))

@@ -306,6 +306,16 @@ test "a limit with no order reads little of a condition that many files meet" {
   }
 }
 
+test "a selective query with a limit still starts from its best index" {
+  set_time_limit(120s)
+  volume = library(file_count)
+  for text in ["year < 60 and topic < 100", "side = 1 and year < 60 and topic < 200"] {
+    query = livefolders.parse("{text} limit 1")
+    found = volume.find(query)
+    expect found.files == volume.scan(query).files and found.indexes.first() == "year"
+  }
+}
+
 test "a limit with no order reads little, even if the only matches are the newest files" {
   set_time_limit(120s)
   var volume = library(file_count)
