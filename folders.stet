@@ -140,6 +140,7 @@ fn Volume.restock(edit self, position: Int) {
   known = if order.size <= max_resumed_keys { folder.leaders.files[..] } else { [] }
   room = Limit(shortlist.capacity(most) - known.size)
   more = if known.last() is some(last) {
+    effort.measure = :time
     @matches_after(last, wanted, order, room, edit reader, edit effort)
   } else {
     @first_matches(wanted, order, room, edit reader, edit effort)

@@ -29,8 +29,12 @@ spec fn are_entries_of(entries: [Entry], files: [Stored]) -> Bool {
   }
 }
 
-// What a search has cost so far, apart from the blocks that its reader counts.
-data Effort { indexes: List<AttributeId> = [], files_tested: Int = 0 }
+// What a search has cost so far, apart from the blocks that its reader counts, and what to save.
+data Effort {
+  indexes: List<AttributeId> = [],
+  files_tested: Int = 0,
+  measure: bands.Measure = :blocks,
+}
 
 fn Volume.search_ranked(self, selection: Selection) -> Answer {
   claim if @is_consistent() { are_entries_of(result.files, @selected(selection)) }
@@ -94,6 +98,7 @@ fn Volume.first_matches(
         known,
         key,
         F64(most) * margin,
+        effort.measure,
         @schema,
         records,
         edit reader,

@@ -42,6 +42,10 @@ pub const growth = 4.0
 // About how many blocks it takes to find an edge and to plan two bands.
 const overhead = 30.0
 
+// What a search tries to keep down. An answer is judged by the blocks that it reads. A restock is
+// judged by its time, and sorting every match takes about as long for each as reading a block does.
+pub type Measure = blocks | time
+
 // Returns bands with about `goal` matches ahead of the edge, or none if it's likely to be better to
 // read every match. Bands stop being tried once the search would have read half as much as that.
 // If the ids of the candidates are `known`, the edge is put by counting them and not by a guess.
@@ -51,6 +55,7 @@ pub fn choose(
   known: [Int]?,
   key: SortKey,
   goal: F64,
+  measure: Measure,
   attributes: Schema,
   records: Table,
   edit reader: Reader,
@@ -78,7 +83,8 @@ pub fn choose(
     + overhead
     + width / files_per_block
     + plan.blocks_hit(goal, record_blocks)
-  spare_blocks = plan.blocks_hit(matches, record_blocks) / 2.0 - cost
+  cost_of_all = if measure == :time { matches } else { plan.blocks_hit(matches, record_blocks) }
+  spare_blocks = cost_of_all / 2.0 - cost
   if spare_blocks < 0.0 { return none }
 
   is_from_top = key.direction == :descending

@@ -91,6 +91,42 @@ fn find_after_removals(take volume: Volume, ranking: Str) {
   Console.print("{ranking} limit 10\n  at most {most_blocks} blocks over {removed} removals")
 }
 
+// Some of each delivery land among the cards that have been dealt with, and push out the spares. So
+// the folder has to cross those cards again, once for each delivery.
+fn work_through_deliveries(take volume: Volume, limit: Int) {
+  volume.save_folder(
+    "next",
+    livefolders.parse("not has reviewed order by strength desc limit {limit}"),
+  )
+  var rng = random.new(4), held = List<Text>()
+  start = time_used()
+  for delivery in 0..50 {
+    for n in 0..100 {
+      volume.create("new {delivery} {n}", "", [("strength", :real(rng.float()))])
+    }
+
+    for _ in 0..200 {
+      for notice in volume.take_notices() {
+        if notice.crossing == :entered {
+          held.push(notice.name)
+        } else {
+          held.retain(name => name != notice.name)
+        }
+      }
+
+      deal(edit volume, :review, held[0])
+    }
+
+    if time_used() - start > 5s {
+      fail Wrong { what: "{delivery + 1} deliveries took five seconds" }
+    }
+  }
+
+  Console.print(
+    "50 deliveries, with a limit of {limit}\n  10000 edits (review) in {time_used() - start}"
+  )
+}
+
 // Between them they have every kind of plan, and every width from one card in 200 to nearly all.
 const conditions: List<Text> = [
   `side = "against"`,
@@ -146,6 +182,7 @@ fn main() {
   for limit in [1, 10] {
     work_on_a_copy(volume, strongest_against, limit, :remove, 20_000)
     work_on_a_copy(volume, "not has reviewed order by strength desc", limit, :review, 20_000)
+    work_through_deliveries(copy volume, limit)
     empty_the_inbox(limit)
     review_the_oldest(copy volume, limit)
     work_on_a_copy(volume, "year >= 2010", limit, :remove, 100_000)
