@@ -146,6 +146,20 @@ fn Volume.restock(edit self, position: Int) {
     @first_matches(wanted, order, room, edit reader, edit effort)
   }
 
+  proof if @is_consistent() {
+    @matches_are_stored(wanted)
+    if known.last() is some(last) and ranking.are_first(known, @matches_of(wanted), order) {
+      ranking.first_go_on(
+        known,
+        more,
+        @matches_of(wanted),
+        @matches_behind(last, wanted, order),
+        order,
+        room,
+      )
+    }
+  }
+
   @folders.set_leaders(position, Shortlist { files: known + more, is_whole: more.size < room })
 }
 

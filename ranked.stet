@@ -16,6 +16,11 @@ spec fn Volume.matches_behind(self, last: Stored, wanted: Filter, order: [SortKe
   @matches_of(wanted).filter(file => ranking.precedes(order, last, file))
 }
 
+// Whether the plan offers every stored match.
+spec fn Volume.is_offered(self, wanted: Filter, chosen: Plan) -> Bool {
+  every file in @matches_of(wanted) { chosen.offers(@store, file.id, file.record()) }
+}
+
 // The first files, up to the limit, of a full scan that's put in order.
 spec fn Volume.selected(self, selection: Selection) -> [Stored] {
   ranking.top(@matches_of(selection.wanted), selection.order, selection.limit)
@@ -88,29 +93,30 @@ fn Volume.first_matches(
 
   claim if @is_consistent() { ranking.is_top(result, @matches_of(wanted), order, limit) }
 
+  proof if @is_consistent() { @matches_are_stored(wanted) }
   planned = @plan_for(wanted, edit reader)
   key = order.first()
     else return @oldest_matches(wanted, planned, 0, limit, edit reader, edit effort)
-  if limit is not some(most)
-      or bands.choose(
-        wanted,
-        planned,
-        known,
-        key,
-        F64(most) * margin,
-        effort.measure,
-        @schema,
-        records,
-        edit reader,
-      ) is not some(split) {
-    return @sort_matches(
-      wanted,
-      plan.narrow(planned, known, key.attribute),
-      order,
-      limit,
-      edit reader,
-      edit effort,
-    )
+  most = limit else return @sort_matches(wanted, planned, order, none, edit reader, edit effort)
+  (goal, measure) = (F64(most) * margin, effort.measure)
+  split = bands.choose(
+    wanted,
+    planned,
+    known,
+    key,
+    goal,
+    measure,
+    @schema,
+    records,
+    edit reader,
+  ) else {
+    narrowed = plan.narrow(planned, known, key.attribute)
+    return @sort_matches(wanted, narrowed, order, most, edit reader, edit effort)
+  }
+
+  proof if @is_consistent() {
+    @matches_are_stored(split.ahead)
+    @matches_are_stored(split.behind)
   }
 
   tested_before = effort.files_tested
@@ -133,15 +139,8 @@ fn Volume.first_matches(
       ids = chosen.candidates(records, edit reader, edit effort.indexes)
       @first_matches(split.behind, order, room, edit reader, edit effort, known: ids[..])
     } else {
-      @first_matches(
-        split.behind,
-        order,
-        room,
-        edit reader,
-        edit effort,
-        margin * bands.growth,
-        known,
-      )
+      wider = margin * bands.growth
+      @first_matches(split.behind, order, room, edit reader, edit effort, wider, known)
     }
   } else {
     []
@@ -171,17 +170,24 @@ fn Volume.matches_after(
     ranking.is_top(result, @matches_behind(last, wanted, order), order, limit)
   }
 
+  proof if @is_consistent() { @matches_are_stored(wanted) }
   key = order.first() else {
     planned = @plan_for(wanted, edit reader)
     return @oldest_matches(wanted, planned, last.id + 1, limit, edit reader, edit effort)
   }
 
   split = bands.split(wanted, key, last.record().get(key.attribute))
+
+  // allow(may-not-terminate): each call has one key fewer.
   level = @matches_after(last, split.level, order[1..], limit, edit reader, edit effort)
   behind: List<Stored> = if Limit.of(limit - level.size) is some(room) {
     @first_matches(split.behind, order, room, edit reader, edit effort)
   } else {
     []
+  }
+
+  proof if @is_consistent() {
+    @rest_joins(last, wanted, split, order, limit, level, behind)
   }
 
   level + behind
@@ -198,15 +204,12 @@ fn Volume.sort_matches(
   edit effort: Effort,
 ) -> List<Stored> {
   proved require identical(reader.disk, @store)
-  proved require if planned is some(chosen) { chosen.covers(wanted, @schema, @store) }
+  proved require if @is_consistent() and planned is some(chosen) { @is_offered(wanted, chosen) }
 
   claim if @is_consistent() { ranking.is_top(result, @matches_of(wanted), order, limit) }
 
-  ranking.first_of(
-    @oldest_matches(wanted, planned, 0, none, edit reader, edit effort),
-    order,
-    limit,
-  )
+  matches = @oldest_matches(wanted, planned, 0, none, edit reader, edit effort)
+  ranking.first_of(matches, order, limit)
 }
 
 // Returns the oldest matches whose ids aren't below `start`. Unlike `search`, it keeps the files'
@@ -221,7 +224,7 @@ fn Volume.oldest_matches(
   edit effort: Effort,
 ) -> List<Stored> {
   proved require identical(reader.disk, @store)
-  proved require if planned is some(chosen) { chosen.covers(wanted, @schema, @store) }
+  proved require if @is_consistent() and planned is some(chosen) { @is_offered(wanted, chosen) }
 
   claim if @is_consistent() {
     ranking.is_top(result, @matches_from(wanted, start), [], limit)
@@ -320,18 +323,22 @@ fn Volume.oldest_by_scan(
 
   var found = List<Stored>(), rows = records.rows(edit reader)
   rows.skip_to(edit reader, start)
+  prove if @is_consistent() { rows.ahead(@store) is some(rest) and plan.are_rising(rest) }
   spec var next = start
   while limit != found.size
       and not has_passed(reader, stop)
       and rows.next(edit reader) is some(id) {
-    invariant next >= start and not (limit is some(most) and found.size > most)
+    invariant not (limit is some(most) and found.size > most)
     invariant if @is_consistent() {
-      are_those_below(found, @matches_from(wanted, start), next)
+      next >= start
+        and are_those_below(found, @matches_from(wanted, start), next)
         and rows.ahead(@store) is some(rest)
         and plan.are_rising(rest)
         and (every later in rest { later >= next and records.ids(@store).has(later) })
         and every file in @matches_of(wanted) { file.id < next or rest.has(file.id) }
     }
+
+    prove if @is_consistent() { id >= next and records.ids(@store).has(id) }
 
     spec next = id + 1
     effort.files_tested += 1

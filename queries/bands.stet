@@ -28,6 +28,15 @@ pub spec fn Bands.divide(self, wanted: Filter, key: SortKey) -> Bool {
   }
 }
 
+// Whether the middle band has the wanted files with this value, and the last those after it.
+pub spec fn Bands.are_split_at(self, edge: [u8]?, wanted: Filter, key: SortKey) -> Bool {
+  every file: Record {
+    value = file.value(key.attribute)
+    @level.accepts(file) == (wanted.accepts(file) and value == edge)
+      and @behind.accepts(file) == (wanted.accepts(file) and key.puts_first(edge, value))
+  }
+}
+
 // Whether the first file is in an earlier band than the second.
 spec fn Bands.are_apart(self, file: Record, other: Record) -> Bool {
   (@ahead.accepts(file) and (@level.accepts(other) or @behind.accepts(other)))
@@ -116,12 +125,7 @@ const max_listed_share = 0.9
 
 // With no edge, the files that have the attribute are ahead, and those that lack it tie.
 pub fn split(wanted: Filter, key: SortKey, edge: [u8]?) -> Bands {
-  claim result.divide(wanted, key)
-  claim every file: Record {
-    value = file.value(key.attribute)
-    result.level.accepts(file) == (wanted.accepts(file) and value == edge)
-      and result.behind.accepts(file) == (wanted.accepts(file) and key.puts_first(edge, value))
-  }
+  claim result.divide(wanted, key) and result.are_split_at(edge, wanted, key)
 
   value = edge else return Bands {
     ahead: filter.conjunction([wanted, :within(key.attribute, Ranges([Range {}]))]),

@@ -54,6 +54,8 @@ pub fn Shortlist.is_ready(
 
 // Whether it knows every match that's ahead of this one.
 fn Shortlist.reaches(self, order: [SortKey], entrant: read Stored?) -> Bool {
+  claim result == @knows_up_to(order, entrant)
+
   file = entrant else return false
   @is_whole or (@files.last() is some(last) and not ranking.is_before(order, last, file))
 }
@@ -120,12 +122,15 @@ pub fn Shortlist.follow(
 ) {
   claim every was: [Stored] {
     every now: [Stored] {
-      if (old self).leads(was, order) and is_edit(was, now, before, after) { @leads(now, order) }
+      if (old self).leads(was, order) and is_edit(was, now, before, after) {
+        // It's still right, and if it was ready, it still has all of the folder's files.
+        @leads(now, order)
+          and (not (old self).is_ready(order, limit, before, after)
+            or @is_whole
+            or @files.size >= limit)
+      }
     }
   }
-
-  // It still knows the folder's files.
-  claim if (old self).is_ready(order, limit, before, after) { @is_whole or @files.size >= limit }
 
   proof ranking.is_total_order(order)
 
@@ -136,7 +141,36 @@ pub fn Shortlist.follow(
     if at < @files.size { @files.remove(at) }
   }
 
+  spec others = @files
+  prove every was: [Stored] {
+    every now: [Stored] {
+      if (old self).leads(was, order) and is_edit(was, now, before, after) {
+        ranking.are_in_order(others, order)
+          and (others.size == old @files.size or (old self).knows_up_to(order, before))
+          and every file: Stored {
+            others.has(file) == ((old @files).has(file) and before != file)
+          }
+      }
+    }
+  }
+
   if is_kept and after is some(file) { @files.insert(@place_of(order, file), file) }
+
+  prove every was: [Stored] {
+    every now: [Stored] {
+      if (old self).leads(was, order) and is_edit(was, now, before, after) { @leads(now, order) }
+    }
+  } by {
+    (old self).knows_just_its_files(order, was)
+    prove ranking.are_in_order(@files, order)
+    prove every file: Stored {
+      @files.has(file) == (others.has(file) or (is_kept and after == file))
+    }
+
+    prove every file: Stored {
+      @files.has(file) == (now.has(file) and (old self).knows_up_to(order, file))
+    }
+  }
 
   if @files.size > capacity(limit) {
     @files.truncate(capacity(limit))

@@ -74,14 +74,42 @@ fn width(wanted: Filter) -> Int {
 // Values of one attribute, of which every match of a condition has one.
 data Need { attribute: AttributeId, allowed: Ranges }
 
+spec fn Need.is_met_by(self, file: Record) -> Bool {
+  file.value(@attribute) is some(value) and @allowed.holds(value)
+}
+
 fn indexed_needs(side: Filter, attributes: Schema) -> List<Need> {
-  needs = conditions_of(side).filter_map(condition => match condition {
+  claim every need in result {
+    every file: Record {
+      if side.accepts(file) { need.is_met_by(file) }
+    }
+  }
+
+  var needs = List<Need>()
+  for condition in conditions_of(side) {
+    invariant every need in needs {
+      every file: Record {
+        if side.accepts(file) { need.is_met_by(file) }
+      }
+    }
+
+    need = need_of(condition) else continue
+    if attributes.at(need.attribute).index is not none { needs.push(need) }
+  }
+
+  needs
+}
+
+fn need_of(condition: Filter) -> Need? {
+  claim every file: Record {
+    if result is some(need) and condition.accepts(file) { need.is_met_by(file) }
+  }
+
+  match condition {
     :within(attribute, allowed) => Need { attribute, allowed }
     :contains(attribute, _) => Need { attribute, allowed: Ranges([Range {}]) }
     :not_within(_, _) | :not_contains(_, _) | :all_of(_) | :any_of(_) => none
-  })
-
-  needs.filter(need => attributes.at(need.attribute).index is not none)
+  }
 }
 
 // Returns an `or` with one condition for each attribute, so that each index is gone through once.
@@ -96,7 +124,13 @@ fn pool(sides: [Filter], attributes: Schema, edit reader: Reader) -> Filter? {
   choices = sides.map(side => indexed_needs(side, attributes))
   files = count_choices(choices, attributes, edit reader)
   var kept = List<Filter>()
-  for needs in choices {
+  for done, needs in choices {
+    invariant kept.size == done and every at in 0..done {
+      every file: Record {
+        if sides[at].accepts(file) { kept[at].accepts(file) }
+      }
+    }
+
     // A side with no choice may not have been counted.
     best = try needs.min_by(need => files.get(need.attribute) else 0)
     kept.push(:within(best.attribute, best.allowed))

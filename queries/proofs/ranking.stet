@@ -198,3 +198,23 @@ pub proof fn tops_join(
 
   claim is_top(found + more, done + next, order, limit)
 }
+
+// The first of some files go on with the top of those that are behind the last of them.
+pub proof fn first_go_on(
+  known: [Stored],
+  more: [Stored],
+  all: [Stored],
+  rest: [Stored],
+  order: [SortKey],
+  room: Limit,
+) {
+  require have_own_ids(all), are_first(known, all, order), is_top(more, rest, order, room)
+  require known.last() is some(last) and rest == all.filter(file => precedes(order, last, file))
+
+  claim are_first(known + more, all, order)
+  claim more.size == room or every file in all { (known + more).has(file) }
+
+  is_total_order(order)
+  prove every file in all { known.has(file) or rest.has(file) }
+  prove are_all_before(known, rest, order)
+}

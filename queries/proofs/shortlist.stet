@@ -5,17 +5,35 @@ spec fn beats(order: [SortKey], entrant: Stored?, rival: Stored?) -> Bool {
   entrant is some(file) and not (rival is some(other) and not ranking.precedes(order, file, other))
 }
 
+spec fn Shortlist.knows_up_to(self, order: [SortKey], entrant: Stored?) -> Bool {
+  entrant is some(file)
+    and (@is_whole or (@files.last() is some(last) and not ranking.precedes(order, last, file)))
+}
+
+proof fn Shortlist.knows_just_its_files(self, order: [SortKey], matches: [Stored]) {
+  require @leads(matches, order), ranking.have_own_ids(matches)
+
+  claim every file: Stored {
+    @files.has(file) == (matches.has(file) and @knows_up_to(order, file))
+  }
+
+  ranking.is_total_order(order)
+}
+
 // The folder's files are those that are ahead of the next one.
 proof fn Shortlist.knows_the_top(self, order: [SortKey], limit: Limit, matches: [Stored]) {
-  require @is_stocked(limit), @leads(matches, order), ranking.have_own_ids(matches)
+  require @is_whole or @files.size >= limit
+  require @leads(matches, order), ranking.have_own_ids(matches)
 
   spec listed = @files.first_items(limit)
   claim ranking.top(matches, order, limit) == listed
   claim every file: Stored {
-    listed.has(file) == (matches.has(file) and beats(order, file, @files.get(limit)))
+    listed.has(file)
+      == (matches.has(file) and @knows_up_to(order, file) and beats(order, file, @files.get(limit)))
   }
 
   ranking.is_total_order(order)
+  @knows_just_its_files(order, matches)
   ranking.only_top(listed, matches, order, limit)
 }
 
@@ -35,14 +53,16 @@ proof fn Shortlist.tops_after_edit(
   before: Stored?,
   after: Stored?,
 ) {
-  require @is_stocked(limit), @leads(was, order), is_edit(was, now, before, after)
+  require @is_ready(order, limit, before, after),
+    @leads(was, order),
+    is_edit(was, now, before, after)
 
   spec (last, next) = (@files.get(limit - 1), @files.get(limit))
   spec (old_top, new_top) = (ranking.top(was, order, limit), ranking.top(now, order, limit))
-  spec was_in = beats(order, before, next)
+  spec was_in = @knows_up_to(order, before) and beats(order, before, next)
   spec is_in = beats(order, after, if was_in { next } else { last })
   claim every file: Stored {
-    old_top.has(file) == (was.has(file) and beats(order, file, next))
+    old_top.has(file) == (was.has(file) and @knows_up_to(order, file) and beats(order, file, next))
   }
 
   claim if last is some(file) { old_top.has(file) }
