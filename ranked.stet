@@ -114,10 +114,7 @@ fn Volume.first_matches(
     return @sort_matches(wanted, narrowed, order, most, edit reader, edit effort)
   }
 
-  proof if @is_consistent() {
-    @matches_are_stored(split.ahead)
-    @matches_are_stored(split.behind)
-  }
+  proof if @is_consistent() { @matches_are_stored(split.ahead) }
 
   tested_before = effort.files_tested
   plan_ahead = plan.narrow(@plan_for(split.ahead, edit reader), known, key.attribute)

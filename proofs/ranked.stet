@@ -98,7 +98,6 @@ proof fn Volume.rest_joins(
   @matches_are_stored(split.behind)
   prove every file in first { order[0].of(file) == order[0].of(last) }
   prove every file in second { order[0].puts_first(order[0].of(last), order[0].of(file)) }
-  prove ranking.is_top(level, first, order, limit)
   ranking.tops_join(level, behind, first, second, order, limit)
   prove every file in @matches_behind(last, wanted, order) { (first + second).has(file) }
   prove every file in first + second { @matches_behind(last, wanted, order).has(file) }

@@ -166,10 +166,6 @@ pub fn Shortlist.follow(
     prove every file: Stored {
       @files.has(file) == (others.has(file) or (is_kept and after == file))
     }
-
-    prove every file: Stored {
-      @files.has(file) == (now.has(file) and (old self).knows_up_to(order, file))
-    }
   }
 
   if @files.size > capacity(limit) {

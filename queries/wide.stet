@@ -87,12 +87,6 @@ fn indexed_needs(side: Filter, attributes: Schema) -> List<Need> {
 
   var needs = List<Need>()
   for condition in conditions_of(side) {
-    invariant every need in needs {
-      every file: Record {
-        if side.accepts(file) { need.is_met_by(file) }
-      }
-    }
-
     need = need_of(condition) else continue
     if attributes.at(need.attribute).index is not none { needs.push(need) }
   }

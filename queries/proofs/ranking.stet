@@ -215,6 +215,4 @@ pub proof fn first_go_on(
   claim more.size == room or every file in all { (known + more).has(file) }
 
   is_total_order(order)
-  prove every file in all { known.has(file) or rest.has(file) }
-  prove are_all_before(known, rest, order)
 }

@@ -33,7 +33,6 @@ proof fn Shortlist.knows_the_top(self, order: [SortKey], limit: Limit, matches: 
   }
 
   ranking.is_total_order(order)
-  @knows_just_its_files(order, matches)
   ranking.only_top(listed, matches, order, limit)
 }
 
