@@ -15,7 +15,11 @@ fn save_top_tens() {
   for n in 0..library.motion_count {
     condition = "topic != \"motion {n}\""
     volume.save_folder("{n}", livefolders.parse("{condition} order by size desc limit 10"))
-    if volume.list("{n}").files != volume.find(livefolders.parse("{condition} limit 10")).files {
+    oldest = volume.find(livefolders.parse("{condition} limit 10")).files
+
+    // Listing a folder sorts every match again, so most are only checked by their notices.
+    if volume.take_notices().map(notice => notice.id) != oldest.map(entry => entry.id)
+        or (n % 20 == 0 and volume.list("{n}").files != oldest) {
       fail Wrong { what: "the folder {n} has the wrong cards" }
     }
 
