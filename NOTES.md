@@ -55,7 +55,7 @@ None.
 - On that volume, with a top ten for each of 200 motions, random edits to strength take at most ten times as long as with those folders unranked.
 - Once the 1,000 strongest cards against have been removed, finding the next ten reads at most a quarter of a scan.
 - On that volume, working through a folder with a limit of 1 or 10, by dealing with its first file again and again, takes five seconds at most. That's for 20,000 files with an indexed order, and for all of them with no order.
-- An edit that leaves a folder's own files in their places never runs its query, even if its order has no index.
+- An edit never runs a folder's query unless it takes one of the folder's own files out, or moves one behind the last of them. So edits that move nothing are fast, even if its order has no index.
 - 200 top tens on 200,000 files leave a program under 200 MB, whether or not their order has an index.
 - Edits may be slow with a huge limit, or when they take files out of a folder whose order has no index.
 - Removing an attribute may go through every file once. On 200,000 files it takes seconds at most.

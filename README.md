@@ -82,11 +82,23 @@ These were measured on 200,000 files with an index on each attribute, by `stet b
 
 With a top ten for each of 200 motions, a random edit to strength takes about 7 µs, against 6 to 7 µs with those folders unranked. A folder with a limit keeps the records of up to three times that many files in memory, and searches again on `mount`, or when one of its own files leaves or drops behind its last one and the spare ones are used up. A very large limit slows edits: they took 30 µs with a limit of 20,000.
 
+**A folder with a limit works as a queue.** When it needs more files, it goes on from the last one that it has, and not from the top. Take the next card from the notices, since `list` runs the whole query, past all the cards that you've dealt with. These are from test/queues.stet, on 200,000 files:
+
+| Folder | Dealing with its first file | Time |
+|-|-|-:|
+| `side = "against" order by strength desc limit 10` | 20,000 removals | 0.3 s |
+| `not has reviewed order by strength desc limit 10` | Setting `reviewed` on 20,000 | 0.15 s |
+| `name starts_with "inbox/" limit 1` | 200,000 renames | 1.1 s |
+| `not has reviewed limit 1` | Setting `reviewed` on 100,000 | 0.4 s |
+| `year >= 2010 limit 1` | 100,000 removals | 0.8 s |
+
+After 1,000 of those removals, finding the first query reads about 790 blocks, which is a fifth of a scan.
+
 **These ranked queries still read every match,** and sort them:
 - One with an order and no limit, and any `scan`.
 - One whose order starts with an attribute that has no index. If a later one has none, it reads every match that ties on those before it, and likewise for texts that are too long for an index to order.
 - One with few matches, up to a few hundred, or whose limit is a large share of a scan's blocks, such as 5,000 here. Reading them all then costs little more than following the order.
-- One whose matches turn out to be rare or far down the order, which the indexes' counts didn't show. It follows the order for a while and then gives up, so `name contains "77777" order by strength desc limit 10` read 5,750 blocks.
+- One whose matches turn out to be rare or far down the order, which the indexes' counts didn't show. If the condition's indexes can tell the matches from the rest, it reads those once and skips down the order. Otherwise it follows the order for a while and then gives up, so `name contains "77777" order by strength desc limit 10` read about 5,750 blocks.
 
 ## Speed
 Measured on one core with a million files of 400 bytes and five indexes, by `stet build test/scale.stet -o tmp/scale && tmp/scale 1000000`. The volume has 149,606 blocks, and a full scan reads 20,096 of them in about 50 ms.
@@ -116,14 +128,14 @@ A file's *record* holds its name, size and attributes. A volume is *consistent* 
 
 Proved of queries:
 - `find`, `scan` and `list` give exactly the stored files that the query is true of, under their own names and in order of id. With an order or a limit, they give exactly the first of those files in that order, up to the limit. So `find` agrees with `scan`, whichever indexes there are. What a condition and an order mean is written out in queries/query.stet. A search with a limit also rests on a check at run time, that an index gives one value's ids in order.
-- The plan for an `and` starts from a part with no more files than any of its indexed conditions on one attribute has. That a query follows its plan and doesn't scan, that its conditions on one attribute are joined, and the counts for an `or` of several attributes, are only tested.
+- The plan for an `and` starts from a part with no more files than any of its indexed conditions on one attribute has. A query that's loosened for the planner keeps those conditions. That a query follows its plan and doesn't scan, that its conditions on one attribute are joined, and the counts for an `or` of several attributes, are only tested.
 - Choosing a plan and gathering its candidates always ends, though a check at run time panics if a step down a tree doesn't reach the next level. That a search with a limit ends is only tested.
 
 Proved of notices:
 - Saving, changing or removing a folder gives one notice for each file that it loses and then for each that it gains, each in order of id, and no others. That includes changing its order or limit.
 - An edit gives one notice for each folder without a limit that the file enters or leaves, in order of the folders' names, and none for the other such folders. That goes by the file's records before and after. That an edit starts from the stored record, and builds the new one that was asked for, is only tested.
 - No call changes more than one file's record, apart from `remove_attribute`. Only an edit, or saving or removing a folder, gives notices.
-- **An edit's notices for a folder with a limit are only partly proved.** Such a folder keeps a shortlist of its first files in memory. Given a right shortlist, with a spare file or every match, it's proved to name just the file that leaves and the one that enters, and to be right afterwards. Refilling it is proved too. That each edit hands it the right records, and that each edit, save and `mount` updates or refills every shortlist that needs it, is only tested. `list` doesn't use the shortlist.
+- **An edit's notices for a folder with a limit are only partly proved.** Such a folder keeps a shortlist of its first files in memory. Given a right shortlist, with a spare file if the edit needs one, it's proved to name just the file that leaves and the one that enters, and to be right afterwards. Refilling an empty or a right one is proved to leave it right, with a spare file or every match. That each edit hands it the right records, and that each edit, save and `mount` updates or refills every shortlist that needs it, is only tested. `list` doesn't use the shortlist.
 
 Proved of removing an attribute:
 - It gives no notices and removes no file. The other attributes keep their order, their kinds and which index they have, and the folders keep their names and what their queries mean.
@@ -141,13 +153,13 @@ Proved of the storage, a layer at a time:
 
 Only tested, besides what's said above:
 - Finding a file by its name, what `file` and `file_by_id` return, and reading and writing contents.
-- Reading a query from text, which other calls are refused, and every cost in blocks or time.
+- Reading a query from text, which other calls are refused, and every cost in blocks, time or memory.
 - That ids rise with each new file, so that the order of id is oldest first.
 - That declaring an attribute, or adding or dropping an index, leaves the files and the meaning of folders alone.
 - Putting into and removing from trees, tables and indexes, with their splits and merges, and that no block in use is handed out again.
 - Saving the attributes and folders, rebuilding them on `mount`, and that `mount` accepts every real image.
 
-The tests make random edits to a volume and to a plain list of files (tests/model.tests), and compare their files, answers and notices as indexes come and go and images are mounted. Others cover plans that read several indexes, every kind of refused call, deep B+ trees against a map, the query syntax and forged images. The block counts of selective queries are checked on new volumes, with long lists of values, and after heavy editing, shrinking and removal (tests/selective.tests and test/scale.stet). Ranked queries and folders are in the random tests too, with their own cases in tests/ranked.tests and their costs in test/ranked.stet, and an image from before them is kept and mounted. The same goes for removing attributes, in tests/attributes.tests and test/removal.stet.
+The tests make random edits to a volume and to a plain list of files (tests/model.tests), and compare their files, answers and notices as indexes come and go and images are mounted. Others cover plans that read several indexes, every kind of refused call, deep B+ trees against a map, the query syntax and forged images. The block counts of selective queries are checked on new volumes, with long lists of values, and after heavy editing, shrinking and removal (tests/selective.tests and test/scale.stet). Ranked queries and folders are in the random tests too, with their own cases in tests/ranked.tests and their costs in test/ranked.stet, and an image from before them is kept and mounted. The same goes for removing attributes, in tests/attributes.tests and test/removal.stet. Four more scripts check the costs of working through folders (test/queues.stet), edits that move nothing (test/quiet.stet), folders' memory (test/memory.stet) and wide `or`s (test/wide.stet).
 
 ## Layout
 livefolders.stet and its parts (questions, ranked, folders, image) are the interface. storage/ has the blocks, trees and tables, files/ has values, records and indexes, and queries/ has the parser, the planner, orders and the notices. The longer lemmas are in the folders named proofs/.
