@@ -159,7 +159,7 @@ Only tested, besides what's said above:
 - Putting into and removing from trees, tables and indexes, with their splits and merges, and that no block in use is handed out again.
 - Saving the attributes and folders, rebuilding them on `mount`, and that `mount` accepts every real image.
 
-The tests make random edits to a volume and to a plain list of files (tests/model.tests), and compare their files, answers and notices as indexes come and go and images are mounted. Others cover plans that read several indexes, every kind of refused call, deep B+ trees against a map, the query syntax and forged images. The block counts of selective queries are checked on new volumes, with long lists of values, and after heavy editing, shrinking and removal (tests/selective.tests and test/scale.stet). Ranked queries and folders are in the random tests too, with their own cases in tests/ranked.tests and their costs in test/ranked.stet, and an image from before them is kept and mounted. The same goes for removing attributes, in tests/attributes.tests and test/removal.stet. Four more scripts check the costs of working through folders (test/queues.stet), edits that move nothing (test/quiet.stet), folders' memory (test/memory.stet) and wide `or`s (test/wide.stet).
+The tests make random edits to a volume and to a plain list of files (tests/model.tests), and compare their files, answers and notices as indexes come and go and images are mounted. Others cover plans that read several indexes, every kind of refused call, deep B+ trees against a map, the query syntax and forged images. The block counts of selective queries are checked on new volumes, with long lists of values, and after heavy editing, shrinking and removal (tests/selective.tests and test/scale.stet). Ranked queries and folders are in the random tests too, with their own cases in tests/ranked.tests and their costs in test/ranked.stet, and an image from before them is kept and mounted. The same goes for removing attributes, in tests/attributes.tests and test/removal.stet. Four more scripts check the costs of working through folders (test/queues.stet), edits that move nothing (test/quiet.stet), folders' memory (test/memory.stet, which slow/memory.sh runs at full size) and wide `or`s (test/wide.stet).
 
 ## Layout
 livefolders.stet and its parts (questions, ranked, folders, image) are the interface. storage/ has the blocks, trees and tables, files/ has values, records and indexes, and queries/ has the parser, the planner, orders and the notices. The longer lemmas are in the folders named proofs/.

@@ -4,7 +4,7 @@ import random
 import unix { Process }
 
 pub const card_count = 200_000
-pub const motion_count = 200
+const motion_count = 200
 
 pub data Wrong { what: Text }
 

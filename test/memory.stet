@@ -1,4 +1,5 @@
-// Checks how much memory ranked folders keep on a large volume, and prints it.
+// Checks how much memory ranked folders keep on a large volume, and prints it. Its argument is the
+// number of top tens, and slow/memory.sh gives it one for every motion.
 import livefolders
 import random
 import unix { Process }
@@ -10,23 +11,19 @@ fn peak_megabytes() -> Int {
 }
 
 // Every size is 0, so each folder has the ten oldest cards that aren't on its motion.
-fn save_top_tens() {
+fn save_top_tens(count: Int) {
   var volume = library.new()
-  for n in 0..library.motion_count {
+  for n in 0..count {
     condition = "topic != \"motion {n}\""
     volume.save_folder("{n}", livefolders.parse("{condition} order by size desc limit 10"))
-    oldest = volume.find(livefolders.parse("{condition} limit 10")).files
-
-    // Listing a folder sorts every match again, so most are only checked by their notices.
-    if volume.take_notices().map(notice => notice.id) != oldest.map(entry => entry.id)
-        or (n % 20 == 0 and volume.list("{n}").files != oldest) {
+    if volume.list("{n}").files != volume.find(livefolders.parse("{condition} limit 10")).files {
       fail Wrong { what: "the folder {n} has the wrong cards" }
     }
 
     if peak_megabytes() >= 200 { fail Wrong { what: "{n + 1} top tens took 200 MB" } }
   }
 
-  Console.print("With {library.motion_count} top tens, the program took {peak_megabytes()} MB")
+  Console.print("With {count} top tens, the program took {peak_megabytes()} MB")
 }
 
 const conditions: List<Text> = ["has name", "not has reviewed", `side = "for"`, "year >= 2010"]
@@ -60,6 +57,12 @@ fn save_all_sorts() {
 }
 
 fn main() {
+  count = if Env.args() is [given] {
+    given.to_int() else fail Wrong { what: "expected a number of top tens" }
+  } else {
+    30
+  }
+
   save_all_sorts()
-  save_top_tens()
+  save_top_tens(count)
 }
