@@ -136,14 +136,14 @@ fn Volume.restock(edit self, position: Int) {
   folder = @folders.by_name.value_at(position)
   Selection { wanted, order, limit } = folder.selection
   if limit is not some(most) or folder.leaders.is_stocked(most) { return }
-  var reader = @store.reader(), effort = Effort {}
   known = if order.size <= max_resumed_keys { folder.leaders.files[..] } else { [] }
   room = Limit(shortlist.capacity(most) - known.size)
   more = if known.last() is some(last) {
-    effort.measure = :time
-    @matches_after(last, wanted, order, room, edit reader, edit effort)
+    var search = Search(self, :time)
+    search.matches_after(last, wanted, order, room)
   } else {
-    @first_matches(wanted, order, room, edit reader, edit effort)
+    var search = Search(self)
+    search.first_matches(wanted, order, room)
   }
 
   proof if @is_consistent() {
@@ -210,20 +210,15 @@ fn Volume.only_in(self, first: read Selection?, second: read Selection?) -> List
 fn Volume.members(self, selection: Selection) -> List<Entry> {
   claim if @is_consistent() { @are_only_in(result, selection, none) }
 
+  // With no limit, the order makes no difference to which files it has.
   if selection.limit is none {
-    found = @search(selection.wanted).files
-    proof if @is_consistent() { @each_match_is_listed_once(found, selection.wanted) }
-    return found
+    unordered = Selection { wanted: selection.wanted }
+    proof if @is_consistent() { @selected_are_stored(unordered) }
+    return @answer(unordered).files
   }
 
-  proof if @is_consistent() {
-    @matches_are_stored(selection.wanted)
-    ranking.top_is_top(@matches_of(selection.wanted), selection.order, selection.limit)
-    ranking.is_total_order(selection.order)
-    prove ranking.have_own_ids(@selected(selection))
-  }
-
-  @search_ranked(selection).files.sorted_by(entry => entry.id)
+  proof if @is_consistent() { @selected_are_stored(selection) }
+  @answer(selection).files.sorted_by(entry => entry.id)
 }
 
 // Returns the files that are in a folder now, in its order.

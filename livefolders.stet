@@ -3,7 +3,7 @@
 
 pub module
 
-part questions, ranked, folders, image, proofs/questions, proofs/ranked
+part questions, search, search_in_order, folders, image, proofs/search, proofs/search_in_order
 
 import bytes { Bytes }
 import scan
@@ -16,11 +16,12 @@ import ./files/schema { Schema }
 import ./files/values
 import ./queries/bands { Bands }
 import ./queries/filter { Filter }
-import ./queries/plan { Plan, Stream }
+import ./queries/plan { Plan }
 import ./queries/query
 import ./queries/ranking { Limit, Selection, SortKey }
 import ./queries/shortlist { Shortlist }
 import ./queries/syntax
+import ./queries/walk { Route, Walk }
 import ./queries/watch { Effects, Folder, Folders }
 import ./queries/wide
 import ./storage/audit { Audit }

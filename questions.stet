@@ -33,30 +33,22 @@ spec fn Volume.is_consistent(self) -> Bool {
   records.is_sound(@store) and every id in records.ids(@store) { @is_in_indexes(id) }
 }
 
-spec fn Volume.matching(self, wanted: Filter, ids: [Int]) -> [Int] {
-  ids.filter(id => @record_of(id) is some(file) and wanted.accepts(file))
+// The stored files that a filter accepts, oldest first.
+spec fn Volume.matches_of(self, wanted: Filter) -> [Stored] {
+  opaque
+  records.ids(@store)
+    .filter(id => @record_of(id) is some(file) and wanted.accepts(file))
+    .map(id => Stored { id, bytes: @record_of(id)?.bytes else [] })
 }
 
-// Whether these are just the matches among some ids, in their order and under their names.
-spec fn Volume.are_matches(self, files: [Entry], wanted: Filter, ids: [Int]) -> Bool {
-  files.map(entry => entry.id) == @matching(wanted, ids) and every entry in files {
-    @record_of(entry.id) is some(file) and file.value(record.name_id) == entry.name.bytes
-  }
+// What testing every file would find, put in any order that's asked for and cut off at any limit.
+spec fn Volume.selected(self, selection: Selection) -> [Stored] {
+  ranking.top(@matches_of(selection.wanted), selection.order, selection.limit)
 }
 
-// Whether these are what testing every file would find.
-spec fn Volume.is_listing(self, files: [Entry], wanted: Filter) -> Bool {
-  @are_matches(files, wanted, records.ids(@store))
-}
-
-// Whether these are what testing every file would find, put in any order that's asked for and cut
-// off at any limit.
-spec fn Volume.is_selection(self, files: [Entry], selection: Selection) -> Bool {
-  if selection.is_plain() {
-    @is_listing(files, selection.wanted)
-  } else {
-    are_entries_of(files, @selected(selection))
-  }
+// Whether they're just the selected files, in their order and under their names.
+spec fn Volume.is_selection(self, entries: [Entry], selection: Selection) -> Bool {
+  stand_for(entries, @selected(selection))
 }
 
 // Whether these are the files that the query is true of, going by the values that they store.
@@ -70,13 +62,6 @@ spec fn Volume.is_answer(self, files: [Entry], question: Query) -> Bool {
   }
 }
 
-fn Answer.consider(edit self, wanted: Filter, id: Int, file: Record) {
-  claim has_considered(old @files, @files, wanted, id, file)
-
-  @files_tested += 1
-  if wanted.matches(file) { @files.push(Entry { id, name: file.name() }) }
-}
-
 // Answers a query, starting from its most selective index.
 pub fn Volume.find(self, question: Query) -> Answer fails Problem {
   claim if succeeds and @is_consistent() {
@@ -85,7 +70,13 @@ pub fn Volume.find(self, question: Query) -> Answer fails Problem {
       and (not selection.is_plain() or @is_answer(result.files, question))
   }
 
-  @answer(Selection(question, @schema))
+  selection = Selection(question, @schema)
+  answer = @answer(selection)
+  proof if @is_consistent() {
+    @plain_selection_is_answer(answer.files, selection, question)
+  }
+
+  answer
 }
 
 // Answers a query by testing every file, with no index.
@@ -97,9 +88,20 @@ pub fn Volume.scan(self, question: Query) -> Answer fails Problem {
   }
 
   selection = Selection(question, @schema)
-  if not selection.is_plain() { return @scan_ranked(selection) }
-  var reader = @store.reader()
-  @test_all(selection.wanted, edit reader)
+  Selection { wanted, order, limit } = selection
+  var search = Search(self)
+  files = if selection.is_plain() {
+    search.oldest_matches<Entry>(wanted, none, none, none)
+  } else {
+    entries_of(search.sort_matches(wanted, none, order, limit))
+  }
+
+  proof if @is_consistent() {
+    @only_top_is_selected(selection)
+    @plain_selection_is_answer(files, selection, question)
+  }
+
+  search.answer(files)
 }
 
 // Whichever indexes there are, they give the answer of a scan, which reads none.
@@ -114,74 +116,20 @@ pub proof fn indexes_change_no_answer(volume: Volume, question: Query) {
 fn Volume.answer(self, selection: Selection) -> Answer {
   claim if @is_consistent() { @is_selection(result.files, selection) }
 
-  if selection.is_plain() { @search(selection.wanted) } else { @search_ranked(selection) }
-}
-
-fn Volume.plan_for(self, wanted: Filter, edit reader: Reader) -> Plan? {
-  spec store = old reader.disk
-  claim if result is some(chosen) { chosen.covers(wanted, @schema, store) }
-  claim terminates
-
-  loose = wide.loosen(wanted, @schema, records, edit reader)
-    else return plan.choose(wanted, @schema, edit reader)
-  plan.choose(loose, @schema, edit reader)
-}
-
-fn Volume.search(self, wanted: Filter) -> Answer {
-  claim if @is_consistent() { @is_listing(result.files, wanted) }
-
-  var reader = @store.reader(), used = List<AttributeId>()
-  chosen = @plan_for(wanted, edit reader) else return @test_all(wanted, edit reader)
-  if chosen.files >= records.size(edit reader) { return @test_all(wanted, edit reader) }
-
-  ids = chosen.candidates(records, edit reader, edit used)
-  var answer = Answer { indexes: used.map(attribute => @schema.at(attribute).name) }
-  var rows = records.rows(edit reader)
-  for done, id in ids {
-    invariant if @is_consistent() {
-      rows.is_sound(@store)
-        and @are_matches(answer.files, wanted, ids[..done])
-        and every earlier in ids[..done] { records.ids(@store).has(earlier) }
-    }
-
-    rows.go_to(edit reader, id)
-    file = Record { bytes: rows.row() }
-    answer.consider(wanted, id, file)
+  Selection { wanted, order, limit } = selection
+  var search = Search(self)
+  files = if selection.is_plain() {
+    search.oldest_matches<Entry>(wanted, search.plan_for(wanted), none, none)
+  } else {
+    entries_of(search.first_matches(wanted, order, limit))
   }
 
-  proof if @is_consistent() { @candidates_are_enough(wanted, chosen, ids) }
-  answer.blocks_read = reader.blocks_read
-  answer
+  proof if @is_consistent() { @only_top_is_selected(selection) }
+  search.answer(files)
 }
 
-fn Volume.test_all(self, wanted: Filter, edit reader: Reader) -> Answer {
-  proved require identical(reader.disk, @store)
-
-  claim if records.is_sound(@store) { @is_listing(result.files, wanted) }
-
-  var answer = Answer {}
-  var rows = records.rows(edit reader)
-  rows.rewind(edit reader)
-  spec var tested: [Int] = []
-  while rows.next(edit reader) is some(id) {
-    invariant if records.is_sound(@store) {
-      rows.ahead(@store) is some(rest)
-        and tested + rest == records.ids(@store)
-        and @are_matches(answer.files, wanted, tested)
-    }
-
-    spec before = answer.files
-    file = Record { bytes: rows.row() }
-    answer.consider(wanted, id, file)
-    proof if records.is_sound(@store) {
-      @one_more_is_tested(before, answer.files, wanted, tested, id, file)
-    }
-
-    spec tested = tested + [id]
-  }
-
-  answer.blocks_read = reader.blocks_read
-  answer
+fn entries_of(files: [Stored]) -> List<Entry> {
+  files.map(file => Entry.of(file.id, file.record()))
 }
 
 // Indexes an attribute, unless it's indexed already. This reads every file's attributes once.

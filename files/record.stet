@@ -68,7 +68,8 @@ inline fn Record.field_at(self, edit at: Int) -> Field? {
   Field { attribute, value: @bytes[start..at] }
 }
 
-pub fn Record.get(self, attribute: AttributeId) -> [u8]? {
+// It's inline because a scan calls it for each condition on each file.
+pub inline fn Record.get(self, attribute: AttributeId) -> [u8]? {
   claim result == @value(attribute)
 
   var at = 0

@@ -241,16 +241,6 @@ pub fn Plan.candidates(
   ids
 }
 
-// A plan's candidates, for a search that takes them oldest first and may not need them all.
-pub type Stream = listed(List<Int>) | shared_by(List<Run>)
-
-pub spec fn Stream.has(self, store: Disk, id: Int) -> Bool {
-  match self {
-    :listed(ids) => ids.has(id) and are_rising(ids)
-    :shared_by(runs) => runs.all(run => run.has(store, id))
-  }
-}
-
 // The parts that every candidate meets.
 fn Plan.parts(self) -> List<Plan> {
   if @source is :intersection(parts) { parts } else { [self] }
@@ -261,15 +251,14 @@ fn Plan.is_one_value(self) -> Bool { @source is :lookup(_, _, allowed) and allow
 // Whether it only asks for exact values, so that its runs offer just its candidates.
 pub fn Plan.is_all_runs(self) -> Bool { @parts().all(part => part.is_one_value()) }
 
-// Returns the files that have all the exact values that it asks for, or none if it asks for none.
-// Their indexes are read side by side, and no further than they're needed.
-pub fn Plan.runs(self, edit reader: Reader, edit used: List<AttributeId>) -> Stream? {
+// Returns a run for each exact value that it asks for. Every candidate is in all of them.
+pub fn Plan.runs(self, edit reader: Reader, edit used: List<AttributeId>) -> List<Run> {
   from reader
 
   spec store = old reader.disk
   claim every id: Size {
     every file: Record {
-      if result is some(stream) and @offers(store, id, file) { stream.has(store, id) }
+      if @offers(store, id, file) { result.all(run => run.has(store, id)) }
     }
   }
 
@@ -281,7 +270,7 @@ pub fn Plan.runs(self, edit reader: Reader, edit used: List<AttributeId>) -> Str
     }
   }
 
-  if runs.is_empty() { none } else { Stream.shared_by(runs) }
+  runs
 }
 
 // A plan is selective if it offers less than this share of the files.
@@ -310,50 +299,6 @@ pub fn Plan.patience(
   allowed = @listing_blocks(records, edit reader) / 2.0
   if expected > allowed { return none }
   allowed.to_int() else panic("it's a number of blocks")
-}
-
-// Returns the first candidate whose id isn't below `start`.
-pub fn Stream.first_from(edit self, edit reader: Reader, start: Int) -> Int? {
-  spec store = old reader.disk
-  claim if result is some(first) { first >= start }
-  claim every id: Size {
-    if (old self).has(store, id) {
-      @has(store, id) and (id < start or (result is some(first) and first <= id))
-    }
-  }
-
-  match edit self {
-    :listed(ids) => ids.get(ids.partition_point(id => id < start))
-    :shared_by(runs) => first_shared(edit runs, edit reader, start)
-  }
-}
-
-// Each run skips to where the one before it has got, until they all stay at one id.
-fn first_shared(edit runs: List<Run>, edit reader: Reader, start: Int) -> Int? {
-  spec store = old reader.disk
-  claim if result is some(first) { first >= start }
-  claim every id: Size {
-    if (old runs).all(run => run.has(store, id)) {
-      runs.all(run => run.has(store, id))
-        and (id < start or (result is some(first) and first <= id))
-    }
-  }
-
-  var reached = start, at = 0, agreed = 0
-  while agreed < runs.size {
-    invariant reached >= start and every id: Size {
-      if (old runs).all(run => run.has(store, id)) {
-        runs.all(run => run.has(store, id)) and (id < start or reached <= id)
-      }
-    }
-
-    next = try runs[at].first_from(edit reader, reached)
-    agreed = if next == reached { agreed + 1 } else { 1 }
-    reached = next
-    at = (at + 1) % runs.size
-  }
-
-  reached
 }
 
 // With no more candidates than this, weighing another index takes about as many reads as they do.

@@ -1,48 +1,6 @@
 // Why a search by bands finds what sorting every match does.
 part of livefolders
 
-proof fn Volume.matches_are_stored(self, wanted: Filter) {
-  spec all = @matches_of(wanted)
-
-  require records.is_sound(@store)
-
-  claim ranking.are_in_order(all, []) and ranking.have_own_ids(all)
-  claim every file in all {
-    Size.of(file.id) is not none
-      and records.ids(@store).has(file.id)
-      and @record_of(file.id) == file.record()
-      and wanted.accepts(file.record())
-  }
-
-  claim every file: Stored {
-    if records.ids(@store).has(file.id)
-        and @record_of(file.id) == file.record()
-        and wanted.accepts(file.record()) {
-      all.has(file)
-    }
-  }
-
-  records.ids_rise(@store)
-  prove plan.are_rising(@matching(wanted, records.ids(@store)))
-}
-
-// Whether they're just those of all the files whose ids are below `end`, oldest first.
-spec fn are_those_below(files: [Stored], all: [Stored], end: Int) -> Bool {
-  ranking.are_in_order(files, [])
-    and (every file in files { file.id < end and all.has(file) })
-    and every file in all { file.id >= end or files.has(file) }
-}
-
-proof fn Volume.top_is_selected(self, files: [Stored], selection: Selection) {
-  require records.is_sound(@store)
-  require ranking.is_top(files, @matches_of(selection.wanted), selection.order, selection.limit)
-
-  claim files == @selected(selection)
-
-  @matches_are_stored(selection.wanted)
-  ranking.only_top(files, @matches_of(selection.wanted), selection.order, selection.limit)
-}
-
 proof fn Volume.bands_join(
   self,
   wanted: Filter,
