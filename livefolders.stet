@@ -14,7 +14,8 @@ import ./files/ranges { Ranges }
 import ./files/record { AttributeId, Change, Field, Record, Stored }
 import ./files/schema { Schema }
 import ./files/values
-import ./queries/bands { Bands }
+import ./queries/bands { Bands, Span }
+import ./queries/costs { Census, Measure }
 import ./queries/filter { Filter }
 import ./queries/plan { Plan }
 import ./queries/query

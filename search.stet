@@ -5,14 +5,14 @@ part of livefolders
 // One search of a volume, and what it has cost so far. Its reader counts the blocks.
 type Search {
   volume: read Volume,
-  measure: bands.Measure,
+  measure: Measure,
   reader: Reader,
   indexes: List<AttributeId> = [],
   files_tested: Int = 0,
 }
   claim identical(@reader.disk, @volume.store)
 
-fn Search.new(volume: Volume, measure: bands.Measure = :blocks) -> Search {
+fn Search.new(volume: Volume, measure: Measure = :blocks) -> Search {
   Search { volume, measure, reader: volume.store.reader() }
 }
 
@@ -94,7 +94,7 @@ fn Search.oldest_matches<T: Match>(
   } else {
     // The first few matches may turn up in less than it takes to list the candidates.
     if limit is some(most)
-        and chosen.patience(most, after is not none, records, edit @reader) is some(blocks) {
+        and costs.patience(chosen, most, after is not none, records, edit @reader) is some(blocks) {
       stop = @reader.blocks_read + blocks
       shortcut = walk.along(chosen.runs(edit @reader, edit @indexes))
       if @test_files<T>(wanted, shortcut, after, most, stop) is some(found) { return found }

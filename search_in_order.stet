@@ -13,7 +13,7 @@ fn Search.first_matches(
   wanted: Filter,
   order: [SortKey],
   limit: Limit?,
-  margin: F64 = bands.first_margin,
+  margin: F64 = costs.first_margin,
   known: [Int]? = none,
 ) -> List<Stored> {
   proved require if @volume.is_consistent() and known is some(ids) {
@@ -28,18 +28,7 @@ fn Search.first_matches(
   planned = @plan_for(wanted)
   key = order.first() else return @oldest_records(wanted, planned, none, limit)
   most = limit else return @sort_matches(wanted, planned, order, none)
-  goal = F64(most) * margin
-  split = bands.choose(
-    wanted,
-    planned,
-    known,
-    key,
-    goal,
-    @measure,
-    @volume.schema,
-    records,
-    edit @reader,
-  ) else {
+  split = @choose_bands(wanted, planned, known, key, F64(most) * margin) else {
     narrowed = plan.narrow(planned, known, key.attribute)
     return @sort_matches(wanted, narrowed, order, most)
   }
@@ -59,14 +48,14 @@ fn Search.first_matches(
 
   behind: List<Stored> = if Limit.of(most - ahead.size - level.size) is some(room) {
     // The next band is likely to test this many files, going by those so far.
-    to_test = F64(@files_tested - tested_before) * bands.growth * F64(room) / F64(most)
+    to_test = F64(@files_tested - tested_before) * costs.growth * F64(room) / F64(most)
     if known is none
         and planned is some(chosen)
-        and bands.is_worth_listing(chosen, to_test, records, edit @reader) {
+        and costs.is_worth_listing(chosen, to_test, records, edit @reader) {
       ids = chosen.candidates(records, edit @reader, edit @indexes)
       @first_matches(split.behind, order, room, known: ids[..])
     } else {
-      wider = margin * bands.growth
+      wider = margin * costs.growth
       @first_matches(split.behind, order, room, wider, known)
     }
   } else {
@@ -78,6 +67,24 @@ fn Search.first_matches(
   }
 
   ahead + level + behind
+}
+
+// Returns bands with about `goal` matches in the first, or none if it's better to read every match.
+fn Search.choose_bands(
+  edit self,
+  wanted: Filter,
+  planned: read Plan?,
+  known: [Int]?,
+  key: SortKey,
+  goal: F64,
+) -> Bands? {
+  claim if result is some(split) { split.divide(wanted, key) }
+
+  span = try Span(wanted, key, @volume.schema)
+  census = Census(records, edit @reader)
+  matches = known.map(ids => F64(ids.size)) else census.matches(planned)
+  size = try census.band_size(span, matches, goal, @measure, edit @reader)
+  bands.choose(wanted, span, size, known, edit @reader)
 }
 
 // Returns the first of the matches that come after a file, which are the rest of those that tie

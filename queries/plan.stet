@@ -10,13 +10,14 @@ import ../files/record { AttributeId, Record }
 import ../files/schema { Schema }
 import ../storage/disk { Disk, Reader }
 import ../storage/table { Table }
+import ./costs
 import ./filter { Filter }
 
 // It offers at most `files` candidates.
-pub type Plan { source: Source, pub readonly files: Int }
+pub type Plan { internal readonly source: Source, pub readonly files: Int }
 
 // An intersection's parts are in order, most selective first.
-type Source =
+internal type Source =
   | lookup(AttributeId, Index, Ranges)
   | known(List<Int>)
   | union(List<Plan>)
@@ -228,8 +229,8 @@ pub fn Plan.candidates(
       for part in parts[1..] {
         invariant @is_among(ids, store) and are_rising(ids)
 
-        share = F64(@files) / F64(@files + others)
-        if not part.is_worth_reading(ids.size, share, records, edit reader) { continue }
+        weight = F64(@files) / F64(@files + others)
+        if not costs.is_worth_reading(part, ids.size, weight, records, edit reader) { continue }
         keep_shared(edit ids, part.candidates(records, edit reader, edit used))
       }
     }
@@ -242,11 +243,13 @@ pub fn Plan.candidates(
 }
 
 // The parts that every candidate meets.
-fn Plan.parts(self) -> List<Plan> {
+internal fn Plan.parts(self) -> List<Plan> {
   if @source is :intersection(parts) { parts } else { [self] }
 }
 
-fn Plan.is_one_value(self) -> Bool { @source is :lookup(_, _, allowed) and allowed.is_single() }
+internal fn Plan.is_one_value(self) -> Bool {
+  @source is :lookup(_, _, allowed) and allowed.is_single()
+}
 
 // Whether it only asks for exact values, so that its runs offer just its candidates.
 pub fn Plan.is_all_runs(self) -> Bool { @parts().all(part => part.is_one_value()) }
@@ -271,94 +274,6 @@ pub fn Plan.runs(self, edit reader: Reader, edit used: List<AttributeId>) -> Lis
   }
 
   runs
-}
-
-// A plan is selective if it offers less than this share of the files.
-const selective_share = 0.01
-
-// A range's index has to be read in full to know which of its files is oldest. If many files match,
-// it's cheaper to test the oldest of the runs' files, or of all files. Returns how many blocks to
-// spend on that before reading the indexes after all, or none if that's unlikely to be enough.
-// A selective query always starts from its best index, unless it's going on from an earlier search,
-// which it may do many times.
-pub fn Plan.patience(
-  self,
-  needed: Int,
-  is_resumed: Bool,
-  records: Table,
-  edit reader: Reader,
-) -> Int? {
-  all_files = F64(records.size(edit reader))
-  share = @share(all_files)
-  matches = all_files * share
-  if matches <= F64(needed) or (share < selective_share and not is_resumed) { return none }
-  offered =
-    @parts().first_where(part => part.is_one_value()).map(part => F64(part.files)) else all_files
-  record_blocks = all_files / F64(records.rows_per_block(edit reader))
-  expected = blocks_hit(offered, record_blocks) * F64(needed) / matches
-  allowed = @listing_blocks(records, edit reader) / 2.0
-  if expected > allowed { return none }
-  allowed.to_int() else panic("it's a number of blocks")
-}
-
-// With no more candidates than this, weighing another index takes about as many reads as they do.
-const few_candidates = 8
-
-// A block of an index covers hundreds of files, and each candidate may cost a block of its own. So
-// reading a second index often saves more than it costs. This guesses whether it will, supposing
-// that the attributes are unrelated.
-//
-// The sides of an `or` have their files in the same blocks, which can only be saved once. So each
-// side may only count on its `share` of them.
-fn Plan.is_worth_reading(
-  self,
-  candidates: Int,
-  share: F64,
-  records: Table,
-  edit reader: Reader,
-) -> Bool {
-  if candidates <= few_candidates { return false }
-  all_files = F64(records.size(edit reader))
-  record_blocks = share * all_files / F64(records.rows_per_block(edit reader))
-  remaining = F64(candidates) * F64(@files) / all_files
-  saved = blocks_hit(F64(candidates), record_blocks) - blocks_hit(remaining, record_blocks)
-  @blocks(edit reader) < saved
-}
-
-// How many of the blocks some files that are chosen at random are likely to be in.
-pub fn blocks_hit(files: F64, blocks: F64) -> F64 { blocks * (1.0 - (-files / blocks).exp()) }
-
-// Guesses what share of all the files meet every part, supposing that they're unrelated.
-pub fn Plan.share(self, all_files: F64) -> F64 {
-  :intersection(parts) = @source else return min(F64(@files) / all_files, 1.0)
-  var share = 1.0
-  for part in parts { share *= min(F64(part.files) / all_files, 1.0) }
-  share
-}
-
-// Guesses how many blocks `candidates` reads.
-pub fn Plan.listing_blocks(self, records: Table, edit reader: Reader) -> F64 {
-  var total = @blocks(edit reader)
-  for part in @parts()[1..] {
-    if part.is_worth_reading(@files, 1.0, records, edit reader) {
-      total += part.blocks(edit reader)
-    }
-  }
-
-  total
-}
-
-// Guesses how many blocks of indexes it reads at the least.
-fn Plan.blocks(self, edit reader: Reader) -> F64 {
-  claim terminates
-
-  match @source {
-    :lookup(_, found, allowed) =>
-      1.0 + F64(@files) / F64(found.files_per_block(edit reader, allowed))
-    :known(_) => 0.0
-    :union(parts) => parts.sum(part => part.blocks(edit reader))
-    :intersection(parts) => parts[0].blocks(edit reader)
-  }
 }
 
 // Keeps the ids that are also among the others. Both are in order.

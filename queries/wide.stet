@@ -9,13 +9,8 @@ import ../files/record { AttributeId, Record }
 import ../files/schema { Schema }
 import ../storage/disk { Reader }
 import ../storage/table { Table }
+import ./costs
 import ./filter { Filter }
-
-// This many conditions are always weighed, which saves looking up the size of a scan.
-const few_conditions = 16
-
-// About how many blocks it takes to count and read one.
-const blocks_per_condition = 10
 
 // Returns the filter to plan in place of this one, or none if this one will do.
 pub fn loosen(wanted: Filter, attributes: Schema, records: Table, edit reader: Reader) -> Filter? {
@@ -33,12 +28,8 @@ pub fn loosen(wanted: Filter, attributes: Schema, records: Table, edit reader: R
   claim terminates
 
   total = conditions_of(wanted).sum(part => if part is :any_of(_) { width(part) } else { 0 })
-  if total <= few_conditions { return none }
-  scan_blocks = records.size(edit reader) / records.rows_per_block(edit reader)
-
-  // They're allowed half a scan in all, and a ranked search plans them again for each band.
-  var allowance = max((scan_blocks / 2 - reader.blocks_read) / blocks_per_condition, few_conditions)
-  if total <= allowance { return none }
+  var allowance = costs.affordable_conditions(total, records, edit reader)
+  if allowance == total { return none }
 
   // The first `or` that doesn't fit is pooled, and any later one is left out.
   var kept = List<Filter>(), has_pooled = false
