@@ -63,7 +63,7 @@ spec fn Volume.are_only_in(self, files: [Entry], first: Selection?, second: Sele
   }
 
   is_each_true
-    and plan.are_rising(files.map(entry => entry.id))
+    and gather.are_rising(files.map(entry => entry.id))
     and every id in records.ids(@store) {
       if @record_of(id) is some(file) and @is_in(first, id, file) and not @is_in(second, id, file) {
         files.any(entry => entry.id == id)

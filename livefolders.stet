@@ -17,6 +17,7 @@ import ./files/values
 import ./queries/bands { Bands, Span }
 import ./queries/costs { Census, Measure }
 import ./queries/filter { Filter }
+import ./queries/gather
 import ./queries/plan { Plan }
 import ./queries/query
 import ./queries/ranking { Limit, Selection, SortKey }

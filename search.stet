@@ -90,17 +90,17 @@ fn Search.oldest_matches<T: Match>(
   route: Route = if planned is not some(chosen) or chosen.files >= records.size(edit @reader) {
     :every_file
   } else if limit is not none and chosen.is_all_runs() {
-    walk.along(chosen.runs(edit @reader, edit @indexes))
+    walk.along(gather.runs(chosen, edit @reader, edit @indexes))
   } else {
     // The first few matches may turn up in less than it takes to list the candidates.
     if limit is some(most)
         and costs.patience(chosen, most, after is not none, records, edit @reader) is some(blocks) {
       stop = @reader.blocks_read + blocks
-      shortcut = walk.along(chosen.runs(edit @reader, edit @indexes))
+      shortcut = walk.along(gather.runs(chosen, edit @reader, edit @indexes))
       if @test_files<T>(wanted, shortcut, after, most, stop) is some(found) { return found }
     }
 
-    :listed(chosen.candidates(records, edit @reader, edit @indexes))
+    :listed(gather.candidates(chosen, records, edit @reader, edit @indexes))
   }
 
   @test_files<T>(wanted, route, after, limit, none) else panic("it had no reason to give up")

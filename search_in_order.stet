@@ -52,7 +52,7 @@ fn Search.first_matches(
     if known is none
         and planned is some(chosen)
         and costs.is_worth_listing(chosen, to_test, records, edit @reader) {
-      ids = chosen.candidates(records, edit @reader, edit @indexes)
+      ids = gather.candidates(chosen, records, edit @reader, edit @indexes)
       @first_matches(split.behind, order, room, known: ids[..])
     } else {
       wider = margin * costs.growth

@@ -23,7 +23,7 @@ proof fn Volume.matches_are_stored(self, wanted: Filter) {
   }
 
   records.ids_rise(@store)
-  prove plan.are_rising(
+  prove gather.are_rising(
     records.ids(@store).filter(id => @record_of(id) is some(file) and wanted.accepts(file))
   )
 }

@@ -47,7 +47,7 @@ fn index_blocks(planned: Plan, edit reader: Reader) -> F64 {
   match planned.source {
     :lookup(_, found, allowed) =>
       1.0 + F64(planned.files) / F64(found.files_per_block(edit reader, allowed))
-    :known(_) => 0.0
+    :listed(_) => 0.0
     :union(parts) => parts.sum(part => index_blocks(part, edit reader))
     :intersection(parts) => index_blocks(parts[0], edit reader)
   }

@@ -90,6 +90,30 @@ fn Filter.is_on(self, attribute: AttributeId) -> Bool {
   self is :within(tested, _) | :not_within(tested, _) and tested == attribute
 }
 
+// Values of one attribute, of which every match of a condition has one.
+pub data Need { attribute: AttributeId, allowed: Ranges }
+
+pub spec fn Need.is_met_by(self, file: Record) -> Bool {
+  file.value(@attribute) is some(value) and @allowed.holds(value)
+}
+
+// Returns what to look up in an index, if it's one condition and an index would list its matches.
+pub fn Filter.need(self) -> Need? {
+  claim every file: Record {
+    if result is some(need) and @accepts(file) { need.is_met_by(file) }
+  }
+
+  claim if self is :within(attribute, allowed) { identical(result, Need { attribute, allowed }) }
+
+  match self {
+    :within(attribute, allowed) => Need { attribute, allowed }
+    :contains(attribute, _) => Need { attribute, allowed: Ranges([Range {}]) }
+    // A file that lacks the attribute matches, and isn't in its index.
+    :not_within(_, _) | :not_contains(_, _) => none
+    :all_of(_) | :any_of(_) => none
+  }
+}
+
 pub fn Filter.new(question: Query, attributes: Schema) -> Filter fails Problem {
   claim if succeeds { result.means(question, attributes) }
 

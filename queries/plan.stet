@@ -1,25 +1,22 @@
 // Chooses which indexes to read for a filter.
 //
-// A plan only gathers candidates, and each is then tested against the whole filter. So the one
+// A plan only offers candidates, and each is then tested against the whole filter. So the one
 // thing that a plan mustn't do is leave out a file that matches.
-import sorted/numbers
-import ../files/index { Index, Run }
-import ../files/range { Range }
+import ../files/index { Index }
 import ../files/ranges { Ranges }
 import ../files/record { AttributeId, Record }
 import ../files/schema { Schema }
 import ../storage/disk { Disk, Reader }
-import ../storage/table { Table }
-import ./costs
-import ./filter { Filter }
+import ./filter { Filter, Need }
 
 // It offers at most `files` candidates.
 pub type Plan { internal readonly source: Source, pub readonly files: Int }
 
-// An intersection's parts are in order, most selective first.
+// An intersection's parts are in order, most selective first. Ids that are `listed` were gathered
+// earlier in the same search.
 internal type Source =
   | lookup(AttributeId, Index, Ranges)
-  | known(List<Int>)
+  | listed(List<Int>)
   | union(List<Plan>)
   | intersection(List<Plan>)
 
@@ -29,7 +26,7 @@ pub spec fn Plan.offers(self, store: Disk, id: Int, file: Record) -> Bool {
     :lookup(attribute, found, allowed) => file.value(attribute) is some(value)
       and allowed.holds(value)
       and found.lists(store, value, id)
-    :known(ids) => ids.has(id)
+    :listed(ids) => ids.has(id)
     :union(parts) => parts.any(part => part.offers(store, id, file))
     :intersection(parts) => parts.all(part => part.offers(store, id, file))
   }
@@ -61,10 +58,10 @@ spec fn indexed_files(condition: Filter, attributes: Schema, store: Disk) -> Int
 }
 
 // The attribute of the index that it starts from.
-spec fn Plan.first_index(self) -> AttributeId? {
+internal spec fn Plan.first_index(self) -> AttributeId? {
   match @source {
     :lookup(attribute, _, _) => attribute
-    :known(_) | :union(_) => none
+    :listed(_) | :union(_) => none
     :intersection(parts) => if parts.size > 0 { parts[0].first_index() } else { none }
   }
 }
@@ -107,9 +104,6 @@ pub fn choose(
   claim terminates
 
   match wanted {
-    :within(attribute, allowed) => look_up(attribute, allowed, attributes, edit reader, rival)
-    :contains(attribute, _) =>
-      look_up(attribute, Ranges([Range {}]), attributes, edit reader, rival)
     :all_of(parts) => {
       var plans = List<Plan>(), fewest: Int? = none
       for done, part in parts {
@@ -146,45 +140,38 @@ pub fn choose(
       files = plans.sum(plan => plan.files)
       Plan { source: :union(plans), files }
     }
-    // A file that lacks the attribute matches, and isn't in its index.
-    :not_within(_, _) | :not_contains(_, _) => none
+    :within(_, _) | :not_within(_, _) | :contains(_, _) | :not_contains(_, _) =>
+      look_up(try wanted.need(), attributes, edit reader, rival)
   }
 }
 
-fn look_up(
-  attribute: AttributeId,
-  allowed: Ranges,
-  attributes: Schema,
-  edit reader: Reader,
-  rival: Int?,
-) -> Plan? {
+fn look_up(take need: Need, attributes: Schema, edit reader: Reader, rival: Int?) -> Plan? {
+  Need { attribute, allowed } = take need
   found = try attributes.at(attribute).index
 
   // Each range may cost a block to count, so with this many it's cheaper to test the rival's files.
-  limit = if rival is some(files) and allowed.parts.size > files { rival } else { none }
-  Plan {
-    source: :lookup(attribute, found, allowed),
-    files: try found.count(edit reader, allowed, limit),
-  }
+  limit = if rival is some(most) and allowed.parts.size > most { rival } else { none }
+  files = try found.count(edit reader, allowed, limit)
+  Plan { source: :lookup(attribute, found, allowed), files }
 }
 
-// If an earlier plan's candidates are known, they take the place of every index but the one that a
-// search has narrowed since.
-pub fn narrow(take planned: Plan?, known: [Int]?, kept: AttributeId) -> Plan? {
+// If an earlier plan's candidates have been listed, they take the place of every index but the one
+// that a search has narrowed since.
+pub fn narrow(take planned: Plan?, listed: [Int]?, kept: AttributeId) -> Plan? {
   claim every store: Disk {
     every id: Size {
       every file: Record {
         if result is some(narrowed)
             and not (old planned is some(chosen) and not chosen.offers(store, id, file))
-            and not (known is some(ids) and not ids.has(id)) {
+            and not (listed is some(ids) and not ids.has(id)) {
           narrowed.offers(store, id, file)
         }
       }
     }
   }
 
-  ids = known else return planned
-  var parts: List<Plan> = [Plan { source: :known(ids), files: ids.size }]
+  ids = listed else return planned
+  var parts: List<Plan> = [Plan { source: :listed(ids), files: ids.size }]
   if planned is some(chosen) {
     parts.append(
       chosen.parts().filter(part => part.source is :lookup(attribute, _, _) and attribute == kept)
@@ -194,52 +181,6 @@ pub fn narrow(take planned: Plan?, known: [Int]?, kept: AttributeId) -> Plan? {
   parts.sort_by(part => part.files)
   files = parts[0].files
   Plan { source: :intersection(parts), files }
-}
-
-// Returns the ids of the candidates among the records, in order and with no repeats. Each index
-// that's read is added to `used`. In an `or`, `others` is how many files the other sides offer.
-pub fn Plan.candidates(
-  self,
-  records: Table,
-  edit reader: Reader,
-  edit used: List<AttributeId>,
-  others: Int = 0,
-) -> List<Int> {
-  spec store = old reader.disk
-  claim @is_among(result, store)
-  claim are_rising(result)
-  claim (old used).is_prefix_of(used)
-  claim if (old used).is_empty() and @first_index() is some(attribute) { used.first() == attribute }
-  claim terminates
-
-  var ids = List<Int>()
-  match @source {
-    :lookup(attribute, found, allowed) => {
-      used.push_unique(attribute)
-      found.add_ids(edit reader, allowed, edit ids)
-    }
-    :known(listed) => ids = listed
-    :union(parts) => for done, part in parts {
-      invariant every earlier in parts[..done] { earlier.is_among(ids, store) }
-
-      ids.append(part.candidates(records, edit reader, edit used, others + @files - part.files))
-    }
-    :intersection(parts) => {
-      ids = parts[0].candidates(records, edit reader, edit used, others)
-      for part in parts[1..] {
-        invariant @is_among(ids, store) and are_rising(ids)
-
-        weight = F64(@files) / F64(@files + others)
-        if not costs.is_worth_reading(part, ids.size, weight, records, edit reader) { continue }
-        keep_shared(edit ids, part.candidates(records, edit reader, edit used))
-      }
-    }
-  }
-
-  prove @is_among(ids, store)
-  if not ids.is_sorted() { numbers.sort_ints(edit ids) }
-  ids.dedup()
-  ids
 }
 
 // The parts that every candidate meets.
@@ -253,56 +194,3 @@ internal fn Plan.is_one_value(self) -> Bool {
 
 // Whether it only asks for exact values, so that its runs offer just its candidates.
 pub fn Plan.is_all_runs(self) -> Bool { @parts().all(part => part.is_one_value()) }
-
-// Returns a run for each exact value that it asks for. Every candidate is in all of them.
-pub fn Plan.runs(self, edit reader: Reader, edit used: List<AttributeId>) -> List<Run> {
-  from reader
-
-  spec store = old reader.disk
-  claim every id: Size {
-    every file: Record {
-      if @offers(store, id, file) { result.all(run => run.has(store, id)) }
-    }
-  }
-
-  var runs = List<Run>()
-  for part in @parts() {
-    if part.source is :lookup(attribute, found, allowed) and allowed.is_single() {
-      used.push_unique(attribute)
-      runs.push(found.run(edit reader, allowed.parts[0].low))
-    }
-  }
-
-  runs
-}
-
-// Keeps the ids that are also among the others. Both are in order.
-fn keep_shared(edit ids: List<Int>, others: [Int]) {
-  proved require are_rising(ids), are_rising(others)
-
-  claim ids == (old ids).filter(id => others.has(id))
-
-  var at = 0, kept = 0
-  for next in 0..ids.size {
-    invariant ids.size == old ids.size and 0 <= kept <= next and ids[next..] == (old ids)[next..]
-    invariant ids[..kept] == (old ids)[..next].filter(id => others.has(id))
-    invariant every other in others[..at] {
-      every id in (old ids)[next..] { other < id }
-    }
-
-    id = ids[next]
-    while at < others.size and others[at] < id { at += 1 }
-    if at < others.size and others[at] == id {
-      ids[kept] = id
-      kept += 1
-    }
-  }
-
-  ids.truncate(kept)
-}
-
-pub spec fn are_rising(ids: [Int]) -> Bool {
-  every later in 0..ids.size {
-    every earlier in 0..later { ids[earlier] < ids[later] }
-  }
-}

@@ -3,7 +3,7 @@
 import ../files/index { Run }
 import ../storage/disk { Disk, Reader }
 import ../storage/table { Rows, Table }
-import ./plan
+import ./gather
 
 // Which files a walk visits. The runs are read side by side, for the files that are in all of them.
 pub type Route = every_file | listed(List<Int>) | shared_by(List<Run>)
@@ -11,7 +11,7 @@ pub type Route = every_file | listed(List<Int>) | shared_by(List<Run>)
 pub spec fn Route.has(self, store: Disk, id: Int) -> Bool {
   match self {
     :every_file => true
-    :listed(ids) => ids.has(id) and plan.are_rising(ids)
+    :listed(ids) => ids.has(id) and gather.are_rising(ids)
     :shared_by(runs) => runs.all(run => run.has(store, id))
   }
 }
@@ -33,7 +33,7 @@ pub spec fn Walk.is_sound(self, store: Disk) -> Bool {
   ids = @rows.table.ids(store)
   @rows.is_sound(store) and match @route {
     :every_file => @rows.ahead(store) is some(rest)
-      and plan.are_rising(rest)
+      and gather.are_rising(rest)
       and (every id in rest { id >= @start and ids.has(id) })
       and every id in ids { id < @start or rest.has(id) }
     :listed(listed) => every id in listed.first_items(@passed) { id < @start }

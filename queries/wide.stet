@@ -10,7 +10,7 @@ import ../files/schema { Schema }
 import ../storage/disk { Reader }
 import ../storage/table { Table }
 import ./costs
-import ./filter { Filter }
+import ./filter { Filter, Need }
 
 // Returns the filter to plan in place of this one, or none if this one will do.
 pub fn loosen(wanted: Filter, attributes: Schema, records: Table, edit reader: Reader) -> Filter? {
@@ -64,13 +64,6 @@ fn width(wanted: Filter) -> Int {
   }
 }
 
-// Values of one attribute, of which every match of a condition has one.
-data Need { attribute: AttributeId, allowed: Ranges }
-
-spec fn Need.is_met_by(self, file: Record) -> Bool {
-  file.value(@attribute) is some(value) and @allowed.holds(value)
-}
-
 fn indexed_needs(side: Filter, attributes: Schema) -> List<Need> {
   claim every need in result {
     every file: Record {
@@ -80,23 +73,11 @@ fn indexed_needs(side: Filter, attributes: Schema) -> List<Need> {
 
   var needs = List<Need>()
   for condition in conditions_of(side) {
-    need = need_of(condition) else continue
+    need = condition.need() else continue
     if attributes.at(need.attribute).index is not none { needs.push(need) }
   }
 
   needs
-}
-
-fn need_of(condition: Filter) -> Need? {
-  claim every file: Record {
-    if result is some(need) and condition.accepts(file) { need.is_met_by(file) }
-  }
-
-  match condition {
-    :within(attribute, allowed) => Need { attribute, allowed }
-    :contains(attribute, _) => Need { attribute, allowed: Ranges([Range {}]) }
-    :not_within(_, _) | :not_contains(_, _) | :all_of(_) | :any_of(_) => none
-  }
 }
 
 // Returns an `or` with one condition for each attribute, so that each index is gone through once.
