@@ -15,7 +15,7 @@ import ./files/record { AttributeId, Change, Field, Record, Stored }
 import ./files/schema { Schema }
 import ./files/values
 import ./queries/bands { Bands, Span }
-import ./queries/costs { Census, Measure }
+import ./queries/costs { Aim, Census, Measure, Shortfall }
 import ./queries/filter { Filter }
 import ./queries/gather
 import ./queries/plan { Plan }

@@ -1,24 +1,21 @@
-// Answering a query that has an order or a limit.
+// Finding a filter's first matches in an order, without reading the rest where that can be helped.
 part of livefolders
 
-spec fn Volume.matches_behind(self, last: Stored, wanted: Filter, order: [SortKey]) -> [Stored] {
-  @matches_of(wanted).filter(file => ranking.precedes(order, last, file))
+// Whether the ids that it has listed, if any, have every match among them.
+spec fn Volume.is_aimed_at(self, aim: Aim, wanted: Filter) -> Bool {
+  every file in @matches_of(wanted) { not (aim.listed is some(ids) and not ids.has(file.id)) }
 }
 
 // Returns the first matches in order. Where it's likely to save blocks, it splits them into bands
-// by the first key, and only searches a band if those before it fall short of the limit. Any
-// ids that are `known` have every match among them.
+// by the first key, and only searches a band if those before it fall short of the limit.
 fn Search.first_matches(
   edit self,
   wanted: Filter,
   order: [SortKey],
   limit: Limit?,
-  margin: F64 = costs.first_margin,
-  known: [Int]? = none,
+  take aim: Aim = Aim {},
 ) -> List<Stored> {
-  proved require if @volume.is_consistent() and known is some(ids) {
-    every file in @volume.matches_of(wanted) { ids.has(file.id) }
-  }
+  proved require if @volume.is_consistent() { @volume.is_aimed_at(aim, wanted) }
 
   claim if @volume.is_consistent() {
     ranking.is_top(result, @volume.matches_of(wanted), order, limit)
@@ -28,15 +25,16 @@ fn Search.first_matches(
   planned = @plan_for(wanted)
   key = order.first() else return @oldest_records(wanted, planned, none, limit)
   most = limit else return @sort_matches(wanted, planned, order, none)
-  split = @choose_bands(wanted, planned, known, key, F64(most) * margin) else {
-    narrowed = plan.narrow(planned, known, key.attribute)
-    return @sort_matches(wanted, narrowed, order, most)
+  split = @choose_bands(wanted, planned, key, most, aim)
+    else return @sort_matches(wanted, plan.narrow(planned, aim.listed, key.attribute), order, most)
+
+  proof if @volume.is_consistent() {
+    @volume.matches_are_stored(split.ahead)
+    @volume.matches_are_stored(split.behind)
   }
 
-  proof if @volume.is_consistent() { @volume.matches_are_stored(split.ahead) }
-
   tested_before = @files_tested
-  plan_ahead = plan.narrow(@plan_for(split.ahead), known, key.attribute)
+  plan_ahead = plan.narrow(@plan_for(split.ahead), aim.listed, key.attribute)
   ahead = @sort_matches(split.ahead, plan_ahead, order, most)
 
   // allow(may-not-terminate): each call reads blocks, and bands are only chosen until enough are.
@@ -47,17 +45,8 @@ fn Search.first_matches(
   }
 
   behind: List<Stored> = if Limit.of(most - ahead.size - level.size) is some(room) {
-    // The next band is likely to test this many files, going by those so far.
-    to_test = F64(@files_tested - tested_before) * costs.growth * F64(room) / F64(most)
-    if known is none
-        and planned is some(chosen)
-        and costs.is_worth_listing(chosen, to_test, records, edit @reader) {
-      ids = gather.candidates(chosen, records, edit @reader, edit @indexes)
-      @first_matches(split.behind, order, room, known: ids[..])
-    } else {
-      wider = margin * costs.growth
-      @first_matches(split.behind, order, room, wider, known)
-    }
+    shortfall = Shortfall { tested: @files_tested - tested_before, missing: room, limit: most }
+    @first_matches(split.behind, order, room, @aim_again(aim, planned, shortfall))
   } else {
     []
   }
@@ -69,22 +58,43 @@ fn Search.first_matches(
   ahead + level + behind
 }
 
-// Returns bands with about `goal` matches in the first, or none if it's better to read every match.
+// Returns bands whose first should fill the limit, or none if it's better to read every match.
 fn Search.choose_bands(
   edit self,
   wanted: Filter,
   planned: read Plan?,
-  known: [Int]?,
   key: SortKey,
-  goal: F64,
+  limit: Limit,
+  aim: Aim,
 ) -> Bands? {
   claim if result is some(split) { split.divide(wanted, key) }
 
   span = try Span(wanted, key, @volume.schema)
   census = Census(records, edit @reader)
-  matches = known.map(ids => F64(ids.size)) else census.matches(planned)
-  size = try census.band_size(span, matches, goal, @measure, edit @reader)
-  bands.choose(wanted, span, size, known, edit @reader)
+  matches = if aim.listed is some(ids) { F64(ids.size) } else { census.matches(planned) }
+  size = try census.band_size(span, matches, aim.goal(limit), @measure, edit @reader)
+  bands.choose(wanted, span, size, aim.listed, edit @reader)
+}
+
+// Returns the aim for the next band, after some have come up short. The search lists its candidates
+// once that's worth it, and otherwise makes the band wider.
+fn Search.aim_again(edit self, take aim: Aim, planned: read Plan?, shortfall: Shortfall) -> Aim {
+  claim result.listed == old aim.listed
+    or (planned is some(chosen)
+      and result.listed is some(ids)
+      and chosen.is_among(ids, @volume.store))
+
+  if aim.listed is none
+      and planned is some(chosen)
+      and costs.is_worth_listing(chosen, shortfall, records, edit @reader) {
+    return Aim { listed: gather.candidates(chosen, records, edit @reader, edit @indexes) }
+  }
+
+  aim.widened()
+}
+
+spec fn Volume.matches_behind(self, last: Stored, wanted: Filter, order: [SortKey]) -> [Stored] {
+  @matches_of(wanted).filter(file => ranking.precedes(order, last, file))
 }
 
 // Returns the first of the matches that come after a file, which are the rest of those that tie

@@ -132,10 +132,16 @@ pub fn patience(
 // judged by its time, and sorting every match takes about as long for each as reading a block does.
 pub type Measure = blocks | time
 
-// The first band is meant to have this many times the files that are needed, so that one is usually
-// enough. If it isn't, each next one is meant to have `growth` times more.
-pub const first_margin = 2.0
-pub const growth = 4.0
+// How a search sizes its next band, which is meant to have `margin` times the files that it needs.
+// The first margin is usually enough. Once the candidates are `listed`, they can be counted.
+pub data Aim { margin: F64 = 2.0, listed: List<Int>? = none }
+
+pub fn Aim.goal(self, limit: Int) -> F64 { F64(limit) * @margin }
+
+// If a band comes up short, the next has this many times its margin.
+const growth = 4.0
+
+pub fn Aim.widened(take self) -> Aim { Aim { margin: @margin * growth, listed: take @listed } }
 
 // About how many blocks it takes to find an edge and to plan two bands.
 const band_overhead = 30.0
@@ -175,12 +181,21 @@ pub fn Census.band_size(
 // A plan with more of the files than this rules out too few to help.
 const max_listed_share = 0.9
 
+// How many files the bands so far have tested, and how many of the limit they didn't find.
+pub data Shortfall { tested: Int, missing: Int, limit: Int }
+
 // When bands come up short, the matches aren't spread evenly, and the next may be far down the
 // order. Listing the plan's candidates lets a search pass the other files in the order's index,
-// without their records. Returns whether that costs less than testing so many files.
-pub fn is_worth_listing(planned: Plan, files: F64, records: Table, edit reader: Reader) -> Bool {
+// without their records. Returns whether that costs less than testing a wider band's files.
+pub fn is_worth_listing(
+  planned: Plan,
+  shortfall: Shortfall,
+  records: Table,
+  edit reader: Reader,
+) -> Bool {
   census = Census(records, edit reader)
   if census.share_of(planned) > max_listed_share { return false }
-  testing = blocks_hit(files, census.record_blocks(edit reader))
+  to_test = F64(shortfall.tested) * growth * F64(shortfall.missing) / F64(shortfall.limit)
+  testing = blocks_hit(to_test, census.record_blocks(edit reader))
   listing_blocks(planned, records, edit reader) < testing
 }
