@@ -94,23 +94,24 @@ pub fn Volume.save_folder(edit self, name: Str, question: Query) fails Problem {
 
   if name.is_empty() { fail Problem.empty_name }
   selection = Selection(question, @schema)
-  @notices.append(@moves(name, @folders.by_name.get(name)?.selection, selection))
+  @notices.append(@notices_of_change(name, @folders.by_name.get(name)?.selection, selection))
   position = @folders.put(name, question, selection)
-  @restock(position)
+  @refill(position)
   @store_folder(position)
 }
 
-// Works out what an edit that's about to be made does to the folders. One with a limit is only
-// restocked if it needs a spare for this edit, since its query may have to read every match.
-fn Volume.effects_of(edit self, id: Int, before: Record?, after: Record?) -> Effects {
-  claim @folders.is_readied(old @folders, id, before, after)
+// Refills each shortlist that can't tell what an edit that's about to be made does to its folder,
+// and then returns the edit's effects. The others are left alone, even if they have no spare, since
+// a refill may have to read every match.
+fn Volume.prepare_folders(edit self, id: Int, before: Record?, after: Record?) -> Effects {
+  claim @folders.is_prepared(old @folders, id, before, after)
   claim result == @folders.effects(id, before, after)
 
   effects = @folders.effects(id, before, after)
-  short =
+  unready =
     effects.limited.filter(at => not @folders.by_name.value_at(at).is_ready(id, before, after))
-  if short.is_empty() { return effects }
-  for position in short { @restock(position) }
+  if unready.is_empty() { return effects }
+  for position in unready { @refill(position) }
   @folders.effects(id, before, after)
 }
 
@@ -118,27 +119,27 @@ fn Volume.effects_of(edit self, id: Int, before: Record?, after: Record?) -> Eff
 // over.
 const max_resumed_keys = 16
 
-// Finds more of the first files of a folder with a limit, if it has no spare. The search goes on
-// from the last one that it has, so that working through a folder passes each file only once.
-fn Volume.restock(edit self, position: Int) {
+// Adds to the shortlist of a folder with a limit, if it has no spare. The search goes on from the
+// last file that it holds, so that working through a folder passes each file only once.
+fn Volume.refill(edit self, position: Int) {
   claim @folders.asks_as(old @folders)
     and @folders.has_only_changed(@folders.by_name.key_at(position), old @folders)
 
   // What it learns is right, and is enough for the next edit.
   claim if @is_consistent() and @folders.by_name.value_at(position).selection.limit is some(most) {
-    Folder { selection, leaders, .. } = @folders.by_name.value_at(position)
+    Folder { selection, shortlist, .. } = @folders.by_name.value_at(position)
     matches = @matches_of(selection.wanted)
-    leaders.is_stocked(most)
-      and (not (old @folders).by_name.value_at(position).leaders.leads(matches, selection.order)
-        or leaders.leads(matches, selection.order))
+    shortlist.is_filled(most)
+      and (not (old @folders).by_name.value_at(position).shortlist.leads(matches, selection.order)
+        or shortlist.leads(matches, selection.order))
   }
 
   folder = @folders.by_name.value_at(position)
   Selection { wanted, order, limit } = folder.selection
-  if limit is not some(most) or folder.leaders.is_stocked(most) { return }
-  known = if order.size <= max_resumed_keys { folder.leaders.files[..] } else { [] }
-  room = Limit(shortlist.capacity(most) - known.size)
-  more = if known.last() is some(last) {
+  if limit is not some(most) or folder.shortlist.is_filled(most) { return }
+  held = if order.size <= max_resumed_keys { folder.shortlist.files[..] } else { [] }
+  room = Limit(shortlist.capacity(most) - held.size)
+  more = if held.last() is some(last) {
     var search = Search(self, :time)
     search.matches_after(last, wanted, order, room)
   } else {
@@ -148,9 +149,9 @@ fn Volume.restock(edit self, position: Int) {
 
   proof if @is_consistent() {
     @matches_are_stored(wanted)
-    if known.last() is some(last) and ranking.are_first(known, @matches_of(wanted), order) {
+    if held.last() is some(last) and ranking.are_first(held, @matches_of(wanted), order) {
       ranking.first_go_on(
-        known,
+        held,
         more,
         @matches_of(wanted),
         @matches_behind(last, wanted, order),
@@ -160,7 +161,7 @@ fn Volume.restock(edit self, position: Int) {
     }
   }
 
-  @folders.set_leaders(position, Shortlist { files: known + more, is_whole: more.size < room })
+  @folders.set_shortlist(position, Shortlist { files: held + more, is_whole: more.size < room })
 }
 
 // Removes a folder, with a notice that each of its files has left. The files themselves stay.
@@ -170,7 +171,7 @@ pub fn Volume.remove_folder(edit self, name: Str) fails Problem {
   claim if succeeds and (old self).is_consistent() { @has_told(name, old self) }
 
   position = @folders.by_name.position(name) else fail Problem.no_such_folder(name)
-  @notices.append(@moves(name, @folders.by_name.value_at(position).selection, none))
+  @notices.append(@notices_of_change(name, @folders.by_name.value_at(position).selection, none))
 
   // The last folder moves into the gap, on the disk as in memory.
   @folders.remove(name)
@@ -180,16 +181,17 @@ pub fn Volume.remove_folder(edit self, name: Str) fails Problem {
 
 // Returns the notices of a folder's change. It has no selection before it's saved or after it's
 // removed.
-fn Volume.moves(self, folder: Str, was: read Selection?, now: read Selection?) -> List<Notice> {
+fn Volume.notices_of_change(
+  self,
+  folder: Str,
+  was: read Selection?,
+  now: read Selection?,
+) -> List<Notice> {
   claim if @is_consistent() { @tells_of(result, folder, was, now) }
 
-  left = @only_in(was, now).map(entry => notice_of(folder, :left, entry))
-  entered = @only_in(now, was).map(entry => notice_of(folder, :entered, entry))
+  left = @only_in(was, now).map(file => watch.notice_of(folder, :left, file.id, file.name))
+  entered = @only_in(now, was).map(file => watch.notice_of(folder, :entered, file.id, file.name))
   left + entered
-}
-
-fn notice_of(folder: Str, crossing: Crossing, entry: Entry) -> Notice {
-  Notice { folder, crossing, id: entry.id, name: entry.name }
 }
 
 // Returns the files that are in the first selection and not the second, oldest first.

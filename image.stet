@@ -54,7 +54,7 @@ pub fn Volume.mount(take image: List<u8>) -> Volume fails Damaged {
   folders = load_folders(store, attributes)
   var volume = Volume { store, schema: attributes, folders }
   volume.check_files(content_sizes, index_sizes)
-  for position in 0..volume.folders.by_name.size { volume.restock(position) }
+  for position in 0..volume.folders.by_name.size { volume.refill(position) }
   volume
 }
 

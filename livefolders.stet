@@ -75,9 +75,9 @@ pub type Volume {
   // With one, it gives just that change's notices.
   claim every pub method except [save_folder, remove_folder, take_notices] {
     every Volume.commit(_, id, before, after) returned _ {
-      any readied: Folders {
-        readied.is_readied(old @folders, id, before, after)
-          and @notices == old @notices + readied.effects(id, before, after).notices
+      any prepared: Folders {
+        prepared.is_prepared(old @folders, id, before, after)
+          and @notices == old @notices + prepared.effects(id, before, after).notices
       }
     }
   }
@@ -323,10 +323,13 @@ fn Volume.change(edit self, file: Stored, changes: [Change]) {
 }
 
 // Every edit of one file's record comes through here. A file that doesn't exist has none.
+//
+// The notices are worked out first, since a refill has to search the volume as it was. Then the
+// record and its indexes are written, and last the shortlists follow the edit.
 fn Volume.commit(edit self, id: Int, before: Record?, after: Record?) {
-  claim any readied: Folders {
-    readied.is_readied(old @folders, id, before, after)
-      and @notices == old @notices + readied.effects(id, before, after).notices
+  claim any prepared: Folders {
+    prepared.is_prepared(old @folders, id, before, after)
+      and @notices == old @notices + prepared.effects(id, before, after).notices
   }
 
   claim @folders.asks_as(old @folders)
@@ -336,7 +339,7 @@ fn Volume.commit(edit self, id: Int, before: Record?, after: Record?) {
     Table.remove(records, _, id) called
   }
 
-  Effects { notices, limited } = @effects_of(id, before, after)
+  Effects { notices, limited } = @prepare_folders(id, before, after)
   if after is some(kept) {
     records.put(edit @store, id, kept.bytes)
   } else {

@@ -128,7 +128,7 @@ pub fn patience(
   if expected > allowed { none } else { whole(allowed) }
 }
 
-// What a search tries to keep down. An answer is judged by the blocks that it reads. A restock is
+// What a search tries to keep down. An answer is judged by the blocks that it reads. A refill is
 // judged by its time, and sorting every match takes about as long for each as reading a block does.
 pub type Measure = blocks | time
 

@@ -36,7 +36,7 @@ pub spec fn is_edit(was: [Stored], now: [Stored], before: Stored?, after: Stored
 pub fn capacity(limit: Limit) -> Limit { limit.checked_mul(3) else Int.max_value() }
 
 // Whether it knows the folder's files, and which one would be let in next.
-pub fn Shortlist.is_stocked(self, limit: Limit) -> Bool { @is_whole or @files.size > limit }
+pub fn Shortlist.is_filled(self, limit: Limit) -> Bool { @is_whole or @files.size > limit }
 
 // Whether it knows enough for one edit. That takes no spare, unless the edit sends one of the
 // folder's own files past the last of them. `before` and `after` are the file, whenever it's a
@@ -48,7 +48,7 @@ pub fn Shortlist.is_ready(
   before: read Stored?,
   after: read Stored?,
 ) -> Bool {
-  @is_stocked(limit)
+  @is_filled(limit)
     or (@files.size == limit and (@reaches(order, after) or not @reaches(order, before)))
 }
 

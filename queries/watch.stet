@@ -18,6 +18,10 @@ pub type Crossing = entered | left
 // `name` is the one that the file had while it was in the folder.
 pub data Notice { folder: Text, crossing: Crossing, id: Int, name: Text }
 
+pub fn notice_of(folder: Str, crossing: Crossing, id: Int, name: Str) -> Notice {
+  Notice { folder, crossing, id, name }
+}
+
 // A hash of an attribute and a value. If two collide, a folder is just tested when it needn't be.
 type Anchor = u64
 
@@ -43,7 +47,7 @@ spec fn is_anchored(wanted: Filter, anchors: [Anchor]) -> Bool {
 pub type Folder {
   pub readonly question: Query,
   pub readonly selection: Selection,
-  pub readonly leaders: Shortlist = Shortlist {},
+  pub readonly shortlist: Shortlist = Shortlist {},
   anchors: List<Anchor>,
 }
   claim is_anchored(@selection.wanted, @anchors)
@@ -79,8 +83,8 @@ pub spec fn Folders.asks_as(self, before: Folders) -> Bool {
   }
 }
 
-// Whether it has the same folders, and only those that weren't ready for the edit have new leaders.
-pub spec fn Folders.is_readied(
+// Whether it has the same folders, and only those that weren't ready for the edit were refilled.
+pub spec fn Folders.is_prepared(
   self,
   earlier: Folders,
   id: Int,
@@ -89,7 +93,7 @@ pub spec fn Folders.is_readied(
 ) -> Bool {
   @asks_as(earlier) and every at in 0..@by_name.size {
     not earlier.by_name.value_at(at).is_ready(id, before, after)
-      or @by_name.value_at(at).leaders == earlier.by_name.value_at(at).leaders
+      or @by_name.value_at(at).shortlist == earlier.by_name.value_at(at).shortlist
   }
 }
 
@@ -108,8 +112,8 @@ pub spec fn Folders.mean_their_questions(self, attributes: Schema) -> Bool {
 
 pub fn Folders.new() -> Folders { Folders {} }
 
-// Adds a folder at the end, or replaces one where it is, and returns its position. If it has a
-// limit, it has to be given its leaders before the next edit.
+// Adds a folder at the end, or replaces one where it is, and returns its position. Its shortlist
+// starts empty, and is refilled by the first edit that needs it, if not before.
 pub fn Folders.put(edit self, name: Str, question: Query, selection: Selection) -> Int {
   claim @by_name.get(name) is some(folder)
     and identical(folder.question, question)
@@ -131,28 +135,30 @@ pub fn Folders.remove(edit self, name: Str) {
   if @by_name.swap_remove(name) is some(removed) { release(edit @by_anchor, name, removed.anchors) }
 }
 
-pub fn Folders.set_leaders(edit self, position: Int, take leaders: Shortlist) {
+pub fn Folders.set_shortlist(edit self, position: Int, take shortlist: Shortlist) {
   claim @asks_as(old self) and @has_only_changed(@by_name.key_at(position), old self)
-  claim @by_name.value_at(position).leaders == old leaders
+  claim @by_name.value_at(position).shortlist == old shortlist
 
-  @by_name.value_at(position).leaders = leaders
+  @by_name.value_at(position).shortlist = shortlist
 }
 
-// Whether a folder's leaders are enough to tell what one edit of one file does to it.
+// Whether a folder's shortlist is enough to tell what one edit of one file does to it.
 pub fn Folder.is_ready(self, id: Int, before: Record?, after: Record?) -> Bool {
   limit = @selection.limit else return true
-  @leaders.is_stocked(limit)
-    or @leaders.is_ready(@selection.order, limit, @entrant(id, before), @entrant(id, after))
+
+  // The shortlist asks this too, but asking first saves testing and copying the file's records.
+  if @shortlist.is_filled(limit) { return true }
+  @shortlist.is_ready(@selection.order, limit, @entrant(id, before), @entrant(id, after))
 }
 
-// Brings the leaders of a folder with a limit up to date with one edit of one file.
+// Brings the shortlist of a folder with a limit up to date with one edit of one file.
 pub fn Folders.follow(edit self, position: Int, id: Int, before: Record?, after: Record?) {
   claim @asks_as(old self) and @has_only_changed(@by_name.key_at(position), old self)
 
   edit folder = @by_name.value_at(position)
-  limit = folder.selection.limit else panic("only a folder with a limit has leaders")
+  limit = folder.selection.limit else panic("only a folder with a limit has a shortlist")
   (was, now) = (folder.entrant(id, before), folder.entrant(id, after))
-  folder.leaders.follow(folder.selection.order, limit, was, now)
+  folder.shortlist.follow(folder.selection.order, limit, was, now)
 }
 
 // Returns the first by name of the folders whose queries mention the attribute.
@@ -176,10 +182,10 @@ pub fn Folders.renumber(edit self, removed: AttributeId, remaining: Schema) {
     }
 
     name = copy @by_name.key_at(position)
-    var Folder { question, leaders, .. } = copy @by_name.value_at(position)
+    var Folder { question, shortlist, .. } = copy @by_name.value_at(position)
     selection = Selection(question, remaining) catch _ { panic("no folder uses the attribute") }
-    for edit file in leaders.files { file.bytes = file.record().without(removed) }
-    @set_leaders(@put(name, question, selection), leaders)
+    for edit file in shortlist.files { file.bytes = file.record().without(removed) }
+    @set_shortlist(@put(name, question, selection), shortlist)
   }
 }
 
@@ -334,7 +340,7 @@ fn Folder.entrant(self, id: Int, file: Record?) -> Stored? {
 
 // Returns who leaves and enters a folder with a limit.
 fn Folder.moves(self, limit: Limit, id: Int, before: Record?, after: Record?) -> Moves {
-  @leaders.moves(@selection.order, limit, @entrant(id, before), @entrant(id, after))
+  @shortlist.moves(@selection.order, limit, @entrant(id, before), @entrant(id, after))
 }
 
 // The notices for one edit of one file, in order of their folders' names, and the positions of the
@@ -385,12 +391,17 @@ pub fn Folders.effects(self, id: Int, before: Record?, after: Record?) -> Effect
       if not folder.matches(before) and not folder.matches(after) { continue }
       found.limited.push(position)
       moves = folder.moves(limit, id, before, after)
-      if moves.left is some(file) { found.notices.push(notice_of(name, :left, file)) }
-      if moves.entered is some(file) { found.notices.push(notice_of(name, :entered, file)) }
+      if moves.left is some(file) {
+        found.notices.push(notice_of(name, :left, file.id, file.record().name()))
+      }
+
+      if moves.entered is some(file) {
+        found.notices.push(notice_of(name, :entered, file.id, file.record().name()))
+      }
     } else if folder.crossing(before, after) is some(crossing) {
       file =
         (if crossing == :left { before } else { after }) else panic("it's listed, so it exists")
-      found.notices.push(Notice { folder: name, crossing, id, name: file.name() })
+      found.notices.push(notice_of(name, crossing, id, file.name()))
     }
   }
 
@@ -419,8 +430,4 @@ spec fn Effects.tells_all(
 spec fn Notice.is_before(self, other: Notice) -> Bool {
   @folder < other.folder
     or (@folder == other.folder and @crossing == :left and other.crossing == :entered)
-}
-
-fn notice_of(folder: Str, crossing: Crossing, file: Stored) -> Notice {
-  Notice { folder, crossing, id: file.id, name: file.record().name() }
 }

@@ -132,7 +132,7 @@ test "a folder that's been worked through takes back a card that's newer or olde
   expect names(Volume.mount(volume.image()).list("next")) == "c999 c3"
 }
 
-test "a folder is restocked in its order, however many attributes that names" {
+test "a folder is refilled in its order, however many attributes that names" {
   var volume = Volume(), keys = List.filled_by(each(3, 16, 17, 500), n => "k{n}")
   for key in keys { volume.declare(key, :int) }
   for n in 0..9 { volume.create("c{n}", "", [(keys[n / 4][..], :int(n % 4))]) }
@@ -201,7 +201,7 @@ test "the notices follow a folder whose files are taken from it one after anothe
   }
 }
 
-// A folder isn't restocked until it needs a spare, so these edits often find it with none.
+// A folder isn't refilled until it needs a spare, so these edits often find it with none.
 test "the notices follow a folder whose files and spares are edited" (seed: u32) {
   var rng = random.new(seed), volume = model.empty_volume(), plain = Model {}
   for _ in 0..120 { model.edit_at_random(edit volume, edit plain, edit rng) }
