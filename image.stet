@@ -93,7 +93,10 @@ fn Volume.check_files(self, content_sizes: [(Int, Int)], index_sizes: [Int?]) {
       and every each in records.ids(@store) { rest.has(each) or @is_in_indexes(each) }
 
     file = Record { bytes: rows.row() }
-    if not @is_sound(id, file) or not names.add(file.name()) { fail Damaged { what: "file {id}" } }
+    if not @is_sound_file(id, file) or not names.add(file.name()) {
+      fail Damaged { what: "file {id}" }
+    }
+
     sizes.push((id, file.file_size()))
     for field in file.fields() { holders[field.attribute] += 1 }
   }
@@ -104,7 +107,8 @@ fn Volume.check_files(self, content_sizes: [(Int, Int)], index_sizes: [Int?]) {
   }
 }
 
-fn Volume.is_sound(self, id: Int, file: Record) -> Bool {
+// Whether it's a record that this volume could have written, and each of its indexes lists it.
+fn Volume.is_sound_file(self, id: Int, file: Record) -> Bool {
   claim if result and are_sound(@schema, @schema.size(), @store) {
     @schema.indexes(@store, id, file)
   }

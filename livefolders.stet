@@ -1,9 +1,17 @@
 // A file system on simulated blocks, whose files have typed attributes and whose folders are saved
-// queries. README.md shows how to use it.
+// queries. README.md shows how to use it. This file has the volume and the calls on files, and its
+// parts have the rest.
 
 pub module
 
-part questions, search, search_in_order, folders, image, proofs/search, proofs/search_in_order
+part attributes
+part questions
+part search
+part search_in_order
+part folders
+part image
+part proofs/search
+part proofs/search_in_order
 
 import bytes { Bytes }
 import scan
@@ -107,106 +115,6 @@ pub fn Volume.block_count(self) -> Size { @store.block_count() }
 pub fn Volume.file_count(self) -> Int {
   var reader = @store.reader()
   records.size(edit reader)
-}
-
-// Adds an attribute that files may have. Declaring it again with the same kind does nothing.
-pub fn Volume.declare(edit self, attribute: Str, kind: Kind) fails Problem {
-  @store_attribute(@schema.declare(attribute, kind))
-}
-
-// Takes an attribute off every file, drops any index of it, and leaves it undeclared. This gives no
-// notices, so it's refused while a folder's query mentions the attribute.
-pub fn Volume.remove_attribute(edit self, attribute: Str) fails Problem {
-  claim fails
-    == (not ((old @schema).id_of(attribute) returns id and id > record.size_id)
-      or any _, folder in (old @folders).by_name { folder.question.mentions(attribute) })
-  claim if succeeds {
-    not @schema.has(attribute)
-      and @schema.is_without((old @schema).id_of(attribute), old @schema)
-      and @folders.mean_their_questions(@schema)
-  }
-
-  claim @notices == old @notices and @folders.has_questions_of(old @folders)
-
-  // No file is removed, and none has its contents written.
-  claim Table.remove(records) never called and Table.remove(file_contents) never called
-  claim Table.put(file_contents) never called
-
-  // Each record that's written is a file's own, less the attribute, and none is left out.
-  claim every Table.put(table, _, id, row) returned _ {
-    if table == records and records.is_sound(old @store) {
-      (old self).is_stripped(Stored { id, bytes: row }, (old @schema).id_of(attribute))
-    }
-  }
-
-  claim if succeeds and records.is_sound(old @store) {
-    every id in records.ids(old @store) {
-      (old self).keeps_record(id, (old @schema).id_of(attribute))
-        or Table.put(records, _, id) called
-    }
-  }
-
-  removed = @schema.id_of(attribute)
-  if removed <= record.size_id { fail Problem.built_in(attribute) }
-  if @folders.first_using(attribute) is some(folder) {
-    fail Problem.used_by_folder(attribute, folder)
-  }
-
-  changed = @records_without(removed)
-  for done, file in changed {
-    invariant every each in changed[..done] { Table.put(records, _, each.id) called }
-
-    records.put(edit @store, file.id, file.bytes)
-  }
-
-  if @schema.at(removed).index is some(dropped) { dropped.tree.destroy(edit @store) }
-
-  // The later attributes move down, on the disk as in memory. An index doesn't hold its
-  // attribute's id, so theirs stay as they are.
-  @schema.remove(attribute)
-  attribute_rows.remove(edit @store, @schema.size())
-  for id in removed..@schema.size() { @store_attribute(id) }
-  @folders.renumber(removed, @schema)
-}
-
-// Returns the new form of each record that the attribute's removal changes.
-fn Volume.records_without(self, removed: AttributeId) -> List<Stored> {
-  claim if records.is_sound(@store) {
-    changed = result
-    changed.all(file => @is_stripped(file, removed)) and every id in records.ids(@store) {
-      @keeps_record(id, removed) or changed.any(file => file.id == id)
-    }
-  }
-
-  var reader = @store.reader(), changed = List<Stored>()
-  var rows = records.rows(edit reader)
-  rows.rewind(edit reader)
-  while rows.next(edit reader) is some(id) {
-    invariant if records.is_sound(@store) {
-      rows.table == records
-        and rows.ahead(@store) is some(rest)
-        and changed.all(file => @is_stripped(file, removed))
-        and every each in records.ids(@store) {
-          rest.has(each) or @keeps_record(each, removed) or changed.any(file => file.id == each)
-        }
-    }
-
-    bytes = Record { bytes: rows.row() }.without(removed)
-    if bytes != rows.row() { changed.push(Stored { id, bytes }) }
-  }
-
-  changed
-}
-
-// Whether it's what a stored file's record should become when the attribute is removed.
-spec fn Volume.is_stripped(self, file: Stored, removed: AttributeId) -> Bool {
-  @record_of(file.id) is some(before)
-    and (not before.is_in_order() or file.record().is_without(removed, before))
-}
-
-// Whether a file's record is already that.
-spec fn Volume.keeps_record(self, id: Int, removed: AttributeId) -> Bool {
-  not (@record_of(id) is some(file) and file.is_in_order() and not file.is_without(removed, file))
 }
 
 // Makes a file, and returns its id. If an attribute is listed twice, its last value counts.

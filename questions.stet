@@ -1,4 +1,4 @@
-// Asking a volume which files match a query, and the indexes that make that cheap.
+// Asking a volume which files match a query, and what the answer has to be.
 part of livefolders
 
 // Reads a query such as `side = "against" and year >= 2024`. To put someone else's text in a query,
@@ -130,35 +130,4 @@ fn Volume.answer(self, selection: Selection) -> Answer {
 
 fn entries_of(files: [Stored]) -> List<Entry> {
   files.map(file => Entry.of(file.id, file.record()))
-}
-
-// Indexes an attribute, unless it's indexed already. This reads every file's attributes once.
-pub fn Volume.add_index(edit self, attribute: Str) fails Problem {
-  indexed = @schema.id_of(attribute)
-  if @schema.at(indexed).index is not none { return }
-  var reader = @store.reader(), entries = List<(List<u8>, Int)>()
-  records.each(edit reader, (id, bytes) => {
-    if Record { bytes }.get(indexed) is some(value) { entries.push((value, id)) }
-  })
-
-  @schema.at(indexed).index = Index(edit @store, entries)
-  @store_attribute(indexed)
-}
-
-// Frees an attribute's index, if it has one. The index of names can't be dropped.
-pub fn Volume.drop_index(edit self, attribute: Str) fails Problem {
-  indexed = @schema.id_of(attribute)
-  if indexed == record.name_id { fail Problem.built_in(attribute) }
-  if @schema.at(indexed).index.take() is some(dropped) { dropped.tree.destroy(edit @store) }
-  @store_attribute(indexed)
-}
-
-pub data Attribute { name: Text, kind: Kind, is_indexed: Bool }
-
-// Lists name, size and then the declared attributes.
-pub fn Volume.attributes(self) -> List<Attribute> {
-  List.filled_by(@schema.size(), id => {
-    declared = @schema.at(Size(id))
-    Attribute { name: declared.name, kind: declared.kind, is_indexed: declared.index is not none }
-  })
 }
