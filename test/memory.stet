@@ -3,7 +3,8 @@
 import livefolders
 import random
 import unix { Process }
-import ./library { Wrong }
+import ./checks { Wrong }
+import ./library
 
 fn peak_megabytes() -> Int {
   :ok(_, _, bytes) = Process.resource_usage() else fail Wrong { what: "can't measure memory" }
@@ -57,12 +58,7 @@ fn save_all_sorts() {
 }
 
 fn main() {
-  count = if Env.args() is [given] {
-    given.to_int() else fail Wrong { what: "expected a number of top tens" }
-  } else {
-    30
-  }
-
+  count = library.count_argument("top tens") else 30
   save_all_sorts()
   save_top_tens(count)
 }

@@ -1,7 +1,8 @@
 // Works through folders that have a limit, always dealing with the first card, and times it.
 import livefolders { Volume }
 import random
-import ./library { Wrong, card, time_used }
+import ./checks { Wrong, expect_told }
+import ./library { card, time_used }
 
 type Deal = remove | review | rename
 
@@ -10,13 +11,6 @@ fn deal(edit volume: Volume, how: Deal, name: Str) {
     :remove => volume.remove(name)
     :review => volume.set(name, "reviewed", :flag(true))
     :rename => volume.rename(name, "done/{name.cut('/').1 else name}")
-  }
-}
-
-fn expect_told(edit volume: Volume, expected: [Text]) {
-  told = volume.take_notices().map(notice => "{notice.name} {notice.crossing.name}")
-  if told != expected {
-    fail Wrong { what: "the notices weren't {expected.first_items(4)}" }
   }
 }
 
@@ -43,7 +37,7 @@ fn work_through(edit volume: Volume, ranking: Str, limit: Int, how: Deal, most: 
     if names.get(done + limit) is some(next) { expected.push("{next} entered") }
   }
 
-  expect_told(edit volume, expected)
+  expect_told(edit volume, expected.join(", "))
   if volume.list("next").files.map(entry => entry.name) != names[count..].first_items(limit) {
     fail Wrong { what: "{text} ends with the wrong cards" }
   }
@@ -54,16 +48,16 @@ fn empty_the_inbox(limit: Int) {
   for n in 0..library.card_count { volume.create("inbox/card {n}") }
   work_through(edit volume, `name starts_with "inbox/"`, limit, :rename, library.card_count)
   volume.rename("done/card 7", "inbox/card 7")
-  expect_told(edit volume, ["inbox/card 7 entered"])
+  expect_told(edit volume, "inbox/card 7 entered")
 }
 
 fn review_the_oldest(take volume: Volume, limit: Int) {
   work_through(edit volume, "not has reviewed", limit, :review, 100_000)
   last = card(100_000 + limit - 1)
   volume.unset(card(5), "reviewed")
-  expect_told(edit volume, ["{last} left", "{card(5)} entered"])
+  expect_told(edit volume, "{last} left, {card(5)} entered")
   deal(edit volume, :review, card(5))
-  expect_told(edit volume, ["{card(5)} left", "{last} entered"])
+  expect_told(edit volume, "{card(5)} left, {last} entered")
 }
 
 fn work_on_a_copy(volume: Volume, ranking: Str, limit: Int, how: Deal, most: Int) {
@@ -75,20 +69,13 @@ fn work_on_a_copy(volume: Volume, ranking: Str, limit: Int, how: Deal, most: Int
 // ten cheap to find.
 fn find_after_removals(take volume: Volume, ranking: Str) {
   names = volume.scan(livefolders.parse(ranking)).files.map(entry => entry.name)
-  query = livefolders.parse("{ranking} limit 10")
-  var removed = 0, most_blocks = 0
+  var removed = 0
   for goal in [30, 100, 300, 600, 1000, 2000, 5000] {
     for name in names[removed..goal] { volume.remove(name) }
     removed = goal
-    (found, scanned) = (volume.find(query), volume.scan(query))
-    most_blocks = max(most_blocks, found.blocks_read)
-    if found.files != scanned.files { fail Wrong { what: "a scan disagrees on {ranking}" } }
-    if found.blocks_read * 4 > scanned.blocks_read {
-      fail Wrong { what: "{ranking} read {found.blocks_read} blocks after {removed} removals" }
-    }
+    label = "{ranking} limit 10, after {removed} removals"
+    checks.ask(volume, "{ranking} limit 10", max_percent: 25, label: label)
   }
-
-  Console.print("{ranking} limit 10\n  at most {most_blocks} blocks over {removed} removals")
 }
 
 // Some of each delivery land among the cards that have been dealt with, and push out the spares. So

@@ -1,13 +1,10 @@
 // Times edits that move nothing into or out of a folder whose order has no index.
 import livefolders { Volume }
 import random
-import ./library { Wrong, card, time_used }
+import ./checks { Wrong, expect_told }
+import ./library { card, time_used }
 
 const edit_count = 2000
-
-fn told(edit volume: Volume) -> List<Text> {
-  volume.take_notices().map(notice => "{notice.name} {notice.crossing.name}")
-}
 
 fn check_time(job: Str, start: Duration) {
   if time_used() - start >= 1s { fail Wrong { what: "{job} took over a second" } }
@@ -24,14 +21,13 @@ fn edit_two_spares(take volume: Volume) {
   }
 
   Console.print("Setting {edit_count} strengths took {time_used() - start}")
-  if told(edit volume).size > 0 or volume.list("top").files.map(entry => entry.name) != [card(0)] {
+  expect_told(edit volume, "")
+  if volume.list("top").files.map(entry => entry.name) != [card(0)] {
     fail Wrong { what: "the folder has changed" }
   }
 
   volume.write(card(2), "x".repeat(101))
-  if told(edit volume) != ["{card(0)} left", "{card(2)} entered"] {
-    fail Wrong { what: "the largest card didn't take the place" }
-  }
+  expect_told(edit volume, "{card(0)} left, {card(2)} entered")
 }
 
 // The first three leave a card where it is in the order.
@@ -59,11 +55,10 @@ fn edit_near_the_top(take volume: Volume, limit: Int, edits: [Edit]) {
     check_time(job, start)
   }
 
-  if told(edit volume).size > 0 { fail Wrong { what: "{job} gave a notice" } }
+  Console.print("{job} took {time_used() - start}")
+  expect_told(edit volume, "")
   volume.remove(ranking[0])
-  if told(edit volume) != ["{ranking[0]} left", "{ranking[limit]} entered"] {
-    fail Wrong { what: "the wrong card came next after {job}" }
-  }
+  expect_told(edit volume, "{ranking[0]} left, {ranking[limit]} entered")
 }
 
 fn main() {

@@ -1,15 +1,12 @@
 // Checks what an `or` of many `and`s costs on a large volume, and prints it.
 import livefolders { Volume }
-import ./library { Wrong }
+import ./checks
+import ./library
 
 fn ask(volume: Volume, motions: Int, second: Str, ranking: Str) {
   sides = List.filled_by(motions, n => "(topic = \"motion {n + 1}\" and {second})")
-  query = livefolders.parse("{sides.join(" or ")} {ranking}")
-  (found, scanned) = (volume.find(query), volume.scan(query))
-  Console.print("{motions} motions with {second} {ranking}")
-  Console.print("  {found.blocks_read} blocks, where a scan reads {scanned.blocks_read}")
-  if found.files != scanned.files { fail Wrong { what: "a scan disagrees" } }
-  if found.blocks_read > 2 * scanned.blocks_read { fail Wrong { what: "that's over two scans" } }
+  label = "{motions} motions with {second} {ranking}"
+  checks.ask(volume, "{sides.join(" or ")} {ranking}", max_percent: 200, label: label)
 }
 
 fn main() {
