@@ -1,6 +1,7 @@
 // Removing an attribute.
 import livefolders { Attribute, File, Value, Volume }
 import random
+import /test/checks { names, told }
 import ./model { Model }
 
 fn cards() -> Volume {
@@ -24,16 +25,10 @@ fn cards() -> Volume {
   volume
 }
 
-fn found(volume: Volume, text: Str) -> Text {
-  volume.find(livefolders.parse(text)).files.map(entry => entry.name).join(" ")
-}
+fn found(volume: Volume, text: Str) -> Text { names(volume.find(livefolders.parse(text))) }
 
 fn declared(volume: Volume) -> Text {
   volume.attributes().map(attribute => attribute.name).join(" ")
-}
-
-fn told(edit volume: Volume) -> Text {
-  volume.take_notices().map(notice => "{notice.name} {notice.crossing.name}").join(", ")
 }
 
 test "removing an attribute takes it off the files, and leaves the rest of them alone" {

@@ -1,17 +1,12 @@
 // Corners where several rules meet, each worked out by hand.
-import livefolders { Answer, Volume }
+import livefolders { Volume }
+import /test/checks { names, told }
 
 fn labeled_volume() -> Volume {
   var volume = Volume()
   volume.declare("year", :int)
   volume.declare("strength", :real)
   volume
-}
-
-fn names(answer: Answer) -> Text { answer.files.map(entry => entry.name).join(" ") }
-
-fn told(edit volume: Volume) -> Text {
-  volume.take_notices().map(notice => "{notice.name} {notice.crossing.name}").join(", ")
 }
 
 const strongest = "has name order by strength desc limit 1"

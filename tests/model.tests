@@ -136,6 +136,20 @@ pub fn random_ranked(edit rng: Rng) -> Query {
   :ranked(random_query(edit rng, rng.below(3)), order, pick(edit rng, limits))
 }
 
+// Makes the same file in both.
+pub fn create(
+  edit volume: Volume,
+  edit model: Model,
+  name: Str,
+  attributes: Map<Text, Value>,
+  contents: [u8] = [],
+) {
+  model.last_id += 1
+  expect volume.create(name, contents, attributes.map((key, value) => (key[..], value)))
+    == model.last_id
+  model.files.push(PlainFile { id: model.last_id, name, contents, attributes })
+}
+
 // Makes the same edit to both. More files are made than removed.
 pub fn edit_at_random(edit volume: Volume, edit model: Model, edit rng: Rng) {
   if model.files.is_empty() or rng.chance(0.35) {
@@ -188,10 +202,7 @@ fn create_at_random(edit volume: Volume, edit model: Model, edit rng: Rng) {
     return
   }
 
-  model.last_id += 1
-  expect volume.create(name, contents, attributes.map((key, value) => (key[..], value)))
-    == model.last_id
-  model.files.push(PlainFile { id: model.last_id, name, contents, attributes })
+  create(edit volume, edit model, name, attributes, contents)
 }
 
 fn update_at_random(edit volume: Volume, edit file: PlainFile, edit rng: Rng) {

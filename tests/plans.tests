@@ -2,7 +2,7 @@
 // much alone. The small random volumes of the other tests hardly ever get that far.
 import livefolders { Comparison, Query, Value, Volume }
 import random { Rng }
-import ./model { Model, PlainFile }
+import ./model { Model }
 
 const labels: List<Text> = ["a", "b", "c", "d"]
 const value_count = 30
@@ -17,8 +17,7 @@ fn filled(edit rng: Rng) -> (Volume, Model) {
       if rng.chance(0.9) { attributes[label] = :int(rng.below(value_count)) }
     }
 
-    id = volume.create("card {n}", "", attributes.map((key, value) => (key[..], value)))
-    plain.files.push(PlainFile { id, name: "card {n}", contents: [], attributes })
+    model.create(edit volume, edit plain, "card {n}", attributes)
   }
 
   for label in labels { volume.add_index(label) }

@@ -1,6 +1,7 @@
-import livefolders { Answer, ParseError, Value, Volume }
+import livefolders { ParseError, Value, Volume }
 import random
-import ./model { Model, PlainFile }
+import /test/checks { names, told }
+import ./model { Model }
 
 const against = `side = "against"`
 
@@ -23,8 +24,6 @@ fn cards() -> Volume {
   volume
 }
 
-fn names(answer: Answer) -> Text { answer.files.map(entry => entry.name).join(" ") }
-
 test "matches come in order, with missing values last and ties oldest first" {
   (ranking, expected) = each(
     ("order by strength desc", "a c b d"),
@@ -46,10 +45,6 @@ test "matches come in order, with missing values last and ties oldest first" {
 
 fn save(edit volume: Volume, folder: Str, text: Str) {
   volume.save_folder(folder, livefolders.parse(text))
-}
-
-fn told(edit volume: Volume) -> Text {
-  volume.take_notices().map(notice => "{notice.name} {notice.crossing.name}").join(", ")
 }
 
 const top_two = "{against} order by strength desc limit 2"
@@ -246,8 +241,7 @@ test "a top ten that's been worked through is still the plain version's, and tes
       ("strength", :real(rng.float())),
     ]
 
-    id = volume.create("{n}", "", labels.map(((key, value)) => (key[..], value)))
-    plain.files.push(PlainFile { id, name: "{n}", contents: [], attributes: Map.of_pairs(labels) })
+    model.create(edit volume, edit plain, "{n}", Map.of_pairs(labels))
   }
 
   for attribute in ["cited", "year", "strength"] { volume.add_index(attribute) }
@@ -284,8 +278,7 @@ test "on a large volume, ranked answers that read few files are still the plain 
     }
 
     name = "{n}".pad_end(model.pick(edit rng, [40, 70]), '.')
-    id = volume.create(name, "", attributes.map((key, value) => (key[..], value)))
-    plain.files.push(PlainFile { id, name, contents: [], attributes })
+    model.create(edit volume, edit plain, name, attributes)
   }
 
   for attribute in volume.attributes() { volume.add_index(attribute.name) }
