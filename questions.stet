@@ -101,7 +101,7 @@ pub fn Volume.scan(self, question: Query) -> Answer fails Problem {
     @plain_selection_is_answer(files, selection, question)
   }
 
-  search.answer(files)
+  search.report(files)
 }
 
 // Whichever indexes there are, they give the answer of a scan, which reads none.
@@ -125,7 +125,7 @@ fn Volume.answer(self, selection: Selection) -> Answer {
   }
 
   proof if @is_consistent() { @only_top_is_selected(selection) }
-  search.answer(files)
+  search.report(files)
 }
 
 fn entries_of(files: [Stored]) -> List<Entry> {

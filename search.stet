@@ -2,7 +2,8 @@
 // uses indexes, and whether or not it goes on to put them in another order.
 part of livefolders
 
-// One search of a volume, and what it has cost so far. Its reader counts the blocks.
+// One search of a volume. It's made with the `measure` that it tries to keep down, and the fields
+// after that tally what it has cost so far.
 type Search {
   volume: read Volume,
   measure: Measure,
@@ -16,7 +17,7 @@ fn Search.new(volume: Volume, measure: Measure = :blocks) -> Search {
   Search { volume, measure, reader: volume.store.reader() }
 }
 
-fn Search.answer(self, take files: List<Entry>) -> Answer {
+fn Search.report(self, take files: List<Entry>) -> Answer {
   Answer {
     files,
     indexes: @indexes.map(attribute => @volume.schema.at(attribute).name),
