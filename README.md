@@ -1,7 +1,10 @@
 # livefolders
-A file system whose folders are questions. Files have typed attributes, and a folder is a saved query that always lists the files that match, with a notice whenever one enters or leaves. Everything is kept on simulated blocks, with a B+ tree for each indexed attribute.
+This is a Stet package for programs that sort many labeled files into groups, and have to keep those groups up to date. It gives you a file system whose folders are questions. You label files with typed attributes, save a query as a folder, and the folder always lists just the files that match. You also get a notice whenever a file enters or leaves.
 
-Add it to a program with `stet add PATH/TO/livefolders you/livefolders`, and then:
+It was made for debaters, who label their evidence by topic, side, year and strength, and want folders such as "recent evidence against this motion". It would suit an inbox, a review queue or a top ten just as well. A volume lives in memory, on simulated blocks, and you keep it by saving its image.
+
+## Keeping a folder up to date
+Add the package to your program with `stet add PATH/TO/livefolders you/livefolders`. This program saves a folder, edits a file so that it belongs there, and hears about it:
 
 ```stet
 import you/livefolders { Volume }
@@ -16,150 +19,106 @@ fn main() {
   volume.create("costs", "It ran over budget.", [("side", :text("against")), ("year", :int(2019))])
   volume.set("costs", "year", :int(2026))
   for notice in volume.take_notices() {
-    Console.print("{notice.name} {notice.crossing.name} {notice.folder}")  // costs entered recent against
+    Console.print("{notice.name} {notice.crossing.name} {notice.folder}")
   }
 
-  for entry in volume.list("recent against").files { Console.print(entry.name) }  // costs
+  for entry in volume.list("recent against").files { Console.print(entry.name) }
 }
 ```
 
-demo/main.stet is a longer example. Build and run it with `stet build demo/main.stet -o tmp/demo && tmp/demo`.
+It prints `costs entered recent against`, and then `costs`. There's a longer example in demo/main.stet, which you can run with `stet run demo/main.stet`.
+
+Saving, changing or removing a folder also gives a notice for each file that it gains or loses. A file that stays in a folder gives none, even if it's renamed or moves up or down.
 
 ## Calls
 | Call | What it does |
 |-|-|
 | `Volume(block_size = 4096)` | Makes an empty volume, which grows as needed. A block is 512 to 32,768 bytes. |
-| `declare(attribute, kind)`, `attributes()` | Declares an attribute as `:text`, `:int`, `:real` or `:flag`, and lists them. Every file also has `name` and `size`. |
-| `remove_attribute(attribute)` | Takes an attribute off every file, drops its index and leaves it undeclared, with no notices. Declaring the name again makes a new attribute, of any kind, that no file has. It's refused for `name` and `size`, and with `:used_by_folder(attribute, folder)` while a folder's condition or order names it, so change or remove that folder first. |
-| `create(name, contents, attributes)`, `rename(name, new_name)`, `remove(name)` | Makes, renames and removes a file. |
+| `declare(attribute, kind)`, `attributes()` | Declares an attribute as `:text`, `:int`, `:real` or `:flag` before you use it, and lists them. Every file also has `name` and `size`. |
+| `remove_attribute(attribute)` | Takes an attribute off every file, drops its index and leaves it undeclared, with no notices. It's refused for `name`, `size`, and one that's undeclared or is in a folder's condition or order. |
+| `add_index(attribute)`, `drop_index(attribute)` | Changes what queries cost, and never what they find. Names are always indexed. |
+| `create(name, contents, attributes)`, `rename(name, new_name)`, `remove(name)` | Makes, renames and removes a file. There are no directories, but a name may hold slashes. |
 | `write(name, contents)`, `append(name, more)`, `read(name, start = 0, limit = none)` | Changes and reads its contents. |
 | `set(name, attribute, value)`, `unset(name, attribute)`, `update(name, attributes)` | Changes its attributes. `update` changes several as one edit. |
-| `file(name)`, `file_by_id(id)` | Returns its id, name, size and attributes, or none. |
-| `add_index(attribute)`, `drop_index(attribute)` | Changes what queries cost, and never what they find. Names are always indexed. |
+| `file(name)`, `file_by_id(id)` | Returns its id, name, size and attributes, or none. An id is never used again. |
 | `find(query)`, `scan(query)` | Returns the matching files, in the query's order or else oldest first, and the blocks and indexes that were read. `scan` uses no index. |
-| `save_folder(name, query)`, `list(name)`, `remove_folder(name)`, `folders()` | Saves or changes a folder, lists its files as `find` does, removes it, and lists the folders with their queries, including any order and limit. |
+| `save_folder(name, query)`, `list(name)`, `remove_folder(name)`, `folders()` | Saves or changes a folder, lists its files as `find` does, removes it, and lists the folders with their queries. |
 | `take_notices()` | Returns the notices since the last call. They pile up in memory until you take them. |
 | `image()`, `Volume.mount(image)` | Copies out the blocks, and opens a volume from such a copy. A damaged one fails with `Damaged`. |
 | `file_count()`, `block_count()` | Says how large the volume is. |
 
 A call that's refused fails with a `Problem`, and changes nothing.
 
-**An image may keep a removed name,** or an indexed value that no file has any more. Don't hand out an image of a volume that once held a secret one.
+An image has everything but the notices, and mounting gives none, so list a folder to learn where it starts. **An image may keep a removed name,** or an indexed value that no file has any more. Don't hand out an image of a volume that once held a secret one.
 
 ## Queries
     topic = "nuclear" and (strength > 0.8 or cited = true) and not has retracted
     name starts_with "cases/" and notes contains "the \"real\" cost" and size < 1000
+    side = "against" order by strength desc, year desc limit 10
 
-The comparisons are `=`, `!=`, `<`, `<=`, `>` and `>=`. `not` binds tightest, then `and`, then `or`. A condition on an attribute that a file lacks is false, so `year != 2020` leaves out a file with no year, and `not year = 2020` takes it in. To put someone else's text in a query, build the `Query` itself, as in `:all_of([:compare("topic", :equal, :text(typed)), :has("year")])`.
+The comparisons are `=`, `!=`, `<`, `<=`, `>` and `>=`. `not` binds tightest, then `and`, then `or`. A condition on an attribute that a file lacks is false, so `year != 2020` leaves out a file with no year, and `not year = 2020` takes it in. Every query needs a condition, and `has name` is true of every file.
 
-A query's conditions on one attribute count as one, however they're joined, as in `side != "for" and side != "against"`. It counts each indexed condition's files, starts from the one with the fewest, and reads other indexes where that's likely to save blocks. A list of values costs up to about three blocks for each. It scans if no index rules anything out, as with a bare `not`, or an `or` with a side that has no index. A query that matches much of the volume may read somewhat more than a scan. An `or` of `and`s stays within two scans, however many sides it has: beyond some 200 conditions on 200,000 files, each side keeps just one for the planner, and those on one attribute are read together.
+An order, a limit or both may follow the whole condition, with the order first. Each attribute is `asc` unless it says `desc`, and a file that lacks it comes last either way. Ties go to the next attribute, and in the end to the oldest file, so a limit with no order keeps the oldest.
 
-## Ranked folders
-Any query can end with an order, a limit or both. This folder holds the ten strongest cards against a motion:
+A folder with a limit holds only the files that it lists. If an eleventh card becomes the strongest, you're told that the tenth left and then that the new one entered. Such a folder also works as a queue, since dealing with its first file lets the next one in.
 
-```stet
-volume.save_folder("best against", livefolders.parse(
-  `topic = "nuclear" and side = "against" order by strength desc, year desc limit 10`
-))
-```
+To put someone else's text in a query, build the `Query` itself, as in `:all_of([:compare("topic", :equal, :text(typed)), :has("year")])`. An order and a limit are then `:ranked(condition, [("strength", :descending)], 10)`, where the order may be `[]` and the limit may be `none`.
 
-Without text, that's `:ranked(condition, [("strength", :descending), ("year", :descending)], 10)`, where the order may be `[]` and the limit may be `none`. It has to be the whole query, and not a part of one.
+## What it costs
+Index the attributes that you ask about or order by. On a large volume with the default blocks, an indexed query for one file in a thousand then reads at most a tenth of the blocks that a scan does, and so does a top ten. The scripts in test/ measured these on 200,000 files, where a scan reads about 4,000 blocks:
 
-Each attribute is `asc` unless it says `desc`, and `name` and `size` count. A file that lacks the attribute comes last in either direction. Ties go to the next attribute, and in the end to the oldest file, so a limit with no order keeps the oldest.
-
-A folder with a limit holds only the files that it lists. If an eleventh card becomes the strongest, you're told that the tenth left and then that the new one entered. Moving up or down inside the folder gives no notice.
-
-These were measured on 200,000 files with an index on each attribute, by `stet build test/ranked.stet -o tmp/ranked && tmp/ranked`. Half the files are against, 40,000 share the newest year, and a scan reads 3,994 blocks.
-
-| Query | Blocks read | Time |
+| Job | Blocks read | Time |
 |-|-:|-:|
-| `side = "against" order by strength desc limit 10` | 93 | 0.15 ms |
-| `side = "against" order by strength limit 10` | 91 | 0.2 ms |
-| `side = "against" order by year desc limit 10` | 50 | 0.1 ms |
-| `has author order by strength desc limit 10`, where 35 files have one | 59 | 0.1 ms |
-| The folder above, for a motion with about 2,500 cards against | 130 | 0.3 ms |
-| `side = "against" order by strength desc`, which sorts every match | 4,340 | 170 ms |
+| Find one file by its name | 11 | 0.02 ms |
+| Find `strength >= 0.999`, which has 226 files | 251 | 0.5 ms |
+| Find `side = "against" order by strength desc limit 10` | 93 | 0.15 ms |
+| Find that with no limit, which sorts 100,000 files | 4,340 | 140 ms |
+| Create a file | | 3 µs |
+| Set an attribute, with 1,000 folders or 200 top tens | | 10 µs |
+| Remove the first file of a top ten, 20,000 times | | 0.3 s |
+| Remove an attribute, which goes through every file | | 0.4 s |
+| Save and mount the volume, which checks all of it | | 0.6 s |
 
-With a top ten for each of 200 motions, a random edit to strength takes about 7 µs, against 6 to 7 µs with those folders unranked. A folder with a limit keeps the records of up to three times that many files in memory, and searches again on `mount`, or when one of its own files leaves or drops behind its last one and the spare ones are used up. A very large limit slows edits: they took 30 µs with a limit of 20,000.
+Some queries cost more than that tenth:
+- A query scans if no index rules anything out, as with an `or` that has a side with no index. So does `not cited = true`, since no index lists the files with no `cited`, while `cited != true` uses the index. `contains` tests every file that has the attribute.
+- A query may miss the tenth if only a mix of attributes makes it selective, or if files have so few attributes that a scan is short. A list of values costs up to about three blocks for each.
+- A query that matches much of the volume may read somewhat more than a scan. An `or` of `and`s stays within two scans, however many sides it has.
+- An order reads and sorts every match if it has no limit or a large one, or if its first attribute has no index. If a later one has none, it reads every match that ties on those before it.
+- A top ten costs more if its matches are rare or lie far down its order. So when you work through a queue, take the next file from the notices, since `list` runs the whole query again.
 
-**A folder with a limit works as a queue.** When it needs more files, it goes on from the last one that it has, and not from the top. Take the next card from the notices, since `list` runs the whole query, past all the cards that you've dealt with. These are from test/queues.stet, on 200,000 files:
+Folders have costs of their own:
+- An edit skips the folders that ask for an exact value that the file doesn't have. Any other folder, such as `year >= 2024`, is tested on every edit.
+- A folder with a limit keeps a *shortlist* in memory, of up to three times that many files. With 200 top tens on 200,000 files, a program stays under 200 MB.
+- A shortlist is refilled by a search when it runs out. So edits may be slow when they take files out of a folder whose order has no index. They may also be slow with a huge limit.
 
-| Folder | Dealing with its first file | Time |
-|-|-|-:|
-| `side = "against" order by strength desc limit 10` | 20,000 removals | 0.3 s |
-| `not has reviewed order by strength desc limit 10` | Setting `reviewed` on 20,000 | 0.15 s |
-| `name starts_with "inbox/" limit 1` | 200,000 renames | 1.1 s |
-| `not has reviewed limit 1` | Setting `reviewed` on 100,000 | 0.4 s |
-| `year >= 2010 limit 1` | 100,000 removals | 0.8 s |
+## What's proved
+The proofs cover reading far more than writing, so none goes all the way from a write to the next read. They're about calls that return, and don't rule out a panic.
 
-After 1,000 of those removals, finding the first query reads about 790 blocks, which is a fifth of a scan.
+A file's *record* holds its name, size and attributes. A volume is *consistent* if its trees are in order and rightly counted, and each index lists every file that has its attribute. The rules on queries, notices and removing an attribute assume a consistent volume, whose records have only declared attributes with values of their kinds.
 
-**These ranked queries still read every match,** and sort them:
-- One with an order and no limit, and any `scan`.
-- One whose order starts with an attribute that has no index. If a later one has none, it reads every match that ties on those before it, and likewise for texts that are too long for an index to order.
-- One with few matches, up to a few hundred, or whose limit is a large share of a scan's blocks, such as 5,000 here. Reading them all then costs little more than following the order.
-- One whose matches turn out to be rare or far down the order, which the indexes' counts didn't show. If the condition's indexes can tell the matches from the rest, it reads those once and skips down the order. Otherwise it follows the order for a while and then gives up, so `name contains "77777" order by strength desc limit 10` read about 5,750 blocks.
-
-## Speed
-Measured on one core with a million files of 400 bytes and five indexes, by `stet build test/scale.stet -o tmp/scale && tmp/scale 1000000`. The volume has 149,606 blocks, and a full scan reads 20,096 of them in about 50 ms.
-
-| Job | Files found | Blocks read | Time |
-|-|-:|-:|-:|
-| `topic = "motion 7" and side = "against" and year >= 2024` | 329 | 1,341 | 6 ms |
-| `strength >= 0.999` | 1,028 | 1,110 | 2 ms |
-| `name = "evidence/card 77.txt"` | 1 | 13 | 0.02 ms |
-| Create a file | | | 5 µs |
-| Set an attribute, with 1,000 folders | | | 20 µs |
-| Save and mount the volume, which checks all of it | | | 6 s |
-
-Removing an attribute reads every file's attributes once, and holds the records that change in memory until it has written them. On 200,000 files with about 600 bytes of attributes each and 200 top tens, it takes about 0.5 s, and on a million about 2 s (test/removal.stet).
-
-An edit skips the folders that ask for an exact value that the file doesn't have. A folder with no such value, such as `year >= 2024`, is tested on every edit.
-
-On a large volume, an indexed query for one file in a thousand, or a top ten whose order is indexed, reads at most a tenth of a scan's blocks. **These are the limits on that, and on the speed of edits:**
-- A query may miss the tenth if files have very few attributes, since a scan of them is short.
-- So may a top ten whose matches lie far down its order, and any query that only a mix of attributes makes selective.
-- Edits may be slow with a huge limit, or when they take files out of a folder whose order has no index.
-
-## What's proved, and what's tested
-In short, answering a query from the stored blocks is proved, and so is most of working out notices. Writing to the blocks, and reading back a single file, are mostly only tested, so no proof goes all the way from a write to the next read. The proofs are about calls that return: they don't rule out a panic, and indexing and arithmetic are checked at run time.
-
-A file's *record* holds its name, size and attributes. A volume is *consistent* if the trees of its records and indexes are in order and rightly counted, and each index lists every file that has its attribute. A volume that `mount` accepts is proved to be consistent. **That a new volume is, and that edits and removing an attribute keep it so, is only tested,** by mounting its image after every random edit. The rules below on queries, notices and removing an attribute assume a consistent volume. They also assume that each record is well formed, with only declared attributes and values of their kinds, which is only tested too.
-
-Proved of queries:
-- `find`, `scan` and `list` give exactly the stored files that the query is true of, under their own names and in order of id. With an order or a limit, they give exactly the first of those files in that order, up to the limit. So `find` agrees with `scan`, whichever indexes there are. What a condition and an order mean is written out in queries/query.stet. A search with a limit also rests on a check at run time, that an index gives one value's ids in order.
-- The plan for an `and` starts from a part with no more files than any of its indexed conditions on one attribute has. A query that's loosened for the planner keeps those conditions. That a query follows its plan and doesn't scan, that its conditions on one attribute are joined, and the counts for an `or` of several attributes, are only tested.
-- Choosing a plan and gathering its candidates always ends, though a check at run time panics if a step down a tree doesn't reach the next level. That a search with a limit ends is only tested.
-
-Proved of notices:
-- Saving, changing or removing a folder gives one notice for each file that it loses and then for each that it gains, each in order of id, and no others. That includes changing its order or limit.
-- An edit gives one notice for each folder without a limit that the file enters or leaves, in order of the folders' names, and none for the other such folders. That goes by the file's records before and after. That an edit starts from the stored record, and builds the new one that was asked for, is only tested.
-- No call changes more than one file's record, apart from `remove_attribute`. Only an edit, or saving or removing a folder, gives notices.
-- **An edit's notices for a folder with a limit are only partly proved.** Such a folder keeps a shortlist of its first files in memory. Given a right shortlist, with a spare file if the edit needs one, it's proved to name just the file that leaves and the one that enters, and to be right afterwards. Refilling an empty or a right one is proved to leave it right, with a spare file or every match. That each edit hands it the right records, and that each edit, save and `mount` updates or refills every shortlist that needs it, is only tested. `list` doesn't use the shortlist.
-
-Proved of removing an attribute:
-- It gives no notices and removes no file. The other attributes keep their order, their kinds and which index they have, and the folders keep their names and what their queries mean.
-- It writes a new record for every file that needs one, with the same name, size and other values. That record has no value for the attribute, even if its name is then declared again. That those records and the shorter list of attributes reach the blocks and later images, and that contents, other indexes and shortlists stay right, is only tested.
-- It's refused for `name`, `size`, an undeclared attribute, and one that a folder's condition depends on. That it's refused for one in a folder's order, and isn't for one that no folder names, is only tested.
-
-Proved of every call on a volume:
 - A call that's refused changes nothing.
+- A volume that `mount` accepts is consistent.
+- `find`, `scan` and `list` give exactly the stored files that the query is true of, under their own names, in the query's order or else in order of id, and up to any limit. So no index changes an answer. A search with a limit also checks as it runs that an index gives one value's ids in order.
+- The plan for an `and` starts from a part with no more files than any of its indexed conditions on one attribute has. Choosing a plan and listing its candidates always ends, given a check at run time that each step down a tree reaches the next level.
+- Saving, changing or removing a folder gives one notice for each file that it loses and then for each that it gains, and no others.
+- An edit gives one notice for each folder without a limit that the file enters or leaves, going by its records before and after, and none for the other such folders. Apart from those calls on folders, only an edit gives notices, and no call but `remove_attribute` changes more than one record.
+- If a shortlist is right, and has a spare file where an edit needs one, it names just the files that leave and enter, and is still right afterwards. Refilling an empty or a right shortlist leaves it right, with a spare file or every match.
+- Removing an attribute removes no file, and writes a new record for every file that needs one, with all its other values and without that one. The other attributes keep their order, kinds and indexes, and the folders keep their meanings. It's refused for `name`, `size`, an undeclared attribute, and one that a folder's condition depends on.
+- The storage is proved a layer at a time. A value or a record reads back as it was set, a well-formed page holds the right cells after each change, allocating or freeing a block leaves the other blocks of data alone, and a disk with an intact header loads from its image with the same blocks. Lookups, counts and cursors are right in a tree that's in order and rightly counted.
 
-Proved of the storage, a layer at a time:
-- A value reads back from its stored form, and a record gives back the value that was last set for each attribute.
-- A well-formed page holds the right cells after each insert, overwrite and removal.
-- Allocating, freeing or copying a block leaves the others alone, apart from the header. The image of a disk whose header is intact loads, with the same blocks.
-- In a tree that's in order and rightly counted, lookups, counts and cursors are right, and a table's whole rows are put together from their pieces. An index offers every file that it lists in a range, however long the value.
+## What's only tested
+Most tests make random edits to both a volume and a plain list of files, and compare their files, answers and notices while indexes come and go and images are mounted. These things rest on tests alone:
 
-Only tested, besides what's said above:
-- Finding a file by its name, what `file` and `file_by_id` return, and reading and writing contents.
-- Reading a query from text, which other calls are refused, and every cost in blocks, time or memory.
-- That ids rise with each new file, so that the order of id is oldest first.
-- That declaring an attribute, or adding or dropping an index, leaves the files and the meaning of folders alone.
-- Putting into and removing from trees, tables and indexes, with their splits and merges, and that no block in use is handed out again.
-- Saving the attributes and folders, rebuilding them on `mount`, and that `mount` accepts every real image.
+- A new volume is consistent, every call keeps it so, and its records stay well formed.
+- Putting into and removing from trees, tables and indexes works, and no block in use is handed out again.
+- Files are found by name or id, their contents read back, and their ids rise with age.
+- An edit starts from the stored record, and builds the new one that was asked for.
+- Every shortlist is handed the right records, and is updated or refilled whenever it needs to be. So an edit's notices for a folder with a limit are only partly proved, though `list` doesn't use the shortlist.
+- A query's text is read rightly, and its conditions on one attribute count as one. It follows its plan, an `or` of several attributes is counted rightly, and a search with a limit ends.
+- Declaring an attribute, or adding or dropping an index, leaves the files and folders alone.
+- An attribute's removal reaches the blocks and later images, and leaves contents, other indexes and shortlists right. It's refused for one in a folder's order, and allowed for one that no folder names.
+- Attributes and folders are saved in an image and rebuilt from it, and `mount` accepts every real image.
+- Other calls are refused when they should be, and every cost in blocks, time or memory is as given above.
 
-The tests make random edits to a volume and to a plain list of files (tests/model.tests), and compare their files, answers and notices as indexes come and go and images are mounted. Others cover plans that read several indexes, every kind of refused call, deep B+ trees against a map, the query syntax and forged images. The block counts of selective queries are checked on new volumes, with long lists of values, and after heavy editing, shrinking and removal (tests/selective.tests and test/scale.stet). Ranked queries and folders are in the random tests too, with their own cases in tests/ranked.tests and their costs in test/ranked.stet, and an image from before them is kept and mounted. The same goes for removing attributes, in tests/attributes.tests and test/removal.stet. Four more scripts check the costs of working through folders (test/queues.stet), edits that move nothing (test/quiet.stet), folders' memory (test/memory.stet, which slow/memory.sh runs at full size) and wide `or`s (test/wide.stet).
-
-## Layout
-livefolders.stet and its parts (questions, ranked, folders, image) are the interface. storage/ has the blocks, trees and tables, files/ has values, records and indexes, and queries/ has the parser, the planner, orders and the notices. The longer lemmas are in the folders named proofs/.
+## Working on the package
+The calls are in livefolders.stet and the parts beside it. Below them, queries/ has the parser, the planner and the folders, files/ has values, records and indexes, and storage/ has the blocks and trees. NOTES.md has the finer rules. Check a change with `stet prove --thorough` and then `stet test --thorough --scripts`.
