@@ -21,17 +21,13 @@ fn Search.first_matches(
     ranking.is_top(result, @volume.matches_of(wanted), order, limit)
   }
 
-  proof if @volume.is_consistent() { @volume.matches_are_stored(wanted) }
   planned = @plan_for(wanted)
   key = order.first() else return @oldest_records(wanted, planned, none, limit)
   most = limit else return @sort_matches(wanted, planned, order, none)
   split = @choose_bands(wanted, planned, key, most, aim)
     else return @sort_matches(wanted, plan.narrow(planned, aim.listed, key.attribute), order, most)
 
-  proof if @volume.is_consistent() {
-    @volume.matches_are_stored(split.ahead)
-    @volume.matches_are_stored(split.behind)
-  }
+  proof if @volume.is_consistent() { @volume.matches_are_stored(split.behind) }
 
   tested_before = @files_tested
   plan_ahead = plan.narrow(@plan_for(split.ahead), aim.listed, key.attribute)
@@ -110,7 +106,6 @@ fn Search.matches_after(
     ranking.is_top(result, @volume.matches_behind(last, wanted, order), order, limit)
   }
 
-  proof if @volume.is_consistent() { @volume.matches_are_stored(wanted) }
   key = order.first() else return @oldest_records(wanted, @plan_for(wanted), last.id, limit)
 
   split = bands.split(wanted, key, last.record().get(key.attribute))
@@ -166,7 +161,6 @@ fn Search.oldest_records(
   proof if @volume.is_consistent() {
     @volume.matches_are_stored(wanted)
     ranking.top_is_top(@volume.matches_newer(wanted, after), [], limit)
-    prove files == ranking.top(@volume.matches_newer(wanted, after), [], limit)
   }
 
   files

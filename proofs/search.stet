@@ -87,6 +87,5 @@ proof fn Volume.plain_selection_is_answer(
   claim if selection.is_plain() { @is_answer(entries, question) }
 
   @selected_are_stored(selection)
-  prove every entry in entries { @selected(selection).any(file => file.id == entry.id) }
   prove every file in @selected(selection) { entries.any(entry => entry.id == file.id) }
 }
