@@ -1,7 +1,7 @@
 // Removing an attribute.
 import livefolders { Attribute, File, Value, Volume }
 import random
-import /test/checks { names, told }
+import ../test/checks { names, told }
 import ./model { Model }
 
 fn cards() -> Volume {

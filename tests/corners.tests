@@ -1,6 +1,6 @@
 // Corners where several rules meet, each worked out by hand.
 import livefolders { Volume }
-import /test/checks { names, told }
+import ../test/checks { names, told }
 
 fn labeled_volume() -> Volume {
   var volume = Volume()

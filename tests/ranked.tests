@@ -1,6 +1,6 @@
 import livefolders { ParseError, Value, Volume }
 import random
-import /test/checks { names, told }
+import ../test/checks { names, told }
 import ./model { Model }
 
 const against = `side = "against"`
