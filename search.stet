@@ -52,6 +52,8 @@ spec fn Volume.matches_newer(self, wanted: Filter, after: Int?) -> [Stored] {
 // What a search keeps of each match. Only an order needs whole records, which cost more to copy.
 trait Match: Owned {
   of(id: Int, file: Record) -> Self
+    claim result.stands_for(Stored { id, bytes: file.bytes })
+
   spec stands_for(self, file: Stored) -> Bool
 }
 
